@@ -1,0 +1,26 @@
+// Lambda terms, as they're written.
+
+// A letter, and then any digits and primes, as in x, y1 or z′.
+pub type Name = Text
+
+pub type Term = use(Name) | lambda(Name, Term) | apply(Term, Term)
+
+// Whether some use of the name is outside every λ that introduces it.
+pub fn Term.has_free(self, name: Name) -> Bool {
+  match self {
+    :use(used) => used == name
+    :lambda(binder, body) => binder != name and body.has_free(name)
+    :apply(function, argument) => function.has_free(name) or argument.has_free(name)
+  }
+}
+
+// Whether the name is written anywhere in the term, as a use or as a binder.
+pub fn Term.mentions(self, name: Name) -> Bool {
+  claim if @has_free(name) { result }
+
+  match self {
+    :use(used) => used == name
+    :lambda(binder, body) => binder == name or body.mentions(name)
+    :apply(function, argument) => function.mentions(name) or argument.mentions(name)
+  }
+}
