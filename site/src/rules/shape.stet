@@ -3,7 +3,10 @@
 // locally nameless form.
 import ./term { Name, Term }
 
-pub type Shape = free(Name) | bound(Int) | lambda(Shape) | apply(Shape, Shape)
+pub type Shape = free(Name) | bound(Depth) | lambda(Shape) | apply(Shape, Shape)
+
+// This counts in unary, so that there's no number to overflow, and no exception in the proofs.
+pub type Depth = nearest | beyond(Depth)
 
 // Whether two terms differ only by a consistent renaming of their bound variables.
 pub fn are_equivalent(first: Term, second: Term) -> Bool { shape_of(first) == shape_of(second) }
@@ -11,17 +14,17 @@ pub fn are_equivalent(first: Term, second: Term) -> Bool { shape_of(first) == sh
 pub fn shape_of(term: Term) -> Shape {
   match term {
     :use(name) => :free(name)
-    :lambda(binder, body) => :lambda(shape_of(body).bind(binder, 0))
+    :lambda(binder, body) => :lambda(shape_of(body).bind(binder, :nearest))
     :apply(function, argument) => :apply(shape_of(function), shape_of(argument))
   }
 }
 
 // Hands the free uses of a name to a λ, which has `depth` others between it and this shape.
-pub fn Shape.bind(self, name: Name, depth: Int) -> Shape {
+pub fn Shape.bind(self, name: Name, depth: Depth) -> Shape {
   match self {
-    :free(used) if used == name => :bound(depth)
+    :free(used) if used == name => :bound(copy depth)
     :free(_) | :bound(_) => self
-    :lambda(body) => :lambda(body.bind(name, depth + 1))
+    :lambda(body) => :lambda(body.bind(name, :beyond(copy depth)))
     :apply(function, argument) => :apply(function.bind(name, depth), argument.bind(name, depth))
   }
 }
@@ -50,7 +53,7 @@ pub proof fn shape_keeps_free_names(term: Term, name: Name) {
     :use(_) => {}
     :lambda(binder, body) => {
       shape_keeps_free_names(body, name)
-      binding_takes_one_name(shape_of(body), binder, 0, name)
+      binding_takes_one_name(shape_of(body), binder, :nearest, name)
     }
     :apply(function, argument) => {
       shape_keeps_free_names(function, name)
@@ -59,12 +62,12 @@ pub proof fn shape_keeps_free_names(term: Term, name: Name) {
   }
 }
 
-pub proof fn binding_takes_one_name(shape: Shape, binder: Name, depth: Int, name: Name) {
+pub proof fn binding_takes_one_name(shape: Shape, binder: Name, depth: Depth, name: Name) {
   claim has_free(shape.bind(binder, depth), name) == (name != binder and has_free(shape, name))
 
   match shape {
     :free(_) | :bound(_) => {}
-    :lambda(body) => binding_takes_one_name(body, binder, depth + 1, name)
+    :lambda(body) => binding_takes_one_name(body, binder, :beyond(depth), name)
     :apply(function, argument) => {
       binding_takes_one_name(function, binder, depth, name)
       binding_takes_one_name(argument, binder, depth, name)

@@ -1,0 +1,69 @@
+// Substitution, done carelessly and done properly. substitution_laws.stet proves how they relate.
+import ./term { Name, Term }
+
+// This is written body[name := replacement].
+pub data Substitution { body: Term, name: Name, replacement: Term }
+
+// The right answer: binders are renamed out of the way, and then the free uses are replaced.
+pub fn Substitution.result(self) -> Term { replace_free(@renamed_body(), @name, @replacement) }
+
+// What comes of replacing the free uses without renaming anything.
+pub fn Substitution.careless_result(self) -> Term { replace_free(@body, @name, @replacement) }
+
+pub fn Substitution.renamed_body(self) -> Term { rename_apart(@body, @name, @replacement) }
+
+pub fn Substitution.risks_capture(self) -> Bool {
+  captured_name(@body, @name, @replacement) is not none
+}
+
+pub fn replace_free(term: Term, name: Name, replacement: Term) -> Term {
+  match term {
+    :use(used) => if used == name { copy replacement } else { term }
+    :lambda(binder, _) if binder == name => term
+    :lambda(binder, body) => :lambda(binder, replace_free(body, name, replacement))
+    :apply(function, argument) =>
+      :apply(replace_free(function, name, replacement), replace_free(argument, name, replacement))
+  }
+}
+
+// The first of the replacement's free names that one of the term's binders would capture.
+pub fn captured_name(term: Term, name: Name, replacement: Term) -> Name? {
+  claim if result is some(captured) { replacement.has_free(captured) and term.has_free(name) }
+
+  match term {
+    :use(_) => none
+    :lambda(binder, _) if binder == name => none
+    :lambda(binder, body) if replacement.has_free(binder) and body.has_free(name) => binder
+    :lambda(_, body) => captured_name(body, name, replacement)
+    :apply(function, argument) =>
+      captured_name(function, name, replacement) else captured_name(argument, name, replacement)
+  }
+}
+
+// Renames just those binders that would capture something.
+pub fn rename_apart(term: Term, name: Name, replacement: Term) -> Term {
+  match term {
+    :use(_) => term
+    :lambda(binder, _) if binder == name => term
+    :lambda(binder, body) => {
+      safe_body = rename_apart(body, name, replacement)
+      if replacement.has_free(binder) and body.has_free(name) {
+        fresh = fresh_name(binder, safe_body, replacement)
+        :lambda(fresh, replace_free(safe_body, binder, :use(fresh)))
+      } else {
+        :lambda(binder, safe_body)
+      }
+    }
+    :apply(function, argument) =>
+      :apply(rename_apart(function, name, replacement), rename_apart(argument, name, replacement))
+  }
+}
+
+// Adds primes to a name until neither term mentions it.
+pub fn fresh_name(name: Name, first: Term, second: Term) -> Name {
+  claim not first.mentions(result) and not second.mentions(result)
+
+  var fresh = "{name}′"
+  while first.mentions(fresh) or second.mentions(fresh) { fresh.add("′") }
+  fresh
+}

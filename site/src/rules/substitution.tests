@@ -1,0 +1,37 @@
+import ./line { text_of }
+import ./parse { parse }
+
+fn task(body: Str, name: Str, replacement: Str) -> Substitution {
+  Substitution { body: parse(body), name, replacement: parse(replacement) }
+}
+
+fn answer(body: Str, name: Str, replacement: Str) -> Text {
+  text_of(task(body, name, replacement).result())
+}
+
+test "only free uses are replaced" {
+  expect answer("x (λx. x) x", "x", "f z") == "f z (λx. x) (f z)"
+  expect answer("λx. y x", "x", "y") == "λx. y x"
+  expect answer("y", "x", "z") == "y"
+  expect answer("x", "x", "x x") == "x x"
+}
+
+test "a binder is renamed only if it would capture something" {
+  expect answer("λy. x y", "x", "y") == "λy′. y y′"
+  expect answer("(λy. y) x", "x", "y") == "(λy. y) y"
+  expect answer("λy. x y", "x", "λy. y") == "λy. (λy. y) y"
+  expect answer("λy. λz. x y z", "x", "z y") == "λy′. λz′. z y y′ z′"
+}
+
+test "a new name clashes with nothing" {
+  expect answer("λy. x y y′", "x", "y") == "λy′′. y y′′ y′"
+  expect answer("λy. x y", "x", "y y′") == "λy′′. y y′ y′′"
+  expect answer("λy. λy′. x y", "x", "y") == "λy′′. λy′. y y′′"
+  expect answer("λy. y′ y", "y′", "y") == "λy′′. y y′′"
+}
+
+test "careless substitution captures" {
+  risky = task("λy. x y", "x", "y")
+  expect risky.risks_capture() and text_of(risky.careless_result()) == "λy. y y"
+  expect not task("λy. λx. x y", "x", "y").risks_capture()
+}
