@@ -57,3 +57,8 @@ fn Line.write_part(edit self, term: Term, is_enclosed: Bool = false) {
   @write(term)
   if is_enclosed { @tokens.push(:close) }
 }
+
+pub fn Binder.covers(self, use: Use) -> Bool { @at < use.at < @end }
+
+// It does own the use, unless a binder further in could too.
+pub fn Binder.could_own(self, use: Use) -> Bool { @name == use.name and @covers(use) }

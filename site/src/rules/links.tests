@@ -1,0 +1,12 @@
+import ./parse { parse }
+
+fn marked(text: Str, links: [Owner]) -> List<(Int, LinkSlip)> {
+  wrong_links(Line.of(parse(text)), links).map(wrong => (wrong.use, wrong.slip))
+}
+
+expect marked("x (λx. x y)", [:free, :binder(0), :free]) == []
+expect marked("λx. λx. x", [:binder(0)]) == [(0, :shadowed(0, 1))]
+expect marked("λx. x y x", [:binder(0), :free, :free]) == [(2, :cut_short(0))]
+expect marked("(λx. x) x", [:binder(0), :binder(0)]) == [(1, :captured(0))]
+expect marked("λx. (λx. x) x", [:binder(1), :binder(1)]) == [(1, :out_of_scope(1, 0))]
+expect marked("λx. λy. x z", [:binder(1), :binder(0)]) == [(0, :other_name(1)), (1, :other_name(0))]
