@@ -1,4 +1,5 @@
-// What's proved about substitution. The three laws come first, and then the lemmas that they use.
+// What's proved about substitution. The four laws come first, and then the lemmas that they use.
+import ./diagnosis { diagnose }
 import ./shape { Depth, Shape, are_equivalent, has_free, shape_of }
 import ./substitution { Substitution, captured_name, fresh_name, rename_apart, replace_free }
 import ./term { Name, Term }
@@ -24,6 +25,14 @@ pub proof fn result_is_right(task: Substitution) {
 
   renaming_apart_works(task.body, task.name, task.replacement)
   replacing_is_right_without_capture(task.renamed_body(), task.name, task.replacement)
+}
+
+// An answer is accepted exactly when its shape is right, so its bound names make no difference.
+pub proof fn marking_is_fair(task: Substitution, answer: Term) {
+  claim diagnose(task, answer).is_empty()
+    == (shape_of(answer) == meaning(task.body, task.name, task.replacement))
+
+  result_is_right(task)
 }
 
 // Careless substitution goes wrong on all the terms that risk a capture, and on no others.

@@ -1,0 +1,53 @@
+// Marks a typed substitution, and works out what went wrong with it.
+import ./comparison { compare_uses }
+import ./line { Binder, Line }
+import ./shape { are_equivalent }
+import ./slip { Finding, Slip }
+import ./substitution { Substitution }
+import ./term { Name, Term }
+
+// An answer is right if there are no findings.
+pub fn diagnose(task: Substitution, answer: Term) -> List<Finding> {
+  claim result.is_empty() == are_equivalent(answer, task.result())
+
+  if are_equivalent(answer, task.result()) { return [] }
+  findings = compare_uses(task, answer) else []
+  if findings.is_empty() { [Finding { slip: slip_in_grouping(task, answer) }] } else { findings }
+}
+
+fn slip_in_grouping(task: Substitution, answer: Term) -> Slip {
+  misread = Substitution { ..task, body: with_short_scopes(task.body, task.name) }
+  if are_equivalent(answer, misread.result()) { return :closed_early(task.name) }
+
+  (written, right) = (Line.of(answer), Line.of(task.result()))
+  if outline(written) != outline(right) { return :unrecognized }
+  for index, binder in written.binders {
+    extra = reach(written, binder) - reach(right, right.binders[index])
+    if extra < 0 { return :closed_early(binder.name) }
+    if extra > 0 { return :ran_on(binder.name) }
+  }
+
+  :regrouped
+}
+
+// The term as someone sees it who takes λx. a b to mean (λx. a) b, for the given name.
+fn with_short_scopes(term: Term, name: Name) -> Term {
+  match term {
+    :use(_) => term
+    :lambda(binder, :apply(function, argument)) if binder == name => :apply(
+      with_short_scopes(:lambda(binder, copy function), name),
+      with_short_scopes(argument, name),
+    )
+    :lambda(binder, body) => :lambda(binder, with_short_scopes(body, name))
+    :apply(function, argument) =>
+      :apply(with_short_scopes(function, name), with_short_scopes(argument, name))
+  }
+}
+
+// The order of a line's binders and uses, as the number of uses that come before each binder and
+// before the end. Two lines with the same outline differ only in names and parentheses.
+fn outline(line: Line) -> List<Int> {
+  line.binders.map(binder => Int(line.uses.count(use => use.at < binder.at))) + [line.uses.size]
+}
+
+fn reach(line: Line, binder: Binder) -> Int { line.uses.count(use => binder.covers(use)) }

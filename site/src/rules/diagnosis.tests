@@ -1,0 +1,69 @@
+import ./parse { parse }
+import ./samples { Sample, terms_of_size }
+import ./slip { trap_behind }
+
+// The name that's substituted for is always x.
+fn found(body: Str, replacement: Str, answer: Str) -> List<(Slip, List<Int>)> {
+  task = Substitution { body: parse(body), name: "x", replacement: parse(replacement) }
+  diagnose(task, parse(answer)).map(finding => (finding.slip, finding.uses))
+}
+
+test "any choice of bound names is right" {
+  for answer in ["λy'. y y'", "λq. y q", "λx. y x"] { expect found("λy. x y", "y", answer) == [] }
+  expect found("x (λx. x)", "y", "y (λy. y)") == []
+  expect found("x x", "λz. z", "(λa. a) (λb. b)") == []
+}
+
+test "a capture is found, whatever the binder is then called" {
+  expect found("λy. x y", "y", "λy. y y") == [(:captured("y"), [0])]
+  expect found("λy. x y", "y", "λz. z z") == [(:captured("z"), [0])]
+  expect found("λy. x y x", "f y", "λy. f y y (f y)") == [(:captured("y"), [1, 4])]
+  expect found("λy. x y z", "y", "λz. y z z") == [(:captured_by_new_name("z", "y"), [2])]
+}
+
+test "overlooked shadowing is found" {
+  expect found("x (λx. x x)", "f y", "f y (λx. f y (f y))")
+    == [(:replaced_bound("x"), [2, 3, 4, 5])]
+  expect found("λx. x (λx. x)", "y", "λx. x (λx. y)") == [(:replaced_bound("x"), [1])]
+  expect found("λz. λy. x z y", "y", "λz. λz. y z z") == [(:hidden_by_new_name("z"), [1])]
+}
+
+test "a scope that's ended too soon is found" {
+  expect found("x (λx. x z x)", "y", "y (λx. x z y)") == [(:replaced_late("x"), [3])]
+  expect found("x (λx. x x)", "f y", "f y ((λx. x) (f y))") == [(:closed_early("x"), [])]
+  expect found("λz. z x", "y", "(λz. z) y") == [(:closed_early("z"), [])]
+  expect found("λy. y x y", "y", "λz. z y y") == [(:left_behind("y", "z"), [2])]
+}
+
+test "other mistakes aren't blamed on the three traps" {
+  expect found("x (λx. x) x", "f y", "f y (λx. x) x") == [(:missed("x"), [3])]
+  expect found("λy. x y", "y", "λy. z y") == [(:renamed_free("y", "z"), [0])]
+  expect found("λy. x y", "z", "λy. z w") == [(:wrong_name("y", "w"), [1])]
+  expect found("λy. x y", "z", "λy. y y") == [(:wrong_name("z", "y"), [0])]
+  expect found("f x", "y z", "f y z") == [(:regrouped, [])]
+  expect found("x y", "λz. z", "λz. z y") == [(:ran_on("z"), [])]
+  expect found("λy. x y", "z", "z") == [(:unrecognized, [])]
+}
+
+test "two mistakes in one answer are both found" {
+  expect found("λy. x (λx. x)", "y", "λy. y (λx. y)")
+    == [(:captured("y"), [0]), (:replaced_bound("x"), [1])]
+}
+
+test "a careless answer is blamed on capture and nothing else" (body: Sample, filler: Sample) {
+  task = Substitution { body: body.term(), name: "x", replacement: filler.term() }
+  findings = diagnose(task, task.careless_result())
+  expect findings.is_empty() == not task.risks_capture()
+  expect findings.all(finding => trap_behind(finding.slip) == some(:capture))
+}
+
+test "the walk finds no fault with just those answers that are right" {
+  size = each(1..=4)
+  replacement = parse(each("y", "x", "λy. x"))
+  for body in terms_of_size(size) {
+    task = Substitution { body, name: "x", replacement }
+    for answer in terms_of_size(size) + terms_of_size(size + 1) {
+      expect (compare_uses(task, answer) == some([])) == are_equivalent(answer, task.result())
+    }
+  }
+}

@@ -1,0 +1,28 @@
+// What can be wrong with a typed substitution.
+import ./term { Name }
+import ./trap { Trap }
+
+pub type Slip =
+  | captured(name: Name)
+  | captured_by_new_name(name: Name, old_name: Name)
+  | replaced_bound(name: Name)
+  | hidden_by_new_name(name: Name)
+  | replaced_late(name: Name)  // Its binder's earlier uses were rightly left alone.
+  | left_behind(name: Name, new_name: Name)
+  | closed_early(binder: Name)
+  | ran_on(binder: Name)
+  | missed(name: Name)
+  | renamed_free(name: Name, written: Name)
+  | wrong_name(name: Name, written: Name)
+  | regrouped
+  | unrecognized
+
+// `uses` says where in the answer the slip shows, if it's anywhere in particular.
+pub data Finding { slip: Slip, uses: List<Int> = [] }
+
+pub table trap_behind(slip: Slip) -> Trap? {
+  :captured(_) or :captured_by_new_name(_, _)  => :capture
+  :replaced_bound(_) or :hidden_by_new_name(_) => :shadowing
+  :replaced_late(_) or :left_behind(_, _) or :closed_early(_) => :scope
+  else                                         => none
+}
