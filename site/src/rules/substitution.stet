@@ -1,5 +1,5 @@
 // Substitution, done carelessly and done properly. substitution_laws.stet proves how they relate.
-import ./term { Name, Term }
+import ./term { Name, Term, longest_name }
 
 // This is written body[name := replacement].
 pub data Substitution { body: Term, name: Name, replacement: Term }
@@ -62,8 +62,14 @@ pub fn rename_apart(term: Term, name: Name, replacement: Term) -> Term {
 // Adds primes to a name until neither term mentions it.
 pub fn fresh_name(name: Name, first: Term, second: Term) -> Name {
   claim not first.mentions(result) and not second.mentions(result)
+  claim terminates
 
   var fresh = "{name}′"
-  while first.mentions(fresh) or second.mentions(fresh) { fresh.add("′") }
+  while first.mentions(fresh) or second.mentions(fresh) {
+    decreases max(longest_name(first), longest_name(second)) - fresh.size
+
+    fresh.add("′")
+  }
+
   fresh
 }

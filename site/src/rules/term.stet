@@ -17,10 +17,19 @@ pub fn Term.has_free(self, name: Name) -> Bool {
 // Whether the name is written anywhere in the term, as a use or as a binder.
 pub fn Term.mentions(self, name: Name) -> Bool {
   claim if @has_free(name) { result }
+  claim if result { name.size <= longest_name(self) }
 
   match self {
     :use(used) => used == name
     :lambda(binder, body) => binder == name or body.mentions(name)
     :apply(function, argument) => function.mentions(name) or argument.mentions(name)
+  }
+}
+
+pub spec fn longest_name(term: Term) -> Int {
+  match term {
+    :use(used) => used.size
+    :lambda(binder, body) => max(binder.size, longest_name(body))
+    :apply(function, argument) => max(longest_name(function), longest_name(argument))
   }
 }

@@ -1,0 +1,107 @@
+// Makes up problems. It grows terms at random until one has just the collision that's wanted.
+import random { Rng }
+import ./line { Line }
+import ./owner { owners_in }
+import ./problem { Problem }
+import ./shape { are_equivalent }
+import ./substitution { Substitution }
+import ./term { Name, Term }
+import ./trap { Trap }
+
+pub type Aim = only(Trap) | mixed
+
+pub table Level | fewest_binders: Int | fewest_uses: Int {
+  small         | 1                   | 3
+  medium        | 2                   | 4
+  large         | 3                   | 5
+}
+
+// With only three names to a term, they're bound to collide. The first is the one that's replaced.
+const alphabets: List<List<Name>> = [
+  ["x", "y", "z"],
+  ["x", "y", "f"],
+  ["y", "x", "z"],
+  ["a", "b", "c"],
+  ["f", "g", "x"],
+  ["n", "s", "z"],
+]
+
+pub fn generate(aim: Aim, level: Level, seed: Int) -> Problem {
+  claim if aim is :only(trap) { result.traps == [trap] } else { result.traps.size >= 2 }
+  claim if aim == :only(:capture) {
+    not are_equivalent(result.task.careless_result(), result.answer)
+  }
+
+  claim result.task.body.has_free(result.task.name)
+
+  var rng = random.new(seed)
+  names = alphabets[rng.below(alphabets.size)]
+  loop {
+    task = random_task(edit rng, names, level)
+    if not task.body.has_free(task.name) { continue }
+
+    problem = Problem(task)
+    is_on_target = if aim is :only(trap) {
+      problem.traps == [trap]
+    } else {
+      problem.traps.size >= 2
+    }
+
+    if is_on_target and is_tempting(problem) { return problem }
+  }
+}
+
+// Whether each trap can be fallen into both while linking and while substituting. Every binder has
+// to own something, or the arrows could be drawn without thinking.
+fn is_tempting(problem: Problem) -> Bool {
+  line = Line.of(problem.task.body)
+  owners = owners_in(line)
+  var binds_target = false, has_free_lookalike = false
+  for index, use in line.uses {
+    if owners[index] is :free {
+      if line.binders.any(binder => binder.name == use.name) { has_free_lookalike = true }
+    } else if use.name == problem.task.name {
+      binds_target = true
+    }
+  }
+
+  busy_binders = Set.of(owners.filter(owner => owner is not :free)).size
+  busy_binders == line.binders.size
+    and line.uses.any(use => use.name != problem.task.name)
+    and (binds_target or not problem.traps.has(:shadowing))
+    and (has_free_lookalike or not problem.traps.has(:capture))
+}
+
+fn random_task(edit rng: Rng, names: [Name], level: Level) -> Substitution {
+  binders = level.fewest_binders + rng.below(2)
+  uses = level.fewest_uses + rng.below(2)
+  body = random_term(edit rng, names, [], binders, uses)
+  Substitution { body, name: names[0], replacement: random_replacement(edit rng, names, level) }
+}
+
+fn random_term(edit rng: Rng, names: [Name], scope: [Name], binders: Int, uses: Int) -> Term {
+  if binders > 0 and (uses == 1 or rng.chance(0.5)) {
+    name = pick(edit rng, names)
+    return :lambda(name, random_term(edit rng, names, scope + [name], binders - 1, uses))
+  }
+
+  if uses == 1 {
+    is_bound = not scope.is_empty() and rng.chance(0.5)
+    return :use(if is_bound { pick(edit rng, scope) } else { pick(edit rng, names) })
+  }
+
+  (left_binders, left_uses) = (rng.between(0, binders), rng.between(1, uses - 1))
+  function = random_term(edit rng, names, scope, left_binders, left_uses)
+  :apply(function, random_term(edit rng, names, scope, binders - left_binders, uses - left_uses))
+}
+
+fn random_replacement(edit rng: Rng, names: [Name], level: Level) -> Term {
+  (first, second) = if rng.chance(0.5) { (names[1], names[2]) } else { (names[2], names[1]) }
+  match rng.below(Int(level) + 2) {
+    0 | 1 => :use(first)
+    2 => :apply(:use(first), :use(second))
+    else => :lambda(second, :apply(:use(second), :use(first)))
+  }
+}
+
+fn pick(edit rng: Rng, names: [Name]) -> Name { names[rng.below(names.size)] }

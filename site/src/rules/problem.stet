@@ -1,0 +1,50 @@
+// A substitution to practise on, and the traps that it has in it.
+import ./line { Binder, Line }
+import ./owner { owners_in }
+import ./shape { are_equivalent }
+import ./substitution { Substitution }
+import ./substitution_laws
+import ./term { Term }
+import ./trap { Trap }
+
+pub type Problem {
+  pub readonly task: Substitution,
+  pub readonly answer: Term,
+  pub readonly traps: List<Trap>,
+}
+  claim @answer == @task.result()
+  // A term that's set to test capture always gives a different result under careless substitution.
+  claim @traps.has(:capture) == not are_equivalent(@task.careless_result(), @answer)
+
+pub fn Problem.new(task: Substitution) -> Problem {
+  claim result.task == task
+
+  line = Line.of(task.body)
+  var traps = List<Trap>()
+  if has_hidden_binder(line) { traps.push(:shadowing) }
+  if has_long_scope(line, task.name) { traps.push(:scope) }
+  if task.risks_capture() { traps.push(:capture) }
+
+  proof substitution_laws.carelessness_shows(task)
+  Problem { task, answer: task.result(), traps }
+}
+
+// Whether some use is in the scope of two binders of its name.
+fn has_hidden_binder(line: Line) -> Bool {
+  line.uses.any(use => line.binders.count(binder => binder.could_own(use)) > 1)
+}
+
+// Whether a binder of this name owns the use right after its dot, and another later on. Someone
+// who ends its scope too soon then spares the first and replaces the second, which tells that slip
+// apart from not noticing the binder at all.
+fn has_long_scope(line: Line, name: Str) -> Bool {
+  owners = owners_in(line)
+  for index, binder in line.binders {
+    starts_with_use = line.uses.any(use => use.at == binder.at + 1 and use.name == name)
+    if binder.name == name and starts_with_use and owners.count(it => it == :binder(index)) > 1 {
+      return true
+    }
+  }
+
+  false
+}
