@@ -1,0 +1,79 @@
+// A student's record, and what it says her next term should aim at.
+import json { Json }
+import ./generator { Aim, Level }
+import ./trap { Trap }
+
+// After a slip, it takes this many flawless terms with that trap in them to put it right. It takes
+// as many with each trap before the traps are mixed.
+pub const terms_to_clear = 2
+const marks_kept = 10
+
+pub type Owed = Int where 0 <= it <= terms_to_clear
+pub type Mark = clean | slip
+
+pub data Tally { owed: Owed = 0, clean: Size = 0, recent: List<Mark> = [] }
+
+pub data Progress {
+  shadowing: Tally = Tally {},
+  scope: Tally = Tally {},
+  capture: Tally = Tally {},
+  latest_slip: Trap? = none,
+}
+
+pub Mark is Json
+pub Tally is Json
+pub Progress is Json
+
+pub fn Progress.tally(self, trap: Trap) -> edit Tally {
+  match trap {
+    :shadowing => @shadowing
+    :scope => @scope
+    :capture => @capture
+  }
+}
+
+pub fn Progress.note_slip(edit self, trap: Trap) {
+  claim @next_aim() == :only(trap) and @tally(trap).owed == terms_to_clear
+  claim every other: Trap { other == trap or @tally(other) == (old self).tally(other) }
+
+  @latest_slip = trap
+  @tally(trap).owed = terms_to_clear
+  @tally(trap).add_mark(:slip)
+}
+
+// Notes that a term with this trap in it was finished without any mistake.
+pub fn Progress.note_clean(edit self, trap: Trap) {
+  claim @tally(trap).owed == max(0, (old self).tally(trap).owed - 1)
+  claim every other: Trap { other == trap or @tally(other) == (old self).tally(other) }
+
+  edit tally = @tally(trap)
+  tally.owed = max(0, tally.owed - 1)
+  tally.clean += 1
+  tally.add_mark(:clean)
+}
+
+fn Tally.add_mark(edit self, mark: Mark) {
+  @recent.push(mark)
+  if @recent.size > marks_kept { @recent.remove_range(0, @recent.size - marks_kept) }
+}
+
+// Slips come first, starting with the latest. Then comes the trap that she's had least practice at.
+pub fn Progress.next_aim(self) -> Aim {
+  // The drill never moves on while a slip is still to be put right.
+  claim if any trap: Trap { @tally(trap).owed > 0 } {
+    result is :only(aim) and @tally(aim).owed > 0
+  }
+
+  if @latest_slip is some(trap) and @tally(trap).owed > 0 { return :only(trap) }
+  if Trap.all.first_where(trap => @tally(trap).owed > 0) is some(trap) { return :only(trap) }
+
+  weakest = Trap.all.min_by(trap => @tally(trap).clean) else panic("there are three traps")
+  if @tally(weakest).clean < terms_to_clear { :only(weakest) } else { :mixed }
+}
+
+// A trap is met in a small term at first, and again just after a slip.
+pub fn Progress.level_for(self, aim: Aim) -> Level {
+  :only(trap) = aim else return :large
+  tally = @tally(trap)
+  if tally.clean == 0 or tally.owed == terms_to_clear { :small } else { :medium }
+}
