@@ -44,6 +44,16 @@ pub fn parse(text: Str) -> Term fails Unreadable {
   term else fail Unreadable.blank
 }
 
+// What's wrong with the text, if it isn't a term.
+pub fn fault_in(text: Str) -> Unreadable? {
+  _ = parse(text) catch fault { return fault }
+  none
+}
+
+pub fn try_parse(text: Str) -> Term? {
+  parse(text) catch _ { none }
+}
+
 pub fn parse_name(text: Str) -> Name fails Unreadable {
   term = parse(text) catch _ { fail Unreadable.not_a_name }
   :use(name) = term else fail Unreadable.not_a_name

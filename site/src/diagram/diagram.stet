@@ -1,0 +1,130 @@
+// A term's picture, and the pieces that the drawing board shares with it.
+import ../rules/line { Line, Token, text_of }
+import ../rules/owner { Owner, owners_in }
+import ../rules/term { Term }
+import ../wording/names { describe_links }
+import ./layout { Box, Layout, Point, arc, row_height }
+
+const hue_count = 5
+
+// A term with each use linked to its real owner. `wrong` and `lit` are uses to draw attention to.
+pub view Diagram(term: Term, wrong: [Int] = [], lit: [Int] = []) {
+  live line = Line.of(term)
+  live links: List<Owner?> = owners_in(@line).map(owner => some(owner))
+  live layout = Layout.around(@line, @links)
+
+  <Sheet layout={@layout} role="img" aria-label="{text_of(term)}: {describe_links(@line, @links)}">
+    <Canvas layout={@layout}>
+      <Scopes layout={@layout}/>
+      if @links.any(link => link is some(:free)) {
+        <line class="rail" x1="0.2" x2={@layout.width - 0.2} y1={@layout.rail} y2={@layout.rail}/>
+      }
+      for use, link in @links key use {
+        if link is some(owner) {
+          <Wire layout={@layout} use={use} owner={owner} is_wrong={wrong.has(use)}/>
+        }
+      }
+    </Canvas>
+    <Parentheses layout={@layout}/>
+    for index, binder in @line.binders key index {
+      <Cell box={@layout.binder_box(index)} data-hue={hue_of(some(:binder(index)))}>
+        <BinderText name={binder.name}/>
+      </Cell>
+    }
+    for index, use in @line.uses key index {
+      <Cell
+        box={@layout.use_box(index)}
+        data-hue={hue_of(@links[index])}
+        data-mark={if wrong.has(index) { "wrong" } else if lit.has(index) { "lit" }}
+      >
+        <var>{use.name}</var>
+      </Cell>
+    }
+  </Sheet>
+}
+
+// A binder and all that's linked to it share a color.
+pub fn hue_of(link: Owner?) -> Text {
+  match link {
+    some(:binder(index)) => "{index % hue_count}"
+    some(:free) => "free"
+    none => "plain"
+  }
+}
+
+// The surface that a picture is drawn on. It shrinks its type to fit, and past that it scrolls.
+pub view Sheet(layout: Layout, children: view(), ...div) {
+  <div class="frame">
+    <div
+      class="sheet"
+      style.--ems={layout.width}
+      style.width="{layout.width}em"
+      style.height="{layout.height}em"
+      ...
+    >
+      children()
+    </div>
+  </div>
+}
+
+pub view Canvas(layout: Layout, children: view()) {
+  <svg viewBox="0 0 {layout.width} {layout.height}" aria-hidden="true">children()</svg>
+}
+
+pub view Cell(box: Box, children: view(), ...span) {
+  <span
+    class="cell"
+    style.left="{box.x}em"
+    style.top="{box.y}em"
+    style.width="{box.width}em"
+    style.height="{box.height}em"
+    ...
+  >
+    children()
+  </span>
+}
+
+pub view BinderText(name: Str) {
+  <span>"λ" <var>{name}</var> "."</span>
+}
+
+pub view Parentheses(layout: Layout) {
+  for at, token in layout.line.tokens key at {
+    if token is :open | :close {
+      <Cell box={layout.cells[at]} data-hue="faint" aria-hidden="true">{token.text()}</Cell>
+    }
+  }
+}
+
+pub view Scopes(layout: Layout) {
+  for index, binder in layout.line.binders key index {
+    box = layout.scope_box(binder)
+    <rect
+      class="scope"
+      data-hue={hue_of(some(:binder(index)))}
+      x={box.x}
+      y={box.y}
+      width={box.width}
+      height={box.height}
+      rx="0.2"
+    />
+  }
+}
+
+pub view Wire(layout: Layout, use: Int, owner: Owner, is_wrong: Bool = false) {
+  from = layout.use_top(use)
+
+  <g class="wire" class.wrong={is_wrong} data-hue={hue_of(some(owner))}>
+    match owner {
+      :binder(binder) => {
+        tip = layout.binder_top(binder)
+        <path d={arc(Point { x: from.x, y: from.y + 0.12 }, Point { x: tip.x, y: tip.y - 0.14 })}/>
+        <polygon points="0,0.12 -0.13,-0.18 0.13,-0.18" transform="translate({tip.text()})"/>
+      }
+      :free => {
+        <path d="M {from.x},{from.y + row_height - 0.02} V {layout.rail - 0.1}"/>
+        <circle cx={from.x} cy={layout.rail} r="0.1"/>
+      }
+    }
+  </g>
+}

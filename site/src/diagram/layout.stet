@@ -1,0 +1,107 @@
+// Where everything in a term's picture goes. All lengths are in ems of the term's own type, so the
+// picture can be scaled by its font size, and nothing has to be measured.
+import ../rules/line { Binder, Line, Token }
+import ../rules/owner { Owner }
+
+pub const row_height = 1.3
+const margin = 0.45
+const drop_to_rail = 0.7
+
+// How far a binder's name is from the binder's left edge, because of the λ.
+const lambda_width = 0.5
+
+pub data Point { x: F64, y: F64 }
+pub data Box { x: F64, y: F64, width: F64, height: F64 }
+
+// Arrows arc above the row of tokens, and free uses drop to a rail below it.
+pub data Layout { line: Line, cells: List<Box>, width: F64, row_top: F64, rail: F64, height: F64 }
+
+// A picture that's drawn on needs room for any arrow, and a rail that's deep enough to press.
+pub fn Layout.for_drawing(line: Line) -> Layout {
+  arrange(line, headroom: arc_height(row_width(line)) + 0.35, footroom: drop_to_rail + 1.0)
+}
+
+// This leaves just enough room for the given links, one for each use.
+pub fn Layout.around(line: Line, links: [Owner?]) -> Layout {
+  flat = arrange(line)
+  var tallest = 0.0
+  for use, link in links {
+    if link is some(:binder(binder)) {
+      tallest = max(tallest, arc_height(flat.binder_top(binder).x - flat.use_top(use).x))
+    }
+  }
+
+  has_rail = links.any(link => link is some(:free))
+  arrange(
+    line,
+    headroom: tallest + 0.25,
+    footroom: if has_rail { drop_to_rail + 0.3 } else { 0.25 },
+  )
+}
+
+fn arrange(line: Line, headroom: F64 = 0.0, footroom: F64 = 0.0) -> Layout {
+  var cells = List<Box>(), x = margin
+  for token in line.tokens {
+    cells.push(Box { x, y: headroom, width: width_of(token), height: row_height })
+    x += width_of(token)
+  }
+
+  row_bottom = headroom + row_height
+  Layout {
+    line,
+    cells,
+    width: x + margin,
+    row_top: headroom,
+    rail: row_bottom + drop_to_rail,
+    height: row_bottom + footroom,
+  }
+}
+
+fn row_width(line: Line) -> F64 { line.tokens.sum(token => width_of(token)) }
+
+fn width_of(token: Token) -> F64 {
+  match token {
+    :binder(name) => lambda_width + name_width(name) + 0.1
+    :use(name) => name_width(name)
+    :open | :close => 0.4
+    :gap => 0.1
+  }
+}
+
+fn name_width(name: Str) -> F64 {
+  primes = name.char_count() - name.replace("′", "").char_count()
+  0.8 + 0.22 * F64(primes) + 0.5 * F64(name.char_count() - primes - 1)
+}
+
+pub fn Layout.use_box(self, use: Int) -> Box { @cells[@line.uses[use].at] }
+pub fn Layout.binder_box(self, binder: Int) -> Box { @cells[@line.binders[binder].at] }
+
+pub fn Layout.use_top(self, use: Int) -> Point { Point { x: @use_box(use).center(), y: @row_top } }
+
+pub fn Layout.binder_top(self, binder: Int) -> Point {
+  Point { x: @binder_box(binder).center(), y: @row_top }
+}
+
+// A box round a binder and its scope. Each is drawn a little inside the one that holds it.
+pub fn Layout.scope_box(self, binder: Binder) -> Box {
+  depth = @line.binders.count(outer => outer.at < binder.at < outer.end)
+  sharing_its_end = @line.binders.count(inner => inner.at > binder.at and inner.end == binder.end)
+  inset = 0.08 * F64(min(depth, 4)) - 0.06
+  (first, last) = (@cells[binder.at], @cells[binder.end - 1])
+  right = last.x + last.width + 0.05 * F64(min(sharing_its_end, 4))
+  Box { x: first.x, y: @row_top + inset, width: right - first.x, height: row_height - 2.0 * inset }
+}
+
+pub fn Box.center(self) -> F64 { @x + @width / 2.0 }
+
+// A longer arrow rises higher, so that it clears the ones that it spans.
+fn arc_height(distance: F64) -> F64 { 0.2 + 0.42 * min(distance.abs(), 16.0).sqrt() }
+
+// An SVG path that leaves one point upward and comes down on the other.
+pub fn arc(from: Point, to: Point) -> Text {
+  handle_y = min(from.y, to.y) - arc_height(to.x - from.x) * 4.0 / 3.0
+  (first, second) = (Point { x: from.x, y: handle_y }, Point { x: to.x, y: handle_y })
+  "M {from.text()} C {first.text()} {second.text()} {to.text()}"
+}
+
+pub fn Point.text(self) -> Text { "{@x.to_fixed(2)},{@y.to_fixed(2)}" }

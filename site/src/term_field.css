@@ -1,0 +1,21 @@
+.term-field {
+  width: 100%;
+  height: auto;
+  padding: 0.45rem 0.8rem;
+  font-family: var(--font-math);
+  font-size: 1.5rem;
+  font-style: italic;
+  word-spacing: 0.1em;
+}
+
+.keypad {
+  display: flex;
+  gap: 0.35rem;
+}
+
+.keypad button {
+  min-width: 2.4rem;
+  padding: 0;
+  font-family: var(--font-math);
+  font-size: 1.2rem;
+}

@@ -1,0 +1,49 @@
+// How sentences refer to the parts of a term. What's between dollar signs is set as mathematics.
+import ../rules/line { Line }
+import ../rules/owner { Owner }
+
+// As in "the second $x$", or "the $x$" if there's only one.
+pub fn use_phrase(line: Line, index: Int) -> Text {
+  names = line.uses.map(use => use.name)
+  "the {position(names, index)}${names[index]}$"
+}
+
+pub fn binder_phrase(line: Line, index: Int) -> Text {
+  names = line.binders.map(binder => binder.name)
+  "the {position(names, index)}$λ{names[index]}$"
+}
+
+fn position(names: [Text], index: Int) -> Text {
+  if names.count(name => name == names[index]) == 1 { return "" }
+  "{ordinal(names[..=index].count(name => name == names[index]))} "
+}
+
+table ordinal(number: Int) -> Text {
+  1    => "first"
+  2    => "second"
+  3    => "third"
+  4    => "fourth"
+  5    => "fifth"
+  6    => "sixth"
+  else => "no. {number}"
+}
+
+pub fn link_phrase(line: Line, link: Owner?) -> Text {
+  match link {
+    some(:binder(index)) => "linked to {binder_phrase(line, index)}"
+    some(:free) => "free"
+    none => "not linked yet"
+  }
+}
+
+// What a screen reader is given in place of the arrows.
+pub fn describe_links(line: Line, links: [Owner?]) -> Text {
+  var parts = List<Text>()
+  for index, link in links {
+    parts.push("{use_phrase(line, index)} is {link_phrase(line, link)}")
+  }
+
+  plain(parts.join(", "))
+}
+
+pub fn plain(sentence: Str) -> Text { sentence.replace("$", "") }
