@@ -58,3 +58,58 @@ main {
   border-radius: 14px;
   background: var(--card);
 }
+
+.screen {
+  display: grid;
+  grid-template-columns: minmax(0, 1fr);
+  gap: 1.5rem;
+  padding: 0;
+}
+
+.math {
+  font-family: var(--font-math);
+  font-size: 1.18em;
+  line-height: 1;
+  white-space: nowrap;
+}
+
+/* What both steps of a round are made of. */
+
+.prompt { text-align: center; }
+
+.prompt h2 {
+  font-size: clamp(1.3rem, 4vw, 1.65rem);
+  font-weight: 500;
+}
+
+.prompt h2 .math { font-size: 1em; }
+.prompt .all-right { color: var(--right); }
+
+.stage { --term-size: 3.4rem; }
+
+.actions {
+  display: flex;
+  flex-wrap: wrap;
+  gap: 0.6rem;
+  align-items: center;
+  justify-content: end;
+}
+
+.key-hints {
+  display: flex;
+  gap: 1.1rem;
+  margin-inline-end: auto;
+  color: var(--muted-foreground);
+  font-size: 0.85rem;
+}
+
+.key-hints > span {
+  display: flex;
+  gap: 0.3rem;
+  align-items: center;
+}
+
+@media (hover: none), (max-width: 40rem) {
+  .key-hints { display: none; }
+  .actions .count { margin-inline-end: auto; }
+}

@@ -1,40 +1,48 @@
 // A term's picture, and the pieces that the drawing board shares with it.
-import ../rules/line { Line, Token, text_of }
+import ../rules/line { Line }
 import ../rules/owner { Owner, owners_in }
 import ../rules/term { Term }
-import ../wording/names { describe_links }
+import ../wording/names { describe_owners }
 import ./layout { Box, Layout, Point, arc, row_height }
 
 const hue_count = 5
 
 // A term with each use linked to its real owner. `wrong` and `lit` are uses to draw attention to.
 pub view Diagram(term: Term, wrong: [Int] = [], lit: [Int] = []) {
-  live line = Line.of(term)
-  live links: List<Owner?> = owners_in(@line).map(owner => some(owner))
-  live layout = Layout.around(@line, @links)
+  <Picture layout={Layout.snug(Line.of(term))} wrong={wrong} lit={lit}/>
+}
 
-  <Sheet layout={@layout} role="img" aria-label="{text_of(term)}: {describe_links(@line, @links)}">
-    <Canvas layout={@layout}>
-      <Scopes layout={@layout}/>
-      if @links.any(link => link is some(:free)) {
-        <line class="rail" x1="0.2" x2={@layout.width - 0.2} y1={@layout.rail} y2={@layout.rail}/>
+// `stray_links` are a student's wrong arrows, which are drawn beside the right ones.
+pub view Picture(
+  layout: Layout,
+  wrong: [Int] = [],
+  lit: [Int] = [],
+  stray_links: [(Int, Owner)] = [],
+) {
+  line = layout.line
+  owners = owners_in(line)
+
+  <Sheet layout={layout} role="img" aria-label="{line.text()}: {describe_owners(line)}">
+    <Canvas layout={layout}>
+      <Scopes layout={layout}/>
+      if owners.has(:free) or stray_links.any(stray => stray.1 is :free) {
+        <line class="rail" x1="0.2" x2={layout.width - 0.2} y1={layout.rail} y2={layout.rail}/>
       }
-      for use, link in @links key use {
-        if link is some(owner) {
-          <Wire layout={@layout} use={use} owner={owner} is_wrong={wrong.has(use)}/>
-        }
+      for stray in stray_links key stray.0 {
+        <Wire layout={layout} use={stray.0} owner={stray.1} is_wrong={true}/>
       }
+      for use, owner in owners key use { <Wire layout={layout} use={use} owner={owner}/> }
     </Canvas>
-    <Parentheses layout={@layout}/>
-    for index, binder in @line.binders key index {
-      <Cell box={@layout.binder_box(index)} data-hue={hue_of(some(:binder(index)))}>
+    <Parentheses layout={layout}/>
+    for index, binder in line.binders key index {
+      <Cell box={layout.binder_box(index)} data-hue={hue_of(some(:binder(index)))}>
         <BinderText name={binder.name}/>
       </Cell>
     }
-    for index, use in @line.uses key index {
+    for index, use in line.uses key index {
       <Cell
-        box={@layout.use_box(index)}
-        data-hue={hue_of(@links[index])}
+        box={layout.use_box(index)}
+        data-hue={hue_of(some(owners[index]))}
         data-mark={if wrong.has(index) { "wrong" } else if lit.has(index) { "lit" }}
       >
         <var>{use.name}</var>

@@ -1,7 +1,7 @@
 // Where everything in a term's picture goes. All lengths are in ems of the term's own type, so the
 // picture can be scaled by its font size, and nothing has to be measured.
 import ../rules/line { Binder, Line, Token }
-import ../rules/owner { Owner }
+import ../rules/owner { Owner, owners_in }
 
 pub const row_height = 1.3
 const margin = 0.45
@@ -21,22 +21,19 @@ pub fn Layout.for_drawing(line: Line) -> Layout {
   arrange(line, headroom: arc_height(row_width(line)) + 0.35, footroom: drop_to_rail + 1.0)
 }
 
-// This leaves just enough room for the given links, one for each use.
-pub fn Layout.around(line: Line, links: [Owner?]) -> Layout {
+// This leaves just enough room for the term's own arrows.
+pub fn Layout.snug(line: Line) -> Layout {
   flat = arrange(line)
+  owners = owners_in(line)
   var tallest = 0.0
-  for use, link in links {
-    if link is some(:binder(binder)) {
+  for use, owner in owners {
+    if owner is :binder(binder) {
       tallest = max(tallest, arc_height(flat.binder_top(binder).x - flat.use_top(use).x))
     }
   }
 
-  has_rail = links.any(link => link is some(:free))
-  arrange(
-    line,
-    headroom: tallest + 0.25,
-    footroom: if has_rail { drop_to_rail + 0.3 } else { 0.25 },
-  )
+  footroom = if owners.has(:free) { drop_to_rail + 0.3 } else { 0.25 }
+  arrange(line, headroom: tallest + 0.25, footroom: footroom)
 }
 
 fn arrange(line: Line, headroom: F64 = 0.0, footroom: F64 = 0.0) -> Layout {
@@ -105,3 +102,19 @@ pub fn arc(from: Point, to: Point) -> Text {
 }
 
 pub fn Point.text(self) -> Text { "{@x.to_fixed(2)},{@y.to_fixed(2)}" }
+
+// What an arrow that's let go at this point is linked to. Both kinds of target reach a little
+// beyond what's drawn, since fingers miss.
+pub fn Layout.target_at(self, point: Point) -> Owner? {
+  row_bottom = @row_top + row_height
+  if point.x < 0.0 or point.x > @width or point.y > @height + 0.5 { return none }
+  if point.y > row_bottom + 0.2 { return Owner.free }
+  if point.y < @row_top - 0.7 { return none }
+
+  index = try @line.binders.find_where(binder => @cells[binder.at].spans(point.x))
+  Owner.binder(index)
+}
+
+fn Box.spans(self, x: F64) -> Bool { @x <= x <= @x + @width }
+
+pub fn Layout.rail_box(self) -> Box { Box { x: 0.15, y: @rail, width: @width - 0.3, height: 0.85 } }

@@ -17,7 +17,9 @@ pub fn Line.of(term: Term) -> Line {
   line
 }
 
-pub fn text_of(term: Term) -> Text { Line.of(term).tokens.map(token => token.text()).join("") }
+pub fn text_of(term: Term) -> Text { Line.of(term).text() }
+
+pub fn Line.text(self) -> Text { @tokens.map(token => token.text()).join("") }
 
 pub fn Token.text(self) -> Text {
   match self {

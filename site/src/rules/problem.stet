@@ -1,6 +1,7 @@
 // A substitution to practise on, and the traps that it has in it.
-import ./line { Binder, Line }
+import ./line { Line, text_of }
 import ./owner { owners_in }
+import ./parse { max_length, parse_name, try_parse }
 import ./shape { are_equivalent }
 import ./substitution { Substitution }
 import ./substitution_laws
@@ -47,4 +48,20 @@ fn has_long_scope(line: Line, name: Str) -> Bool {
   }
 
   false
+}
+
+// Each binder has a digit for its key.
+const most_binders = 9
+
+// A problem of someone's own. It's none if the texts can't be read, or are too much to drill on.
+pub fn Problem.read(body: Str, name: Str, replacement: Str) -> Problem? {
+  task = Substitution {
+    body: try try_parse(body),
+    name: parse_name(name) catch _ { return none },
+    replacement: try try_parse(replacement),
+  }
+
+  if Line.of(task.body).binders.size > most_binders { return none }
+  if text_of(task.result()).char_count() > max_length { return none }
+  Problem(task)
 }

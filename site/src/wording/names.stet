@@ -1,6 +1,6 @@
 // How sentences refer to the parts of a term. What's between dollar signs is set as mathematics.
 import ../rules/line { Line }
-import ../rules/owner { Owner }
+import ../rules/owner { Owner, owners_in }
 
 // As in "the second $x$", or "the $x$" if there's only one.
 pub fn use_phrase(line: Line, index: Int) -> Text {
@@ -37,10 +37,10 @@ pub fn link_phrase(line: Line, link: Owner?) -> Text {
 }
 
 // What a screen reader is given in place of the arrows.
-pub fn describe_links(line: Line, links: [Owner?]) -> Text {
+pub fn describe_owners(line: Line) -> Text {
   var parts = List<Text>()
-  for index, link in links {
-    parts.push("{use_phrase(line, index)} is {link_phrase(line, link)}")
+  for index, owner in owners_in(line) {
+    parts.push("{use_phrase(line, index)} is {link_phrase(line, owner)}")
   }
 
   plain(parts.join(", "))

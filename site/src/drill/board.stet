@@ -1,0 +1,114 @@
+// The term that arrows are drawn on, by dragging or by pressing a use and then its owner.
+import ../diagram/diagram { BinderText, Canvas, Cell, Parentheses, Sheet, Wire, hue_of }
+import ../diagram/layout { Layout, Point, arc }
+import ../rules/owner { Owner }
+import ../wording/names { binder_phrase, link_phrase, plain, use_phrase }
+import ./session
+
+// `tip` is none until the pointer has moved.
+data Drag { pointer: Int, use: Int, tip: Point? = none }
+
+pub view Board(layout: Layout, links: [Owner?]) {
+  var drag: Drag? = none
+  live target = target_of(layout, @drag)
+
+  fn pick_up(use: Int, event: PointerEvent) {
+    if event.button != 0 { return }
+    session.select(use)
+    @drag = Drag { pointer: event.id, use }
+  }
+
+  fn follow(event: PointerEvent) {
+    if edit @drag is some(held) and held.pointer == event.id {
+      scale = layout.width / event.width
+      held.tip = Point { x: event.x * scale, y: event.y * scale }
+    }
+  }
+
+  fn let_go(event: PointerEvent) {
+    held = @drag else return
+    if held.pointer != event.id { return }
+    if @target is some(owner) {
+      session.select(held.use)
+      session.link_selected(owner)
+    }
+
+    @drag = none
+  }
+
+  <Sheet
+    layout={layout}
+    role="group"
+    aria-label="The term"
+    on.pointermove={follow(event)}
+    on.pointerup={let_go(event)}
+    on.pointercancel={@drag = none}
+  >
+    <Cell box={layout.rail_box()}>
+      <button
+        class="plain rail"
+        class.aimed-at={@target is some(:free)}
+        aria-label="Free"
+        on.click={session.link_selected(:free)}
+      >
+        <span>"free"</span>
+      </button>
+    </Cell>
+    <Parentheses layout={layout}/>
+    for index, binder in layout.line.binders key index {
+      <Cell box={layout.binder_box(index)} data-hue={hue_of(some(:binder(index)))}>
+        <button
+          class="plain binder"
+          class.aimed-at={@target == some(:binder(index))}
+          aria-label={plain(binder_phrase(layout.line, index))}
+          on.click={session.link_selected(:binder(index))}
+        >
+          <BinderText name={binder.name}/>
+          <span class="key">{index + 1}</span>
+        </button>
+      </Cell>
+    }
+    for index, use in layout.line.uses key index {
+      // A pointer selects a use on the way down, so only a key's click is wanted here.
+      <Cell box={layout.use_box(index)} data-hue={hue_of(links[index])}>
+        <button
+          class="plain use"
+          aria-label={plain(use_phrase(layout.line, index))}
+          aria-description={plain(link_phrase(layout.line, links[index]))}
+          aria-pressed={session.selected == some(index)}
+          on.pointerdown={pick_up(index, event)}
+          on.pointermove={}
+          on.click={if event.click_count == 0 { session.select(index) }}
+        >
+          <var>{use.name}</var>
+        </button>
+      </Cell>
+    }
+    <Canvas layout={layout}>
+      for use, link in links key use {
+        if link is some(owner) { <Wire layout={layout} use={use} owner={owner}/> }
+      }
+      if @drag is some(held) and held.tip is some(tip) {
+        <LooseWire layout={layout} use={held.use} tip={tip}/>
+      }
+    </Canvas>
+  </Sheet>
+}
+
+fn target_of(layout: Layout, drag: Drag?) -> Owner? { layout.target_at(try (try drag).tip) }
+
+// The arrow that's being dragged. It drops straight down once the pointer is below the term.
+view LooseWire(layout: Layout, use: Int, tip: Point) {
+  box = layout.use_box(use)
+  bottom = Point { x: box.center(), y: box.y + box.height }
+  path = if tip.y > bottom.y {
+    "M {bottom.text()} L {tip.text()}"
+  } else {
+    arc(layout.use_top(use), tip)
+  }
+
+  <g class="loose">
+    <path d={path}/>
+    <circle cx={tip.x} cy={tip.y} r="0.09"/>
+  </g>
+}

@@ -1,0 +1,19 @@
+import test_tabs { BrowserTab, css, open_tab }
+
+pub fn address_of(term: Str, replacement: Str) -> Text {
+  "/?term={term}&name=x&with={replacement}".replace(" ", "%20").replace("λ", "%CE%BB")
+}
+
+// Opens the drill on term[x := replacement].
+pub fn open_on(term: Str, replacement: Str) -> BrowserTab {
+  open_tab(address_of(term, replacement))
+}
+
+// Each character is a key: a binder's digit, or f for free.
+pub fn link_by_keys(tab: BrowserTab, keys: Str) {
+  for key in keys.chars { tab.press("{key}") }
+}
+
+pub fn heading(tab: BrowserTab) -> Text { tab.texts(css(".prompt h2")).join("") }
+
+pub fn note_titles(tab: BrowserTab) -> List<Text> { tab.texts(css(".note h3")) }

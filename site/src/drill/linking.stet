@@ -1,0 +1,79 @@
+// The first step of a round, in which each use is linked to its binder or marked free.
+import widgets/shortcuts { KeyCaps }
+import ../diagram/diagram { Picture }
+import ../diagram/layout { Layout }
+import ../prose { Prose }
+import ../rules/round { Round }
+import ../wording/links as wording
+import ../wording/names { use_phrase }
+import ./board { Board }
+import ./notes { Note }
+import ./session
+
+pub view Linking(round: Round) {
+  live layout = Layout.for_drawing(round.line)
+  live linked = round.links.count(link => link is not none)
+
+  <hgroup class="prompt">
+    <h2 aria-live="polite">
+      if session.selected is some(use) {
+        <Prose text="Which binder owns {use_phrase(round.line, use)}?"/>
+      } else {
+        "Happy with your arrows?"
+      }
+    </h2>
+    <p>
+      if session.selected is none {
+        "Check them, or press any use to link it again."
+      } else {
+        "Drag it to its λ, or just press the λ. If nothing owns it, it’s free."
+      }
+    </p>
+  </hgroup>
+  <div class="stage"><Board layout={@layout} links={round.links}/></div>
+  <footer class="actions">
+    <p class="key-hints">
+      <span><KeyCaps keys="1"/> <KeyCaps keys="2"/> "binder"</span>
+      <span><KeyCaps keys="f"/> "free"</span>
+      <span><KeyCaps keys="left"/> <KeyCaps keys="right"/> "move"</span>
+    </p>
+    <span class="count muted">"{@linked} of {round.links.size} linked"</span>
+    <button class="ghost" disabled={@linked == 0} on.click={session.clear_links()}>"Clear"</button>
+    <button
+      class="primary"
+      disabled={not round.is_fully_linked()}
+      autofocus={session.selected is none}
+      on.click={session.check_links()}
+    >
+      "Check arrows"
+    </button>
+  </footer>
+}
+
+pub view CheckedLinks(round: Round) {
+  live right = round.links.size - round.wrong_links.size
+  live mistakes = round.wrong_links.map(wrong => (wrong.use, round.links[wrong.use] else :free))
+
+  <hgroup class="prompt" role="status">
+    if round.wrong_links.is_empty() {
+      <h2 class="all-right">"Every arrow is right"</h2>
+      <p>"Each shaded box is one binder’s scope."</p>
+    } else {
+      <h2>"{@right} of {round.links.size} right"</h2>
+      <p>"Your wrong arrows are dashed in red. Each shaded box is one binder’s scope."</p>
+    }
+  </hgroup>
+  <div class="stage">
+    <Picture
+      layout={Layout.for_drawing(round.line)}
+      wrong={round.wrong_links.map(wrong => wrong.use)}
+      stray_links={@mistakes}
+    />
+  </div>
+  for wrong in round.wrong_links {
+    <Note title={wording.title(wrong.slip)} text={wording.explain(round.line, wrong)}/>
+  }
+  <footer class="actions">
+    <button class="primary" autofocus on.click={session.start_next()}>"Next term"</button>
+  </footer>
+}

@@ -1,0 +1,90 @@
+import test_tabs { BrowserTab, css, open_blank_tab }
+import ./helpers { address_of, heading, link_by_keys, note_titles, open_on }
+
+with test_tabs
+
+const term = "x (λx. x (λx. x) x)"
+
+fn link_of(tab: BrowserTab, use: Str) -> Text { tab.attribute(use, "aria-description") else "" }
+
+test "pressing binders links each use in turn" {
+  tab = open_on(term, "y")
+  expect heading(tab) == "Which binder owns the first x?"
+  for target in ["Free", "the first λx", "the second λx"] { tab.click(target) }
+  expect heading(tab) == "Which binder owns the fourth x?"
+  expect tab.is_visible("3 of 4 linked") and tab.is_disabled("Check arrows")
+  expect link_of(tab, "the first x") == "free"
+  expect link_of(tab, "the third x") == "linked to the second λx"
+  tab.click("the first λx")
+  tab.click("Check arrows")
+  expect heading(tab) == "Every arrow is right" and note_titles(tab) == []
+}
+
+test "each wrong arrow is drawn and explained" {
+  tab = open_on(term, "y")
+  link_by_keys(tab, "111f")
+  tab.press("enter")
+  expect heading(tab) == "1 of 4 right"
+  expect note_titles(tab) == ["Free name captured", "Shadowing overlooked", "Scope ended too soon"]
+  expect tab.texts(css(".note p")) == [
+    "You linked the first x to the first λx, but it’s outside that binder’s scope. No λx encloses it, so it’s free.",
+    "You linked the third x to the first λx, but the second λx is nearer and hides it. The innermost binder of a name wins.",
+    "You marked the fourth x free, but the first λx still owns it. That binder’s scope runs on until the parentheses around it close.",
+  ]
+  expect tab.count(css(".round .wire.wrong")) == 3 and tab.count(css(".round .wire")) == 7
+}
+
+test "a second arrow from a use replaces the first, and Clear removes them all" {
+  tab = open_on(term, "y")
+  link_by_keys(tab, "f12f")
+  tab.click("the fourth x")
+  tab.click("the first λx")
+  expect link_of(tab, "the fourth x") == "linked to the first λx"
+  tab.click("the second λx")
+  expect link_of(tab, "the fourth x") == "linked to the first λx"
+  expect tab.count(css(".round .wire")) == 4
+  tab.click("Clear")
+  expect tab.count(css(".round .wire")) == 0 and heading(tab) == "Which binder owns the first x?"
+}
+
+test "the arrow keys go round the uses, and a digit with no binder does nothing" {
+  tab = open_on(term, "y")
+  tab.press("left")
+  expect heading(tab) == "Which binder owns the fourth x?"
+  link_by_keys(tab, "32")
+  expect link_of(tab, "the fourth x") == "linked to the second λx"
+  tab.press("right")
+  expect heading(tab) == "Which binder owns the second x?"
+}
+
+test "a use can be dragged to a binder or to the rail" {
+  tab = open_on(term, "y")
+  tab.drag("the third x", "the second λx")
+  expect link_of(tab, "the third x") == "linked to the second λx"
+  expect heading(tab) == "Which binder owns the fourth x?"
+  tab.drag("the first x", "Free")
+  expect link_of(tab, "the first x") == "free"
+  tab.drag("the second x", "the fourth x")
+  expect tab.is_visible("2 of 4 linked") and tab.count(css(".loose")) == 0
+}
+
+test "a drag that's interrupted draws nothing" {
+  tab = open_blank_tab()
+  tab.add_touch_screen()
+  tab.visit(address_of(term, "y"))
+  tab.finger_down("the second x", 10.0, 10.0)
+  tab.finger_move("the first λx", 20.0, 20.0)
+  expect tab.count(css(".loose")) == 1 and tab.count(css(".aimed-at")) == 1
+  tab.cancel_touch()
+  expect tab.count(css(".loose")) == 0 and tab.is_visible("0 of 4 linked")
+  tab.tap("the first λx")
+  expect link_of(tab, "the second x") == "linked to the first λx"
+}
+
+test "keys that are typed on the other screen draw no arrows" {
+  tab = open_on(term, "y")
+  tab.click("Your own term")
+  link_by_keys(tab, "f1")
+  tab.click("Drill")
+  expect tab.is_visible("0 of 4 linked")
+}

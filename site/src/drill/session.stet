@@ -1,0 +1,67 @@
+// The drill's state: the round that's being played, and the student's saved record.
+import router
+import storage
+import ../rules/generator { generate }
+import ../rules/owner { Owner }
+import ../rules/problem { Problem }
+import ../rules/progress { Progress }
+import ../rules/round { Entry, Round }
+
+live saved = storage.slot("progress", Progress {})
+
+pub var round = Round(problem_in_address() else next_problem())
+
+// The use that the next arrow will start from.
+pub var selected: Int? = 0
+
+// This tells the views when to start afresh.
+pub var round_number = 1
+
+fn problem_in_address() -> Problem? {
+  Problem.read(try router.query("term"), try router.query("name"), try router.query("with"))
+}
+
+fn next_problem() -> Problem {
+  aim = @saved.value.next_aim()
+  generate(aim, @saved.value.level_for(aim), Random.below(1_000_000_000))
+}
+
+pub fn start_next() {
+  @round = Round(next_problem())
+  @selected = 0
+  @round_number += 1
+  router.replace("?")
+}
+
+pub fn select(use: Int) { @selected = use }
+
+pub fn move_selection(step: Int) {
+  from = @selected else if step > 0 { -1 } else { 0 }
+  @selected = (from + step).floor_mod(@round.links.size)
+}
+
+// Draws an arrow from the selected use, and moves on to the next that needs one.
+pub fn link_selected(owner: Owner) {
+  use = @selected else return
+  @round.link(use, owner)
+  @selected = @round.next_unlinked(use)
+}
+
+pub fn clear_links() {
+  for use in 0..@round.links.size { @round.link(use, none) }
+  @selected = 0
+}
+
+pub fn check_links() { record(@round.check_links()) }
+
+fn record(entries: [Entry]) {
+  if entries.is_empty() { return }
+  @saved.change(progress => {
+    for entry in entries {
+      match entry.mark {
+        :slip => progress.note_slip(entry.trap)
+        :clean => progress.note_clean(entry.trap)
+      }
+    }
+  })
+}

@@ -1,0 +1,38 @@
+// What the page says about a wrong arrow.
+import ../rules/line { Line }
+import ../rules/links { LinkSlip, WrongLink, trap_behind }
+import ./names { binder_phrase, use_phrase }
+
+pub fn title(slip: LinkSlip) -> Text {
+  if trap_behind(slip) is some(trap) { return trap.title }
+  if slip is :other_name(_) { "A different name" } else { "Out of scope" }
+}
+
+pub fn explain(line: Line, wrong: WrongLink) -> Text {
+  use = use_phrase(line, wrong.use)
+  name = line.uses[wrong.use].name
+  match wrong.slip {
+    :shadowed(chosen, owner) =>
+      "You linked {use} to {binder_phrase(line, chosen)}, but {binder_phrase(line, owner)} is "
+        + "nearer and hides it. The innermost binder of a name wins."
+    :cut_short(owner) =>
+      "You marked {use} free, but {binder_phrase(line, owner)} still owns it. That binder’s "
+        + "scope runs on {scope_end(line, owner)}."
+    :captured(chosen) =>
+      "You linked {use} to {binder_phrase(line, chosen)}, but it’s outside that binder’s scope. "
+        + "No $λ{name}$ encloses it, so it’s free."
+    :out_of_scope(chosen, owner) =>
+      "You linked {use} to {binder_phrase(line, chosen)}, but it’s outside that binder’s scope. "
+        + "It belongs to {binder_phrase(line, owner)}."
+    :other_name(chosen) =>
+      "You linked {use} to {binder_phrase(line, chosen)}, but only a $λ{name}$ can own it."
+  }
+}
+
+fn scope_end(line: Line, binder: Int) -> Text {
+  if line.binders[binder].end == line.tokens.size {
+    "to the end of the term"
+  } else {
+    "until the parentheses around it close"
+  }
+}
