@@ -113,3 +113,35 @@ main {
   .key-hints { display: none; }
   .actions .count { margin-inline-end: auto; }
 }
+
+.fault { color: var(--wrong); }
+
+/* Pictures of terms, side by side where there's room. */
+
+.figures {
+  display: grid;
+  grid-template-columns: repeat(auto-fit, minmax(min(100%, 24rem), 1fr));
+  gap: 0.8rem;
+  --term-size: 2rem;
+}
+
+.figures figure {
+  display: grid;
+  grid-template-columns: minmax(0, 1fr);
+  gap: 0.5rem;
+  align-content: space-between;
+  margin: 0;
+  padding: 0.8rem 0.9rem;
+  border: 1px solid var(--border);
+  border-radius: 10px;
+}
+
+.figures h3 {
+  color: var(--foreground);
+  font: 600 0.95rem/1.5 var(--font-sans);
+}
+
+.figures figcaption p {
+  color: var(--muted-foreground);
+  font-size: 0.92rem;
+}

@@ -4,9 +4,9 @@ import browser
 const keys: List<Text> = ["λ", ".", "(", ")", "′"]
 
 // A backslash turns into λ as it's typed.
-pub view TermField(id: HtmlName, edit text: Text, ...input) {
+pub view TermField(id: HtmlName, text: Str, on.edit: Text, ...input) {
   fn take_input(typed: Str, selection: (Int, Int)?) {
-    @text = typed.replace("\\", "λ")
+    on.edit(typed.replace("\\", "λ"))
     if typed.has('\\') and selection is some((caret, _)) {
       Window.place_caret(id, typed.first_bytes(caret).replace("\\", "λ"))
     }
@@ -19,19 +19,19 @@ pub view TermField(id: HtmlName, edit text: Text, ...input) {
     autocapitalize="off"
     autocorrect="off"
     spellcheck="false"
-    value={@text}
+    value={text}
     on.input={take_input(value, event.selection)}
     ...
   />
 }
 
 // Buttons that type into the field with this id, at its caret.
-pub view Keypad(field: HtmlName, edit text: Text) {
+pub view Keypad(field: HtmlName, text: Str, on.edit: Text) {
   fn insert(symbol: Str) {
     input = document.get_element_by_id(field)?.as<HTMLInputElement>() else return
-    size = @text.utf16_size()
-    before = String.slice(@text, 0, input.selection_start else size) + symbol
-    @text = before + String.slice(@text, input.selection_end else size, size)
+    size = text.utf16_size()
+    before = String.slice(text, 0, input.selection_start else size) + symbol
+    on.edit(before + String.slice(text, input.selection_end else size, size))
     Window.focus(field)
     Window.place_caret(field, before)
   }

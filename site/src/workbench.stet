@@ -7,8 +7,8 @@ var body_text = "λy. x (λx. x y) z"
 
 pub view Workbench() {
   <section class="panel">
-    <label>"Term" <TermField id="body" text={edit @body_text}/></label>
-    <Keypad field="body" text={edit @body_text}/>
+    <label>"Term" <TermField id="body" text={@body_text} on.edit={@body_text = value}/></label>
+    <Keypad field="body" text={@body_text} on.edit={@body_text = value}/>
     if try_parse(@body_text) is some(term) { <Diagram term={term}/> }
     if fault_in(@body_text) is some(fault) { <p role="status">{fault.message()}</p> }
   </section>

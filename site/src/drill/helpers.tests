@@ -17,3 +17,15 @@ pub fn link_by_keys(tab: BrowserTab, keys: Str) {
 pub fn heading(tab: BrowserTab) -> Text { tab.texts(css(".prompt h2")).join("") }
 
 pub fn note_titles(tab: BrowserTab) -> List<Text> { tab.texts(css(".note h3")) }
+
+// Draws the arrows, has them checked and goes on to the substitution.
+pub fn pass_links(tab: BrowserTab, keys: Str) {
+  link_by_keys(tab, keys)
+  tab.click("Check arrows")
+  tab.click("Now substitute")
+}
+
+pub fn answer(tab: BrowserTab, text: Str) {
+  tab.type("Your answer", text)
+  tab.press("enter")
+}

@@ -74,6 +74,8 @@ pub view CheckedLinks(round: Round) {
     <Note title={wording.title(wrong.slip)} text={wording.explain(round.line, wrong)}/>
   }
   <footer class="actions">
-    <button class="primary" autofocus on.click={session.start_next()}>"Next term"</button>
+    <button class="primary" autofocus on.click={session.start_substituting()}>
+      "Now substitute"
+    </button>
   </footer>
 }

@@ -3,6 +3,7 @@ import router
 import storage
 import ../rules/generator { generate }
 import ../rules/owner { Owner }
+import ../rules/parse { Unreadable, parse }
 import ../rules/problem { Problem }
 import ../rules/progress { Progress }
 import ../rules/round { Entry, Round }
@@ -13,6 +14,10 @@ pub var round = Round(problem_in_address() else next_problem())
 
 // The use that the next arrow will start from.
 pub var selected: Int? = 0
+
+// The answer as it's being typed, and why it couldn't be read when it was last sent.
+pub var draft = ""
+pub var draft_fault: Unreadable? = none
 
 // This tells the views when to start afresh.
 pub var round_number = 1
@@ -29,6 +34,7 @@ fn next_problem() -> Problem {
 pub fn start_next() {
   @round = Round(next_problem())
   @selected = 0
+  set_draft("")
   @round_number += 1
   router.replace("?")
 }
@@ -53,6 +59,25 @@ pub fn clear_links() {
 }
 
 pub fn check_links() { record(@round.check_links()) }
+
+pub fn start_substituting() { @round.start_substituting() }
+
+pub fn set_draft(text: Str) {
+  @draft = text
+  @draft_fault = none
+}
+
+// A typing mistake isn't an attempt, so it isn't held against her.
+pub fn check_draft() {
+  answer = parse(@draft) catch fault {
+    @draft_fault = fault
+    return
+  }
+
+  record(@round.check_answer(answer))
+}
+
+pub fn give_up() { @round.give_up() }
 
 fn record(entries: [Entry]) {
   if entries.is_empty() { return }

@@ -1,0 +1,67 @@
+import test_tabs { BrowserTab, css, role }
+import ./helpers { answer, heading, note_titles, open_on, pass_links }
+
+with test_tabs
+
+fn open_question() -> BrowserTab {
+  tab = open_on("λy. x y (λx. x x)", "f y")
+  pass_links(tab, "f122")
+  tab
+}
+
+test "an answer with bound names of her own is right" {
+  tab = open_question()
+  expect tab.texts(css(".question")) == ["(λy. x y (λx. x x))[x := f y]"]
+  expect tab.is_focused("Your answer")
+  answer(tab, `\a. f y a (\b. b b)`)
+  expect heading(tab) == "Right, with no slips"
+  expect tab.texts(css(".question")) == ["(λy. x y (λx. x x))[x := f y] = λa. f y a (λb. b b)"]
+  expect tab.is_visible("It’s the same term as λy′. f y y′ (λx. x x), with other bound names.")
+}
+
+test "each slip is named and pointed at, and she can try again" {
+  tab = open_question()
+  answer(tab, "λy. f y y (λx. x x)")
+  expect note_titles(tab) == ["Free name captured"]
+  expect tab.texts(css(".round [data-mark=wrong]")) == ["y"]
+  answer(tab, "λz. f y z (λx. f y (f y))")
+  expect note_titles(tab) == ["Shadowing overlooked"]
+  expect tab.texts(css(".round [data-mark=wrong]")) == ["f", "y", "f", "y"]
+  answer(tab, "λz. f y z (λx. x (f y))")
+  expect note_titles(tab) == ["Scope ended too soon"]
+  answer(tab, "λz. f y z (λx. x x)")
+  expect heading(tab) == "That’s right" and note_titles(tab) == []
+}
+
+test "a typing mistake is pointed out, and isn't held against her" {
+  tab = open_question()
+  tab.click("Check answer")
+  expect tab.texts(role(:alert)) == ["Type a term first."]
+  answer(tab, "λz. f y z (λx. x x")
+  expect tab.texts(role(:alert)) == ["A “(” is never closed."] and note_titles(tab) == []
+  tab.type("Your answer", "λz. f y z (λx. x x)")
+  expect tab.count(css(".fault")) == 0
+  tab.click("Check answer")
+  expect heading(tab) == "Right, with no slips"
+}
+
+test "a half-typed answer outlasts a look at the other screen, but not the round" {
+  tab = open_question()
+  tab.click("Start from the term")
+  tab.click("Your own term")
+  tab.click("Drill")
+  expect tab.value("Your answer") == "λy. x y (λx. x x)"
+  tab.click("Show me")
+  tab.click("Next term")
+  while tab.is_disabled("Check arrows") { tab.press("f") }
+  pass_links(tab, "")
+  expect tab.value("Your answer") == ""
+}
+
+test "Show me gives the right answer, and not her last wrong one" {
+  tab = open_question()
+  answer(tab, "λy. f y y (λx. x x)")
+  tab.click("Show me")
+  expect heading(tab) == "Here’s how it goes"
+  expect tab.texts(css(".question")) == ["(λy. x y (λx. x x))[x := f y] = λy′. f y y′ (λx. x x)"]
+}

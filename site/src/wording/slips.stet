@@ -1,0 +1,59 @@
+// What the page says about a wrong substitution.
+import ../rules/line { text_of }
+import ../rules/slip { Slip, trap_behind }
+import ../rules/substitution { Substitution }
+
+pub fn title(slip: Slip) -> Text {
+  if trap_behind(slip) is some(trap) { return trap.title }
+  match slip {
+    :missed(_) => "A free use was missed"
+    :renamed_free(_, _) => "A free name was changed"
+    :wrong_name(_, _) => "A different name"
+    :ran_on(_) | :regrouped => "Check the parentheses"
+    else => "A different term"
+  }
+}
+
+pub fn explain(task: Substitution, slip: Slip) -> Text {
+  replacement = "${text_of(task.replacement)}$"
+  match slip {
+    :captured(name) => "What you put in for ${task.name}$ has landed under $λ{name}$, which now owns a name that was "
+      + "free. Rename that binder and its own uses first, and then substitute."
+    :captured_by_new_name(name, old_name) => "You renamed $λ{old_name}$ to $λ{name}$, but there’s a free ${name}$ in its body, which it now "
+      + "owns. Choose a name that isn’t in use."
+    :replaced_bound(name) =>
+      "You replaced a use of ${name}$ that a $λ{name}$ owns. That binder hides the ${name}$ that’s "
+        + "being substituted for, so its body stays as it is."
+    :hidden_by_new_name(name) =>
+      "Your renaming put one $λ{name}$ inside another, and the inner one has taken a use from the "
+        + "outer. Give them different names."
+    :replaced_late(name) =>
+      "You rightly left one bound ${name}$ alone, but replaced a later one that the same $λ{name}$ "
+        + "owns. A binder’s scope runs as far right as it can."
+    :left_behind(name, new_name) =>
+      "You renamed $λ{name}$ to $λ{new_name}$, but left behind a use of ${name}$ that it owned. A "
+        + "renaming has to reach the end of the binder’s scope."
+    :closed_early(binder) =>
+      "Your parentheses close $λ{binder}$ before the end of its body. A binder’s scope runs as far "
+        + "right as it can."
+    :ran_on(binder) =>
+      "In your answer $λ{binder}$ swallows what comes after its body. Put parentheses round it."
+    :missed(name) =>
+      "A free ${name}$ is still there. No binder owns it, so it becomes {replacement}."
+    :renamed_free(name, written) =>
+      "You wrote ${written}$ for the free name ${name}$. Only bound names may be renamed."
+    :wrong_name(name, written) => "You wrote ${written}$ where ${name}$ belongs."
+    :regrouped =>
+      "Your applications are grouped differently. They group to the left, so an argument that’s "
+        + "more than one name needs parentheses."
+    :unrecognized =>
+      "Your answer isn’t built like the term. Keep every λ and every application, and put "
+        + "{replacement} in place of each free ${task.name}$."
+  }
+}
+
+// As in "(λy. x y)[x := y]".
+pub fn question(task: Substitution) -> Text {
+  body = if task.body is :use(name) { name } else { "({text_of(task.body)})" }
+  "{body}[{task.name} := {text_of(task.replacement)}]"
+}
