@@ -31,7 +31,7 @@ view Page() {
     <tabs.Panel id="screens" class="screen">
       match @screen {
         :drill => <Drill/>
-        :workbench => <Workbench/>
+        :workbench => <Workbench on.drill={@screen = :drill}/>
       }
     </tabs.Panel>
   </main>

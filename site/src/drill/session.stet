@@ -2,6 +2,7 @@
 import router
 import storage
 import ../rules/generator { generate }
+import ../rules/line { text_of }
 import ../rules/owner { Owner }
 import ../rules/parse { Unreadable, parse }
 import ../rules/problem { Problem }
@@ -32,11 +33,22 @@ fn next_problem() -> Problem {
 }
 
 pub fn start_next() {
-  @round = Round(next_problem())
+  start(next_problem())
+  router.replace("?")
+}
+
+// Her own term goes in the address, so that she can keep it or send it to someone.
+pub fn start_own(problem: Problem) {
+  start(problem)
+  task = problem.task
+  router.replace("?term={text_of(task.body)}&name={task.name}&with={text_of(task.replacement)}")
+}
+
+fn start(problem: Problem) {
+  @round = Round(problem)
   @selected = 0
   set_draft("")
   @round_number += 1
-  router.replace("?")
 }
 
 pub fn select(use: Int) { @selected = use }

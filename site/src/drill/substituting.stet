@@ -6,6 +6,7 @@ import ../rules/round { Attempt, Round }
 import ../rules/substitution { Substitution }
 import ../term_field { Keypad, TermField }
 import ../wording/slips as wording
+import ../worked { Worked }
 import ./notes { Note }
 import ./session
 
@@ -96,4 +97,5 @@ pub view Finished(round: Round) {
   <footer class="actions">
     <button class="primary" autofocus on.click={session.start_next()}>"Next term"</button>
   </footer>
+  <Worked problem={@problem}/>
 }

@@ -28,7 +28,7 @@ pub fn Unreadable.message(self) -> Text {
     :no_binder_name => "A λ needs a name after it, as in λx. x"
     :no_dot => "A λ needs a dot after its name, as in λx. x"
     :no_body(binder) => "λ{binder} needs a body after its dot."
-    :not_a_name => "A name is one letter, and then any digits or primes, as in x, y1 or z′."
+    :not_a_name => "That has to be one name, such as x, y1 or z′."
   }
 }
 
@@ -47,6 +47,11 @@ pub fn parse(text: Str) -> Term fails Unreadable {
 // What's wrong with the text, if it isn't a term.
 pub fn fault_in(text: Str) -> Unreadable? {
   _ = parse(text) catch fault { return fault }
+  none
+}
+
+pub fn fault_in_name(text: Str) -> Unreadable? {
+  _ = parse_name(text) catch fault { return fault }
   none
 }
 

@@ -51,7 +51,7 @@ fn has_long_scope(line: Line, name: Str) -> Bool {
 }
 
 // Each binder has a digit for its key.
-const most_binders = 9
+pub const most_binders = 9
 
 // A problem of someone's own. It's none if the texts can't be read, or are too much to drill on.
 pub fn Problem.read(body: Str, name: Str, replacement: Str) -> Problem? {

@@ -1,0 +1,2 @@
+.worked .warning-step { border-style: dashed; }
+.worked .warning-step h3 { color: var(--wrong); }
