@@ -1,3 +1,4 @@
+import widgets/dialog
 import widgets/tabs
 import ./drill/drill { Drill }
 import ./drill/keys
@@ -12,7 +13,7 @@ table Screen | label: Str {
 var screen = Screen.drill
 
 view Page() {
-  <main on.keydown={if @screen is :drill and session.round.stage is :linking { keys.press(event) }}>
+  <main on.keydown={if @screen is :drill and session.stage is :linking { keys.press(event) }}>
     <header class="masthead">
       <hgroup>
         <h1>"Which Binder Owns It"</h1>
@@ -34,5 +35,6 @@ view Page() {
         :workbench => <Workbench on.drill={@screen = :drill}/>
       }
     </tabs.Panel>
+    <dialog.ConfirmDialog/>
   </main>
 }

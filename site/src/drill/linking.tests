@@ -31,7 +31,7 @@ test "each wrong arrow is drawn and explained" {
     "You linked the third x to the first λx, but the second λx is nearer and hides it. The innermost binder of a name wins.",
     "You marked the fourth x free, but the first λx still owns it. That binder’s scope runs on until the parentheses around it close.",
   ]
-  expect tab.count(css(".round .wire.wrong")) == 3 and tab.count(css(".round .wire")) == 7
+  expect tab.count(css("#round .wire.wrong")) == 3 and tab.count(css("#round .wire")) == 7
 }
 
 test "a second arrow from a use replaces the first, and Clear removes them all" {
@@ -42,9 +42,9 @@ test "a second arrow from a use replaces the first, and Clear removes them all" 
   expect link_of(tab, "the fourth x") == "linked to the first λx"
   tab.click("the second λx")
   expect link_of(tab, "the fourth x") == "linked to the first λx"
-  expect tab.count(css(".round .wire")) == 4
+  expect tab.count(css("#round .wire")) == 4
   tab.click("Clear")
-  expect tab.count(css(".round .wire")) == 0 and heading(tab) == "Which binder owns the first x?"
+  expect tab.count(css("#round .wire")) == 0 and heading(tab) == "Which binder owns the first x?"
 }
 
 test "the arrow keys go round the uses, and a digit with no binder does nothing" {

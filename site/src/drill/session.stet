@@ -1,17 +1,28 @@
 // The drill's state: the round that's being played, and the student's saved record.
 import router
 import storage
-import ../rules/generator { generate }
+import ../rules/generator { Aim, generate }
 import ../rules/line { text_of }
 import ../rules/owner { Owner }
 import ../rules/parse { Unreadable, parse }
 import ../rules/problem { Problem }
 import ../rules/progress { Progress }
-import ../rules/round { Entry, Round }
+import ../rules/round { Entry, Round, Stage }
+import ../rules/trap { Trap }
 
-live saved = storage.slot("progress", Progress {})
+live saved_progress = storage.slot("progress", Progress {})
+live saved_draws_arrows = storage.slot("draws_arrows", true)
 
-pub var round = Round(problem_in_address() else next_problem())
+pub live progress = @saved_progress.value
+pub live draws_arrows = @saved_draws_arrows.value
+
+pub var round = Round(problem_in_address() else problem_for(@progress.next_aim()))
+
+// The slip that this round was set for, if it was set for one.
+pub var slip_being_drilled = if problem_in_address() is none { @progress.next_slip() } else { none }
+
+// This tells the views when to start afresh.
+pub var round_number = 1
 
 // The use that the next arrow will start from.
 pub var selected: Int? = 0
@@ -20,35 +31,52 @@ pub var selected: Int? = 0
 pub var draft = ""
 pub var draft_fault: Unreadable? = none
 
-// This tells the views when to start afresh.
-pub var round_number = 1
+pub live stage = if @round.stage is :linking and not @draws_arrows {
+  Stage.substituting
+} else {
+  @round.stage
+}
 
 fn problem_in_address() -> Problem? {
   Problem.read(try router.query("term"), try router.query("name"), try router.query("with"))
 }
 
-fn next_problem() -> Problem {
-  aim = @saved.value.next_aim()
-  generate(aim, @saved.value.level_for(aim), Random.below(1_000_000_000))
+fn problem_for(aim: Aim) -> Problem {
+  generate(aim, @progress.level_for(aim), Random.below(1_000_000_000))
 }
 
 pub fn start_next() {
-  start(next_problem())
-  router.replace("?")
+  start(problem_for(@progress.next_aim()))
+  @slip_being_drilled = @progress.next_slip()
 }
+
+pub fn start_on(trap: Trap) { start(problem_for(:only(trap))) }
 
 // Her own term goes in the address, so that she can keep it or send it to someone.
 pub fn start_own(problem: Problem) {
-  start(problem)
   task = problem.task
-  router.replace("?term={text_of(task.body)}&name={task.name}&with={text_of(task.replacement)}")
+  start(
+    problem,
+    address: "?term={text_of(task.body)}&name={task.name}&with={text_of(task.replacement)}",
+  )
 }
 
-fn start(problem: Problem) {
+fn start(problem: Problem, address: Href = "?") {
   @round = Round(problem)
+  @slip_being_drilled = none
+  @round_number += 1
   @selected = 0
   set_draft("")
-  @round_number += 1
+  router.replace(address)
+  Window.scroll_into_view("round")
+  Window.focus(if @draws_arrows { "round" } else { "answer" })
+}
+
+pub fn set_draws_arrows(is_on: Bool) { @saved_draws_arrows.set(is_on) }
+
+pub fn forget_progress() {
+  @saved_progress.set(Progress {})
+  @slip_being_drilled = none
 }
 
 pub fn select(use: Int) { @selected = use }
@@ -93,11 +121,11 @@ pub fn give_up() { @round.give_up() }
 
 fn record(entries: [Entry]) {
   if entries.is_empty() { return }
-  @saved.change(progress => {
+  @saved_progress.change(saved => {
     for entry in entries {
       match entry.mark {
-        :slip => progress.note_slip(entry.trap)
-        :clean => progress.note_clean(entry.trap)
+        :slip => saved.note_slip(entry.trap)
+        :clean => saved.note_clean(entry.trap)
       }
     }
   })

@@ -95,6 +95,9 @@ pub view Finished(round: Round) {
     <Math text="= {text_of(@shown)}"/>
   </p>
   <footer class="actions">
+    if session.progress.next_slip() is some(trap) {
+      <p class="up-next muted">"The next term is set for your slip: {trap.title}."</p>
+    }
     <button class="primary" autofocus on.click={session.start_next()}>"Next term"</button>
   </footer>
   <Worked problem={@problem}/>

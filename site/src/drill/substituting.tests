@@ -23,10 +23,10 @@ test "each slip is named and pointed at, and she can try again" {
   tab = open_question()
   answer(tab, "λy. f y y (λx. x x)")
   expect note_titles(tab) == ["Free name captured"]
-  expect tab.texts(css(".round [data-mark=wrong]")) == ["y"]
+  expect tab.texts(css("#round [data-mark=wrong]")) == ["y"]
   answer(tab, "λz. f y z (λx. f y (f y))")
   expect note_titles(tab) == ["Shadowing overlooked"]
-  expect tab.texts(css(".round [data-mark=wrong]")) == ["f", "y", "f", "y"]
+  expect tab.texts(css("#round [data-mark=wrong]")) == ["f", "y", "f", "y"]
   answer(tab, "λz. f y z (λx. x (f y))")
   expect note_titles(tab) == ["Scope ended too soon"]
   answer(tab, "λz. f y z (λx. x x)")

@@ -71,6 +71,11 @@ pub fn Progress.next_aim(self) -> Aim {
   if @tally(weakest).clean < terms_to_clear { :only(weakest) } else { :mixed }
 }
 
+// The slip that the next term is set for, if there's one still to put right.
+pub fn Progress.next_slip(self) -> Trap? {
+  if @next_aim() is :only(trap) and @tally(trap).owed > 0 { trap } else { none }
+}
+
 // A trap is met in a small term at first, and again just after a slip.
 pub fn Progress.level_for(self, aim: Aim) -> Level {
   :only(trap) = aim else return :large

@@ -1,0 +1,133 @@
+import test_tabs { BrowserTab, css, open_tab }
+import ../rules/line { text_of }
+import ../rules/problem { Problem }
+import ../rules/trap { Trap }
+import ./helpers { answer, heading, note_titles, open_on, pass_links }
+
+with test_tabs
+
+fn standings(tab: BrowserTab) -> List<Text> { tab.texts(css(".standing")) }
+
+fn marks(tab: BrowserTab, trap: Trap) -> List<Text> {
+  tab.texts(css("[data-trap={trap.name}] .marks li"))
+}
+
+// Reads the question, which looks like (body)[name := replacement], back from the page.
+fn problem_shown(tab: BrowserTab) -> Problem {
+  question = tab.texts(css(".question")).join("")
+  (body, some(rest)) = question.cut('[') else panic("a question has a bracket")
+  (name, some(replacement)) = rest.replace("]", "").cut_text(":=") else panic("and a :=")
+  Problem.read(body, name, replacement) else panic("a question can be read")
+}
+
+fn solve(tab: BrowserTab) {
+  answer(tab, text_of(problem_shown(tab).answer))
+  expect heading(tab) == "Right, with no slips"
+  tab.click("Next term")
+}
+
+// Opens a term that risks capture, and falls for it.
+fn slip_on_capture() -> BrowserTab {
+  tab = open_on("λy. x y", "y")
+  tab.click("Arrows first")
+  answer(tab, "λy. y y")
+  tab
+}
+
+test "a new student meets each trap twice, and then they're mixed" {
+  tab = open_tab("/")
+  expect standings(tab) == ["Not tried yet", "Not tried yet", "Not tried yet"]
+  tab.click("Arrows first")
+  for pass in ["Going well", "Solid"] {
+    for trap in Trap.all {
+      expect problem_shown(tab).traps == [trap]
+      solve(tab)
+    }
+
+    expect standings(tab) == [pass, pass, pass]
+  }
+
+  expect problem_shown(tab).traps.size >= 2 and tab.count(css(".badge")) == 0
+}
+
+test "a capture brings terms that tempt capture, until two are clean" {
+  tab = slip_on_capture()
+  expect standings(tab) == ["Not tried yet", "Not tried yet", "2 clean terms to put it right"]
+  answer(tab, "λz. y z")
+  expect tab.is_visible("The next term is set for your slip: Free name captured.")
+  tab.click("Next term")
+
+  answer(tab, text_of(problem_shown(tab).task.careless_result()))
+  expect note_titles(tab).has("Free name captured")
+  tab.click("Skip")
+  for left in ["1 clean term to put it right", "Solid"] {
+    expect tab.texts(css(".badge")) == ["Set for your slip: Free name captured"]
+    expect problem_shown(tab).traps == [Trap.capture]
+    solve(tab)
+    expect standings(tab)[2] == left
+  }
+
+  expect marks(tab, :capture) == ["slip", "slip", "clean", "clean"]
+  expect problem_shown(tab).traps == [Trap.shadowing] and tab.count(css(".badge")) == 0
+}
+
+test "a slip in the arrows steers the next term too, and outlasts a reload" {
+  tab = open_on("x (λx. x y x)", "y")
+  pass_links(tab, "f1ff")
+  answer(tab, "y (λx. x y x)")
+  expect marks(tab, :scope) == ["slip"]
+  tab.visit("/")
+  expect tab.texts(css(".badge")) == ["Set for your slip: Scope ended too soon"]
+  tab.click("Arrows first")
+  expect problem_shown(tab).traps == [Trap.scope]
+}
+
+test "skipping and being shown the answer leave the record alone" {
+  tab = open_tab("/")
+  tab.click("Arrows first")
+  tab.click("Skip")
+  tab.click("Show me")
+  expect standings(tab) == ["Not tried yet", "Not tried yet", "Not tried yet"]
+}
+
+test "she can ask for a trap" {
+  tab = open_tab("/")
+  tab.click("Arrows first")
+  for trap in reverse Trap.all {
+    tab.click("Try one: {trap.title}")
+    expect problem_shown(tab).traps == [trap] and tab.is_focused("Your answer")
+  }
+}
+
+test "turning the arrows off and on again keeps those she drew, and the choice is saved" {
+  tab = open_on("λy. x y", "y")
+  tab.press("f")
+  tab.click("Arrows first")
+  expect tab.is_visible("Your answer")
+  tab.click("Arrows first")
+  expect tab.is_visible("1 of 2 linked")
+  tab.click("Arrows first")
+  tab.reload()
+  expect tab.is_visible("Your answer")
+}
+
+test "the record is forgotten only if she confirms it" {
+  tab = slip_on_capture()
+  tab.click("Forget my record")
+  tab.press("escape")
+  expect marks(tab, :capture) == ["slip"]
+  tab.click("Forget my record")
+  tab.click("Forget it")
+  expect marks(tab, :capture) == [] and standings(tab)[2] == "Not tried yet"
+}
+
+test "two tabs add to one record" {
+  first = open_on("x (λx. x y x)", "y")
+  second = open_on("λy. x y", "y")
+  pass_links(second, "f1")
+  pass_links(first, "f1ff")
+  answer(second, "λz. y z")
+  for tab in [first, second] {
+    expect standings(tab) == ["Not tried yet", "2 clean terms to put it right", "Going well"]
+  }
+}
