@@ -6,6 +6,7 @@
   --font-math: "STIX Two Text", "Times New Roman", "Liberation Serif", serif;
   --font-heading: var(--font-math);
   --font-size: 16px;
+  --card: light-dark(#fff, #211f1c);
   --paper: light-dark(#f6f2e9, #171614);
   --highlight: light-dark(#ffe9a3, #5a4a14);
   --right: light-dark(#1d7044, #6fd39c);
@@ -24,6 +25,11 @@
 [data-hue="faint"] { --hue: var(--muted-foreground); }
 
 html, body { background: var(--paper); }
+
+/* Grids and their gaps do all the spacing. */
+h2, h3, p { margin: 0; }
+hgroup p { margin-top: 0.25rem; }
+h2 { font-family: var(--font-heading); }
 
 main {
   display: grid;
@@ -66,11 +72,13 @@ main {
   padding: 0;
 }
 
+/* A formula moves to the next line whole, and breaks only if it's wider than that. */
 .math {
+  display: inline-block;
   font-family: var(--font-math);
   font-size: 1.18em;
-  line-height: 1;
-  white-space: nowrap;
+  line-height: 1.15;
+  word-spacing: 0.1em;
 }
 
 /* What both steps of a round are made of. */
@@ -78,7 +86,7 @@ main {
 .prompt { text-align: center; }
 
 .prompt h2 {
-  font-size: clamp(1.3rem, 4vw, 1.65rem);
+  font-size: clamp(1.35rem, 4vw, 1.85rem);
   font-weight: 500;
 }
 

@@ -9,12 +9,13 @@
 }
 
 .keypad {
-  display: flex;
+  display: grid;
+  grid-template-columns: repeat(5, minmax(0, 2.4rem));
   gap: 0.35rem;
 }
 
 .keypad button {
-  min-width: 2.4rem;
+  min-width: 0;
   padding: 0;
   font-family: var(--font-math);
   font-size: 1.2rem;

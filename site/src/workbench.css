@@ -15,8 +15,6 @@
   font-size: 1.1rem;
 }
 
-.result :global(.math) { white-space: normal; }
-
 @media (max-width: 48rem) {
   .fields { grid-template-columns: minmax(0, 1fr) minmax(0, 3fr); }
   .field:first-child { grid-column: 1 / -1; }

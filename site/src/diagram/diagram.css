@@ -37,9 +37,10 @@ svg {
 }
 
 .cell[data-mark="lit"] {
-  color: var(--foreground);
   background: var(--highlight);
 }
+
+.cell[data-mark="lit"][data-hue="free"] { color: var(--foreground); }
 
 .scope {
   fill: color-mix(in srgb, var(--hue) 8%, transparent);
@@ -52,6 +53,20 @@ svg {
   stroke-width: 0.04;
   stroke-dasharray: 0 0.16;
   stroke-linecap: round;
+}
+
+.rail-label {
+  position: absolute;
+  left: 0.2em;
+  translate: 0 0.2rem;
+}
+
+.rail-label span {
+  display: block;
+  color: var(--hue-free);
+  font: 500 0.66rem/1.2 var(--font-sans);
+  letter-spacing: 0.12em;
+  text-transform: uppercase;
 }
 
 .wire {

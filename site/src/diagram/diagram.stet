@@ -12,7 +12,8 @@ pub view Diagram(term: Term, wrong: [Int] = [], lit: [Int] = []) {
   <Picture layout={Layout.snug(Line.of(term))} wrong={wrong} lit={lit}/>
 }
 
-// `stray_links` are a student's wrong arrows, which are drawn beside the right ones.
+// `stray_links` are a student's wrong arrows, which are drawn beside the right ones. Without them,
+// it's the term itself that's at fault, so a wrong use's own arrow is the one that's marked.
 pub view Picture(
   layout: Layout,
   wrong: [Int] = [],
@@ -21,18 +22,25 @@ pub view Picture(
 ) {
   line = layout.line
   owners = owners_in(line)
+  has_rail = owners.has(:free) or stray_links.any(stray => stray.1 is :free)
 
   <Sheet layout={layout} role="img" aria-label="{line.text()}: {describe_owners(line)}">
     <Canvas layout={layout}>
       <Scopes layout={layout}/>
-      if owners.has(:free) or stray_links.any(stray => stray.1 is :free) {
+      if has_rail {
         <line class="rail" x1="0.2" x2={layout.width - 0.2} y1={layout.rail} y2={layout.rail}/>
       }
       for stray in stray_links key stray.0 {
         <Wire layout={layout} use={stray.0} owner={stray.1} is_wrong={true}/>
       }
-      for use, owner in owners key use { <Wire layout={layout} use={use} owner={owner}/> }
+      for use, owner in owners key use {
+        is_wrong = wrong.has(use) and stray_links.is_empty()
+        <Wire layout={layout} use={use} owner={owner} is_wrong={is_wrong}/>
+      }
     </Canvas>
+    if has_rail {
+      <div class="rail-label" style.top="{layout.rail}em"><span>"free"</span></div>
+    }
     <Parentheses layout={layout}/>
     for index, binder in line.binders key index {
       <Cell box={layout.binder_box(index)} data-hue={hue_of(some(:binder(index)))}>

@@ -6,9 +6,7 @@ import ../rules/owner { Owner, owners_in }
 pub const row_height = 1.3
 const margin = 0.45
 const drop_to_rail = 0.7
-
-// How far a binder's name is from the binder's left edge, because of the λ.
-const lambda_width = 0.5
+const rail_depth = 1.05
 
 pub data Point { x: F64, y: F64 }
 pub data Box { x: F64, y: F64, width: F64, height: F64 }
@@ -18,7 +16,11 @@ pub data Layout { line: Line, cells: List<Box>, width: F64, row_top: F64, rail: 
 
 // A picture that's drawn on needs room for any arrow, and a rail that's deep enough to press.
 pub fn Layout.for_drawing(line: Line) -> Layout {
-  arrange(line, headroom: arc_height(row_width(line)) + 0.35, footroom: drop_to_rail + 1.0)
+  arrange(
+    line,
+    headroom: arc_height(row_width(line)) + 0.35,
+    footroom: drop_to_rail + rail_depth + 0.1,
+  )
 }
 
 // This leaves just enough room for the term's own arrows.
@@ -32,7 +34,7 @@ pub fn Layout.snug(line: Line) -> Layout {
     }
   }
 
-  footroom = if owners.has(:free) { drop_to_rail + 0.3 } else { 0.25 }
+  footroom = if owners.has(:free) { drop_to_rail + rail_depth } else { 0.25 }
   arrange(line, headroom: tallest + 0.25, footroom: footroom)
 }
 
@@ -58,7 +60,7 @@ fn row_width(line: Line) -> F64 { line.tokens.sum(token => width_of(token)) }
 
 fn width_of(token: Token) -> F64 {
   match token {
-    :binder(name) => lambda_width + name_width(name) + 0.1
+    :binder(name) => name_width(name) + 0.65
     :use(name) => name_width(name)
     :open | :close => 0.4
     :gap => 0.1
@@ -117,4 +119,6 @@ pub fn Layout.target_at(self, point: Point) -> Owner? {
 
 fn Box.spans(self, x: F64) -> Bool { @x <= x <= @x + @width }
 
-pub fn Layout.rail_box(self) -> Box { Box { x: 0.15, y: @rail, width: @width - 0.3, height: 0.85 } }
+pub fn Layout.rail_box(self) -> Box {
+  Box { x: 0.15, y: @rail, width: @width - 0.3, height: rail_depth }
+}

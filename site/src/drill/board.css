@@ -23,7 +23,10 @@ button {
 .use:hover { background: color-mix(in srgb, var(--highlight) 45%, transparent); }
 .use[aria-pressed="true"] { background: var(--highlight); }
 
-.binder { background: color-mix(in srgb, var(--hue) 9%, transparent); }
+.binder {
+  width: calc(100% - 0.05em);
+  background: color-mix(in srgb, var(--hue) 9%, transparent);
+}
 
 .rail {
   --hue: var(--hue-free);

@@ -15,6 +15,10 @@ pub fn press(event: KeyEvent) {
   }
 }
 
+pub fn digit_for(binder: Int) -> Keys {
+  Keys.of("{binder + 1}") else panic("a term in the drill has at most nine binders")
+}
+
 fn commands(binders: Int) -> List<Command<Move>> {
   var all: List<Command<Move>> = [
     Command { id: :link(:free), label: "Mark it free", keys: "f" },
@@ -23,7 +27,7 @@ fn commands(binders: Int) -> List<Command<Move>> {
   ]
 
   for index in 0..binders {
-    digit = Keys.of("{index + 1}") else panic("a term in the drill has at most nine binders")
+    digit = digit_for(index)
     all.push(Command { id: :link(:binder(index)), label: "Binder {digit}", keys: digit })
   }
 

@@ -7,6 +7,7 @@ import ../rules/round { Round }
 import ../wording/links as wording
 import ../wording/names { use_phrase }
 import ./board { Board }
+import ./keys { digit_for }
 import ./notes { Note }
 import ./session
 
@@ -33,7 +34,10 @@ pub view Linking(round: Round) {
   <div class="stage"><Board layout={@layout} links={round.links}/></div>
   <footer class="actions">
     <p class="key-hints">
-      <span><KeyCaps keys="1"/> <KeyCaps keys="2"/> "binder"</span>
+      <span>
+        for index in 0..round.line.binders.size { <KeyCaps keys={digit_for(index)}/> }
+        "binder"
+      </span>
       <span><KeyCaps keys="f"/> "free"</span>
       <span><KeyCaps keys="left"/> <KeyCaps keys="right"/> "move"</span>
     </p>

@@ -1,16 +1,13 @@
 .note {
-  --tone: var(--wrong);
   display: grid;
   grid-template-columns: auto 1fr;
   gap: 0.1rem 0.6rem;
   align-items: center;
   padding: 0.7rem 0.9rem;
   border-radius: 10px;
-  color: var(--tone);
-  background: color-mix(in srgb, var(--tone) 7%, transparent);
+  color: var(--wrong);
+  background: color-mix(in srgb, var(--wrong) 7%, transparent);
 }
-
-.note.right { --tone: var(--right); }
 
 h3 {
   color: inherit;

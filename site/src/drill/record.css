@@ -12,7 +12,7 @@ header {
 }
 
 h2 {
-  font-size: 1.4rem;
+  font-size: 1.55rem;
   font-weight: 500;
 }
 

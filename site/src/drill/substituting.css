@@ -2,14 +2,9 @@
   margin-block: 0.5rem;
   font-size: clamp(1.15rem, 4.4vw, 2rem);
   text-align: center;
-  word-spacing: 0.12em;
 }
 
-.question :global(.math) {
-  display: inline-block;
-  line-height: 1.4;
-  white-space: normal;
-}
+.question :global(.math) { line-height: 1.4; }
 
 form {
   display: grid;
@@ -31,4 +26,14 @@ form {
 .feedback {
   display: grid;
   gap: 0.8rem;
+}
+
+/* On a phone, the keypad and the buttons make two tidy rows. */
+@media (max-width: 40rem) {
+  form .actions {
+    display: grid;
+    grid-template-columns: minmax(0, 1fr) auto;
+  }
+
+  form .ghost { order: 1; }
 }

@@ -96,7 +96,7 @@ pub view Finished(round: Round) {
   </p>
   <footer class="actions">
     if session.progress.next_slip() is some(trap) {
-      <p class="up-next muted">"The next term is set for your slip: {trap.title}."</p>
+      <p class="muted">"The next term is set for your slip: {trap.title}."</p>
     }
     <button class="primary" autofocus on.click={session.start_next()}>"Next term"</button>
   </footer>
