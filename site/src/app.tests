@@ -1,5 +1,5 @@
 import test_tabs { BrowserTab, css, open_tab }
-import ./drill/helpers { answer, link_by_keys, open_on }
+import ./drill/helpers { answer, heading, link_by_keys, open_on, pass_links }
 
 with test_tabs
 
@@ -20,4 +20,45 @@ test "every step of a large term fits a small phone" {
   tab.click("Your own term")
   tab.type("with", "y".repeat(80))
   expect fits(tab)
+}
+
+test "a link with a broken term says so, and the drill goes on" {
+  tab = open_on("(λy. x y", "y")
+  expect tab.count(css(".alert")) == 1 and tab.is_visible("Check arrows")
+  tab.click("Skip")
+  expect tab.count(css(".alert")) == 0
+}
+
+test "a term with no binders can be drilled" {
+  tab = open_on("x", "λy. y")
+  pass_links(tab, "f")
+  expect tab.texts(css(".question")) == ["x[x := λy. y]"]
+  answer(tab, "λz. z")
+  expect heading(tab) == "Right, with no slips"
+}
+
+test "a saved record that can't be read is started afresh" {
+  tab = open_tab("/")
+  tab.store(:local, "progress", `{"capture": {"owed": 99}}`)
+  tab.reload()
+  expect tab.texts(css(".standing")) == ["Not tried yet", "Not tried yet", "Not tried yet"]
+}
+
+test "a whole round can be played from the keyboard, and so can the next" {
+  tab = open_on("λy. x y", "y")
+  for key in ["f", "1", "enter", "enter", "z", ".", "y", "z", "home", "\\", "a", "delete"] {
+    tab.press(key)
+  }
+
+  expect tab.value("Your answer") == "λa.yz"
+  for key in ["end", "backspace", "a", "enter"] { tab.press(key) }
+  expect heading(tab) == "Right, with no slips"
+  tab.press("enter")
+  tab.press("f")
+  expect tab.texts(css(".count")).join("").starts_with("1 of ")
+}
+
+test "random clicking and typing breaks nothing" {
+  set_time_limit(120s)
+  open_tab("/").run_random_steps(150)
 }

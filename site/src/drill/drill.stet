@@ -6,6 +6,9 @@ import ./session
 import ./substituting { Finished, Substituting }
 
 pub view Drill() {
+  if session.is_address_unreadable {
+    <p class="alert warning">"The term in this link can’t be drilled, so here’s another."</p>
+  }
   <section id="round" class="panel" aria-label="This term" tabindex="-1">
     <RoundHeader/>
     <Step round={session.round} key={session.round_number}/>

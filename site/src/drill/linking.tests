@@ -88,3 +88,25 @@ test "keys that are typed on the other screen draw no arrows" {
   tab.click("Drill")
   expect tab.is_visible("0 of 4 linked")
 }
+
+test "an arrow that's wrong in some other way is explained, and is blamed on no trap" {
+  tab = open_on("λy. λx. (λx. x) x y", "z")
+  link_by_keys(tab, "133")
+  tab.click("Check arrows")
+  expect note_titles(tab) == ["A different name", "Out of scope", "A different name"]
+  expect tab.texts(css(".note p"))[..2] == [
+    "You linked the first x to the λy, but only a λx can own it.",
+    "You linked the second x to the second λx, but it’s outside that binder’s scope. It belongs to the first λx.",
+  ]
+  expect tab.count(css(".marks li")) == 0
+}
+
+test "a scope's box holds its body, and nothing after it" {
+  tab = open_on("(λa. a b) c", "y")
+  link_by_keys(tab, "1ff")
+  tab.click("Check arrows")
+  scope = tab.bounding_box(css("#round .scope"))
+  is_inside =
+    ["a", "b", "c"].map(name => scope.overlaps(tab.bounding_box(css("#round .cell", text: name))))
+  expect is_inside == [true, true, false]
+}

@@ -37,6 +37,8 @@ pub live stage = if @round.stage is :linking and not @draws_arrows {
   @round.stage
 }
 
+pub live is_address_unreadable = router.query("term") is not none and problem_in_address() is none
+
 fn problem_in_address() -> Problem? {
   Problem.read(try router.query("term"), try router.query("name"), try router.query("with"))
 }

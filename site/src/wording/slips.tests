@@ -1,0 +1,38 @@
+import ../rules/diagnosis { diagnose }
+import ../rules/parse { parse }
+import ./names { plain }
+
+// What's said about an answer to body[x := replacement], up to the advice that follows it.
+fn said(body: Str, replacement: Str, answer: Str) -> Text {
+  task = Substitution { body: parse(body), name: "x", replacement: parse(replacement) }
+  [finding] = diagnose(task, parse(answer)) else panic("each answer here has one slip")
+  text = explain(task, finding.slip)
+  expect text.bytes.count(c => c == '$') % 2 == 0
+  "{title(finding.slip)}: {plain(text).cut('.').0}"
+}
+
+test "each slip is described with the right names in the right places" {
+  expect said("λy. x y", "y", "λy. y y")
+    == "Free name captured: What you put in for x has landed under λy, which now owns a name that was free"
+  expect said("λy. x y z", "y", "λz. y z z")
+    == "Free name captured: You renamed λy to λz, but there’s a free z in its body, which it now owns"
+  expect said("x (λx. x)", "y", "y (λx. y)")
+    == "Shadowing overlooked: You replaced a use of x that a λx owns"
+  expect said("λz. λy. x z y", "y", "λz. λz. y z z")
+    == "Shadowing overlooked: Your renaming put one λz inside another, and the inner one has taken a use from the outer"
+  expect said("x (λx. x x)", "y", "y (λx. x y)")
+    == "Scope ended too soon: You rightly left one bound x alone, but replaced a later one that the same λx owns"
+  expect said("λy. y x y", "y", "λz. z y y")
+    == "Scope ended too soon: You renamed λy to λz, but left behind a use of y that it owned"
+  expect said("λz. z x", "y", "(λz. z) y")
+    == "Scope ended too soon: Your parentheses close λz before the end of its body"
+  expect said("x y", "λz. z", "λz. z y")
+    == "Check the parentheses: In your answer λz swallows what comes after its body"
+  expect said("x x", "y", "y x") == "A free use was missed: A free x is still there"
+  expect said("λy. x y", "y", "λy. z y")
+    == "A free name was changed: You wrote z for the free name y"
+  expect said("λy. x y", "z", "λy. z w") == "A different name: You wrote w where y belongs"
+  expect said("f x", "y z", "f y z")
+    == "Check the parentheses: Your applications are grouped differently"
+  expect said("f x", "y", "y") == "A different term: Your answer isn’t built like the term"
+}
