@@ -1,4 +1,5 @@
 import test_tabs { BrowserTab, css, open_tab }
+import ./drill/helpers { term_pictured }
 
 with test_tabs
 
@@ -61,6 +62,12 @@ test "a substitution that needs a renaming is worked through, beside the careles
     "A name that was free is captured, and this is a different term.",
   ]
   expect tab.texts(css(".result")) == ["Result: λy′. f y (λx. x y′) (f y)"]
+  expect [1, 2, 3, 4].map(figure => term_pictured(tab, figure)) == [
+    "λy. x (λx. x y) x",
+    "λy′. x (λx. x y′) x",
+    "λy′. f y (λx. x y′) (f y)",
+    "λy. f y (λx. x y) (f y)",
+  ]
   expect marked(tab, 1, "free") == ["x", "x"] and marked(tab, 2, "free") == ["x", "x"]
   expect marked(tab, 3, "free") == ["f", "y", "f", "y"]
   expect marked(tab, 4, "0") == ["y", "y"] and marked(tab, 4, "free") == []

@@ -29,3 +29,8 @@ pub fn answer(tab: BrowserTab, text: Str) {
   tab.type("Your answer", text)
   tab.press("enter")
 }
+
+// The term that the nth of a row of pictures shows.
+pub fn term_pictured(tab: BrowserTab, figure: Int) -> Text {
+  tab.name_of(css("figure:nth-child({figure}) .sheet")).cut(':').0
+}

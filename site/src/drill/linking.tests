@@ -110,3 +110,18 @@ test "a scope's box holds its body, and nothing after it" {
     ["a", "b", "c"].map(name => scope.overlaps(tab.bounding_box(css("#round .cell", text: name))))
   expect is_inside == [true, true, false]
 }
+
+test "a wrong arrow is drawn where she put it" {
+  tab = open_on("λx. λx. x y x", "y")
+  link_by_keys(tab, "1ff")
+  tab.click("Check arrows")
+  expect tab.count(css(".wire.wrong[data-hue='0'] polygon")) == 1
+  expect tab.count(css(".wire.wrong circle")) == 1
+  expect tab.texts(css(".note p"))[1].ends_with("scope runs on to the end of the term.")
+}
+
+test "Enter on a use selects it" {
+  tab = open_on(term, "y")
+  tab.press_in("the third x", "enter")
+  expect heading(tab) == "Which binder owns the third x?"
+}

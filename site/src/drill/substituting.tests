@@ -1,5 +1,5 @@
 import test_tabs { BrowserTab, css, role }
-import ./helpers { answer, heading, note_titles, open_on, pass_links }
+import ./helpers { answer, heading, note_titles, open_on, pass_links, term_pictured }
 
 with test_tabs
 
@@ -24,6 +24,8 @@ test "each slip is named and pointed at, and she can try again" {
   answer(tab, "λy. f y y (λx. x x)")
   expect note_titles(tab) == ["Free name captured"]
   expect tab.texts(css("#round [data-mark=wrong]")) == ["y"]
+  expect term_pictured(tab, 1) == "λy. x y (λx. x x)"
+  expect term_pictured(tab, 2) == "λy. f y y (λx. x x)"
   answer(tab, "λz. f y z (λx. f y (f y))")
   expect note_titles(tab) == ["Shadowing overlooked"]
   expect tab.texts(css("#round [data-mark=wrong]")) == ["f", "y", "f", "y"]
@@ -53,8 +55,7 @@ test "a half-typed answer outlasts a look at the other screen, but not the round
   expect tab.value("Your answer") == "λy. x y (λx. x x)"
   tab.click("Show me")
   tab.click("Next term")
-  while tab.is_disabled("Check arrows") { tab.press("f") }
-  pass_links(tab, "")
+  pass_links(tab, "ffffff")
   expect tab.value("Your answer") == ""
 }
 
