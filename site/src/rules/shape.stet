@@ -42,7 +42,10 @@ pub spec fn has_free(shape: Shape, name: Name) -> Bool {
 pub proof fn equivalent_terms_share_free_names(first: Term, second: Term, name: Name) {
   claim if are_equivalent(first, second) { first.has_free(name) == second.has_free(name) }
 
+  // Both terms have the free names of the shape that they share.
   shape_keeps_free_names(first, name)
+
+  // The prover finds this half by itself, but a reader would miss it.
   shape_keeps_free_names(second, name)
 }
 

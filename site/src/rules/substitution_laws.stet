@@ -72,8 +72,6 @@ proof fn replacing_is_right_without_capture(term: Term, name: Name, replacement:
     }
     :lambda(binder, body) => {
       replacing_is_right_without_capture(body, name, replacement)
-      shape.shape_keeps_free_names(body, name)
-      shape.shape_keeps_free_names(replacement, binder)
       plugging_passes_a_binder(shape_of(body), name, shape_of(replacement), binder, :nearest)
     }
     :apply(function, argument) => {
@@ -98,7 +96,6 @@ proof fn renaming_apart_works(term: Term, name: Name, replacement: Term) {
         fresh = fresh_name(binder, safe_body, replacement)
         a_new_name_is_never_captured(safe_body, binder, fresh)
         renaming_is_harmless(binder, safe_body, fresh)
-        prove safe_body.mentions(name)
         renaming_adds_no_capture(safe_body, binder, fresh, name, replacement)
       }
     }
@@ -156,8 +153,6 @@ proof fn capture_loses_a_use(term: Term, name: Name, replacement: Term, counted:
     }
     :lambda(binder, body) => {
       capture_loses_a_use(body, name, replacement, counted)
-      shape.shape_keeps_free_names(body, name)
-      shape.shape_keeps_free_names(replacement, counted)
       uses_after_binding(shape_of(replace_free(body, name, replacement)), binder, :nearest, counted)
       uses_after_plugging(shape_of(body), name, shape_of(replacement), binder, :nearest, counted)
     }
