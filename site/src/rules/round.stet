@@ -5,6 +5,7 @@ import ./links { WrongLink, wrong_links }
 import ./owner { Owner }
 import ./problem { Problem }
 import ./progress { Mark }
+import ./shape { are_equivalent }
 import ./slip { Finding }
 import ./term { Term }
 import ./trap { Trap }
@@ -52,6 +53,10 @@ pub fn Round.next_unlinked(self, after: Int) -> Int? {
 }
 
 pub fn Round.check_links(edit self) -> List<Entry> {
+  claim if @stage != old @stage {
+    @is_flawless == (old @is_flawless and @wrong_links.is_empty())
+  }
+
   if @stage is not :linking or not @is_fully_linked() { return [] }
 
   @stage = :links_checked
@@ -66,6 +71,10 @@ pub fn Round.start_substituting(edit self) {
 
 // A wrong answer can be followed by another. The arrows needn't have been drawn first.
 pub fn Round.check_answer(edit self, answer: Term) -> List<Entry> {
+  spec is_right = are_equivalent(answer, (old @problem).answer)
+  claim if not old @is_over() { (@stage is :solved) == is_right }
+  claim @is_flawless == (old @is_flawless and (is_right or old @is_over()))
+
   // A round that had any mistake in it never counts toward clearing a slip.
   claim if result.any(entry => entry.mark is :clean) { old @is_flawless and @stage is :solved }
 
