@@ -16,7 +16,7 @@ The page looks for three slips: **shadowing overlooked**, **scope ended too soon
 
 **Your own term** works through any substitution that you type, and can turn it into a drill with an address that you can share.
 
-A name is one letter from a to z in either case, and then any digits or primes, so `xy` is `x` applied to `y`, and `λxy. x` has two binders. A typed term can have 200 characters. One of your own can have nine binders, and its result has to be short enough to type.
+A name is one letter from a to z in either case, and then any digits or primes, so `xy` is `x` applied to `y`, and `λxy. x` has two binders. A typed term can have 200 characters. One of your own can have nine binders, and its parts and its result have to fit that length once they're spaced out.
 
 ## The rules that it keeps
 

@@ -51,7 +51,7 @@ pub view Workbench(on.drill) {
       if @is_readable {
         <p class="fault" role="status">
           "That’s too large to work through here. The term can have up to {most_binders} binders, "
-          "and the result up to {max_length} characters."
+          "and each part and the result up to {max_length} characters when they’re spaced out."
         </p>
       }
     }

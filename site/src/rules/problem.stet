@@ -62,6 +62,11 @@ pub fn Problem.read(body: Str, name: Str, replacement: Str) -> Problem? {
   }
 
   if Line.of(task.body).binders.size > most_binders { return none }
-  if text_of(task.result()).char_count() > max_length { return none }
+
+  // The answer has to be typed, and the rest has to be read back from the address once it's tidied.
+  for term in [task.body, task.replacement, task.result()] {
+    if text_of(term).char_count() > max_length { return none }
+  }
+
   Problem(task)
 }

@@ -18,4 +18,5 @@ test "a problem of one's own has to be readable, and small enough to answer" {
   expect Problem.read("λabcdefghi. x", "x", "y") is not none
   expect Problem.read("λabcdefghij. x", "x", "y") is none
   expect Problem.read("x".repeat(20), "x", "y".repeat(20)) is none
+  expect Problem.read("z", "x", "y".repeat(150)) is none
 }
