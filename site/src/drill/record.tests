@@ -131,3 +131,27 @@ test "two tabs add to one record" {
     expect standings(tab) == ["Not tried yet", "2 clean terms to put it right", "Going well"]
   }
 }
+
+test "the order of three slips outlasts a reload" {
+  tab = open_on("λy. x (λx. x x)", "y")
+  tab.click("Arrows first")
+  for text in ["λz. y (λx. y y)", "λz. y (λx. x y)", "λy. y (λx. x x)"] { answer(tab, text) }
+  tab.visit("/")
+  for trap in [Trap.capture, :capture, :scope, :scope, :shadowing, :shadowing] {
+    expect problem_shown(tab).traps == [trap]
+    solve(tab)
+  }
+}
+
+test "a record from before the previous slip was kept is still drilled to the end" {
+  tab = open_tab("/")
+  tab.click("Arrows first")
+  tab.store(:local, "progress", `{"scope":{"owed":1},"capture":{"owed":1},"latest_slip":"capture"}`)
+  tab.reload()
+  for trap in [Trap.capture, Trap.scope] {
+    expect tab.texts(css(".badge")) == ["Set for your slip: {trap.title}"]
+    solve(tab)
+  }
+
+  expect tab.count(css(".badge")) == 0
+}

@@ -18,6 +18,8 @@ pub data Progress {
   scope: Tally = Tally {},
   capture: Tally = Tally {},
   latest_slip: Trap? = none,
+  // The last slip that was at some other trap. With three traps, that settles their whole order.
+  previous_slip: Trap? = none,
 }
 
 pub Mark is Json
@@ -32,10 +34,27 @@ pub fn Progress.tally(self, trap: Trap) -> edit Tally {
   }
 }
 
+// Whether her last slip at the first trap is known to have come after her last at the second.
+spec fn is_fresher(progress: Progress, first: Trap, second: Trap) -> Bool {
+  first != second
+    and progress.latest_slip != some(second)
+    and (progress.latest_slip == some(first) or progress.previous_slip == some(first))
+}
+
 pub fn Progress.note_slip(edit self, trap: Trap) {
   claim @next_aim() == :only(trap) and @tally(trap).owed == terms_to_clear
+  claim @tally(trap).clean == (old self).tally(trap).clean
   claim every other: Trap { other == trap or @tally(other) == (old self).tally(other) }
 
+  // This slip goes to the front, and the others stay in their order behind it.
+  claim every other: Trap { other == trap or is_fresher(self, trap, other) }
+  claim every first: Trap {
+    every second: Trap {
+      if second != trap and is_fresher(old self, first, second) { is_fresher(self, first, second) }
+    }
+  }
+
+  if @latest_slip is some(latest) and latest != trap { @previous_slip = latest }
   @latest_slip = trap
   @tally(trap).owed = terms_to_clear
   @tally(trap).add_mark(:slip)
@@ -44,7 +63,9 @@ pub fn Progress.note_slip(edit self, trap: Trap) {
 // Notes that a term with this trap in it was finished without any mistake.
 pub fn Progress.note_clean(edit self, trap: Trap) {
   claim @tally(trap).owed == max(0, (old self).tally(trap).owed - 1)
+  claim @tally(trap).clean == (old self).tally(trap).clean + 1
   claim every other: Trap { other == trap or @tally(other) == (old self).tally(other) }
+  claim @latest_slip == old @latest_slip and @previous_slip == old @previous_slip
 
   edit tally = @tally(trap)
   tally.owed = max(0, tally.owed - 1)
@@ -57,14 +78,25 @@ fn Tally.add_mark(edit self, mark: Mark) {
   if @recent.size > marks_kept { @recent.remove_range(0, @recent.size - marks_kept) }
 }
 
-// Slips come first, starting with the latest. Then comes the trap that she's had least practice at.
+// Slips come first, from the latest back. Then comes the trap that she's had least practice at.
 pub fn Progress.next_aim(self) -> Aim {
   // The drill never moves on while a slip is still to be put right.
   claim if any trap: Trap { @tally(trap).owed > 0 } {
     result is :only(aim) and @tally(aim).owed > 0
   }
 
+  // Nor does it go to one slip while a fresher one is waiting.
+  claim every waiting: Trap {
+    if result is :only(aim) and @tally(waiting).owed > 0 { not is_fresher(self, waiting, aim) }
+  }
+
+  // The traps are mixed just when she has cleared all three.
+  claim (result is :mixed) == every trap: Trap {
+    @tally(trap).owed == 0 and @tally(trap).clean >= terms_to_clear
+  }
+
   if @latest_slip is some(trap) and @tally(trap).owed > 0 { return :only(trap) }
+  if @previous_slip is some(trap) and @tally(trap).owed > 0 { return :only(trap) }
   if Trap.all.first_where(trap => @tally(trap).owed > 0) is some(trap) { return :only(trap) }
 
   weakest = Trap.all.min_by(trap => @tally(trap).clean) else panic("there are three traps")

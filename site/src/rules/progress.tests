@@ -29,6 +29,38 @@ test "the latest slip is drilled twice, and then the one before it" {
   ]
 }
 
+test "three slips are drilled from the latest back, in whatever order they were made" {
+  for first in Trap.all {
+    for second in Trap.all.filter(trap => trap != first) {
+      [third] = Trap.all.filter(trap => trap != first and trap != second) else panic("one is left")
+      var progress = Progress {}
+      for trap in [first, second, third] { progress.note_slip(trap) }
+      expect flawless_run(progress, 7).map(term => term.0)
+        == [third, third, second, second, first, first].map(trap => Aim.only(trap)) + [Aim.mixed]
+    }
+  }
+}
+
+test "the drill agrees with a plain stack of the terms that she owes" (marks: List<(Trap, Mark)>) {
+  var progress = Progress {}, owed = List<Trap>()
+  for (trap, mark) in marks {
+    match mark {
+      :slip => {
+        progress.note_slip(trap)
+        owed = owed.filter(other => other != trap) + [trap, trap]
+      }
+      :clean => {
+        progress.note_clean(trap)
+        if owed.find(trap) is some(at) { owed.remove(at) }
+      }
+    }
+
+    expect progress.next_slip() == owed.last()
+    expect flawless_run(progress, owed.size).map(term => term.0)
+      == owed.reversed().map(next => Aim.only(next))
+  }
+}
+
 test "only the last ten marks are kept" {
   var progress = Progress {}
   progress.note_slip(:scope)
