@@ -14,6 +14,13 @@ Each term has two steps.
 
 The page looks for three slips: **shadowing overlooked**, **scope ended too soon** and **a free name captured**. After one, it sets terms with just that collision until you've done two without any mistake. Slips are drilled from the latest back. A trap counts once in a round, and slips that are found by one check are drilled in the order capture, scope, shadowing. Once each trap has had two clean terms, they're mixed. Other mistakes, such as missing parentheses, are explained but not blamed on a trap. Typing errors, skipping and "Show me" add nothing to your record, which is kept in the browser. A reload keeps the record, but not a half-finished term.
 
+A mistake doesn't always show which slip is behind it, so the page goes by these rules:
+
+- A bound `x` that's replaced is "scope ended too soon" if you rightly left an earlier bound `x` alone, and this one isn't the first use after its λ's dot. Otherwise it's "shadowing overlooked". Both habits answer `((λn. (λn. s n n) n) n)[n := s]` with `(λn. (λn. s s s) s) s`, and that's put down to shadowing.
+- A bound use that's marked free is "scope ended too soon", and a free use that's linked to a λ of its name is a capture. An arrow to an outer λ of the right name is "shadowing overlooked", even if you drew it because you thought that the inner scope had ended.
+
+So on a term of your own, a scope that's ended too soon can be reported as shadowing. The page avoids such terms when it sets its own.
+
 **Your own term** works through any substitution that you type, and can turn it into a drill with an address that you can share.
 
 A name is one letter from a to z in either case, and then any digits or primes, so `xy` is `x` applied to `y`, and `λxy. x` has two binders. A typed term can have 200 characters. One of your own can have nine binders, and its parts and its result have to fit that length once they're spaced out.

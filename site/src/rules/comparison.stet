@@ -6,9 +6,14 @@ import ./substitution { Substitution }
 import ./term { Name, Term }
 
 // One λ, with its name in the question and its name in the answer.
-data Pair { was: Name, now: Name, has_kept_a_use: Bool = false }
+data Pair { was: Name, now: Name, uses_before: Int }
 
-type Comparison { scope: List<Pair> = [], uses_passed: Int = 0, findings: List<Finding> = [] }
+type Comparison {
+  scope: List<Pair> = [],
+  uses_passed: Int = 0,
+  has_spared_a_target: Bool = false,
+  findings: List<Finding> = [],
+}
 
 // Returns none if the answer is built so differently that the uses can't be matched up.
 pub fn compare_uses(task: Substitution, answer: Term) -> List<Finding>? {
@@ -33,7 +38,7 @@ fn Comparison.walk(
       true
     }
     (:lambda(was, body), :lambda(now, written_body)) => {
-      @scope.push(Pair { was, now })
+      @scope.push(Pair { was, now, uses_before: @uses_passed })
       fits = @walk(task, body, written_body, floor)
       _ = @scope.pop()
       fits
@@ -60,17 +65,16 @@ fn Comparison.walk_target(edit self, task: Substitution, written: Term) -> Bool 
   }
 
   if is_replaced and written != :use(@scope[owner].now) {
-    slip: Slip = if @scope[owner].has_kept_a_use {
-      :replaced_late(name)
-    } else {
-      :replaced_bound(name)
-    }
-
+    // Sparing a bound use shows that she heeds such binders, so she must think that this one's
+    // scope is over. But nobody thinks that of the first use after its dot.
+    is_late = @has_spared_a_target and @uses_passed > @scope[owner].uses_before
+    slip: Slip = if is_late { :replaced_late(name) } else { :replaced_bound(name) }
     @note(slip, Line.of(written).uses.size)
     return true
   }
 
   :use(now) = written else return false
+  if @owner_in_answer(now) == some(owner) { @has_spared_a_target = true }
   @compare_use(name, now, 0)
   true
 }
@@ -78,7 +82,6 @@ fn Comparison.walk_target(edit self, task: Substitution, written: Term) -> Bool 
 fn Comparison.compare_use(edit self, name: Name, now: Name, floor: Int) {
   owner = @owner_in_question(name, floor)
   if @slip_at_use(name, now, owner) is some(slip) { return @note(slip, 1) }
-  if owner is some(index) { @scope[index].has_kept_a_use = true }
   @uses_passed += 1
 }
 

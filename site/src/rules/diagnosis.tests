@@ -1,6 +1,7 @@
 import ./parse { parse }
 import ./samples { Sample, terms_of_size }
 import ./slip { trap_behind }
+import ./students { Habit }
 
 // The name that's substituted for is always x.
 fn found(body: Str, replacement: Str, answer: Str) -> List<(Slip, List<Int>)> {
@@ -33,6 +34,38 @@ test "a scope that's ended too soon is found" {
   expect found("x (λx. x x)", "f y", "f y ((λx. x) (f y))") == [(:closed_early("x"), [])]
   expect found("λz. z x", "y", "(λz. z) y") == [(:closed_early("z"), [])]
   expect found("λy. y x y", "y", "λz. z y y") == [(:left_behind("y", "z"), [2])]
+}
+
+test "once she has spared a bound use, replacing a later one is a scope that ended too soon" {
+  expect found("(λx. (λx. x) x) x", "y", "(λx. (λx. x) y) y") == [(:replaced_late("x"), [1])]
+  expect found("λx. x (λx. z x)", "y", "λx. x (λx. z y)") == [(:replaced_late("x"), [2])]
+  expect found("λx. x (λx. z x)", "y", "λa. a (λb. z y)") == [(:replaced_late("x"), [2])]
+
+  // Sparing some other name shows nothing, and nor does sparing an x further on.
+  expect found("λz. z (λx. z x)", "y", "λz. z (λx. z y)") == [(:replaced_bound("x"), [2])]
+  expect found("λx. z x x", "y", "λx. z y x") == [(:replaced_bound("x"), [1])]
+}
+
+test "where two habits give one answer, it's put down to shadowing" {
+  task = Substitution { body: parse("(λn. (λn. s n n) n) n"), name: "n", replacement: parse("s") }
+  answer = parse("(λn. (λn. s s s) s) s")
+  expect Habit.ignores_shadows.answer(task) == answer
+  expect Habit.stops_after_first_use.answer(task) == answer
+  expect diagnose(task, answer).map(finding => finding.slip) == [Slip.replaced_bound("n")]
+}
+
+test "on any small term, only a short scope is ever taken for another habit" {
+  habit = each(Habit.all)
+  replacement = parse(each("z", "y", "z y", "λy. y z"))
+  for body in terms_of_size(each(1..=7)) {
+    task = Substitution { body, name: "x", replacement }
+    for finding in diagnose(task, habit.answer(task)) {
+      is_mistaken = trap_behind(finding.slip) != some(habit.trap)
+      if is_mistaken {
+        expect habit.trap == :scope and finding.slip == :replaced_bound("x")
+      }
+    }
+  }
 }
 
 test "other mistakes aren't blamed on the three traps" {

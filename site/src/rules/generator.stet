@@ -47,7 +47,7 @@ pub fn generate(aim: Aim, level: Level, seed: Int) -> Problem {
       problem.traps.size >= 2
     }
 
-    if is_on_target and is_tempting(problem) { return problem }
+    if is_on_target and is_tempting(problem) and tells_slips_apart(task) { return problem }
   }
 }
 
@@ -70,6 +70,32 @@ fn is_tempting(problem: Problem) -> Bool {
     and line.uses.any(use => use.name != problem.task.name)
     and (binds_target or not problem.traps.has(:shadowing))
     and (has_free_lookalike or not problem.traps.has(:capture))
+}
+
+// Whether someone who ends scopes too soon can't be taken for someone who overlooks shadowing.
+fn tells_slips_apart(task: Substitution) -> Bool {
+  line = Line.of(task.body)
+  var has_spared_a_target = false
+  for use in line.uses {
+    rivals = line.binders.filter(binder => binder.could_own(use))
+    owner = rivals.last() else continue
+    if not line.uses.any(other => owner.at < other.at < use.at) {
+      if use.name == task.name { has_spared_a_target = true }
+      continue
+    }
+
+    // She thinks that the owner's scope is over by now. In her answer, that only shows as such if
+    // she has spared an earlier use.
+    if use.name == task.name and not has_spared_a_target { return false }
+
+    // In her arrows, it only shows if the outer binders seem to be over too. One whose body starts
+    // with a name does, but one that starts with a parenthesis or a λ may not.
+    for outer in rivals[..rivals.size - 1] {
+      if line.tokens[outer.at + 1] is not :use(_) { return false }
+    }
+  }
+
+  true
 }
 
 fn random_task(edit rng: Rng, names: [Name], level: Level) -> Substitution {

@@ -1,49 +1,31 @@
 import ./diagnosis { diagnose }
 import ./line { text_of }
+import ./links { wrong_links }
 import ./parse { max_length }
-import ./slip { trap_behind }
-import ./substitution { replace_free }
+import ./slip
+import ./students { Habit }
 
-// A student who doesn't notice that an inner λ has the name that's being replaced.
-fn ignoring_shadows(term: Term, name: Name, replacement: Term) -> Term {
-  match term {
-    :use(_) => replace_free(term, name, replacement)
-    :lambda(binder, body) => :lambda(binder, ignoring_shadows(body, name, replacement))
-    :apply(function, argument) => :apply(
-      ignoring_shadows(function, name, replacement),
-      ignoring_shadows(argument, name, replacement),
-    )
-  }
+// What each of her mistakes is put down to.
+fn blamed_in_answer(habit: Habit, task: Substitution) -> List<Trap?> {
+  diagnose(task, habit.answer(task)).map(finding => slip.trap_behind(finding.slip))
 }
 
-// A student who thinks that a λ protects only the first thing after its dot.
-fn ending_scopes_early(term: Term, name: Name, replacement: Term, is_protected: Bool) -> Term {
-  match term {
-    :use(_) => if is_protected { term } else { replace_free(term, name, replacement) }
-    :lambda(binder, body) =>
-      :lambda(binder, ending_scopes_early(body, name, replacement, is_protected or binder == name))
-    :apply(function, argument) => :apply(
-      ending_scopes_early(function, name, replacement, is_protected),
-      ending_scopes_early(argument, name, replacement, false),
-    )
-  }
+fn blamed_in_arrows(habit: Habit, task: Substitution) -> List<Trap?> {
+  wrong_links(Line.of(task.body), habit.arrows(task.body))
+    .map(wrong => links.trap_behind(wrong.slip))
 }
 
-fn answer_of_one_who_falls_for(trap: Trap, task: Substitution) -> Term {
-  match trap {
-    :shadowing => ignoring_shadows(task.body, task.name, task.replacement)
-    :scope => ending_scopes_early(task.body, task.name, task.replacement, false)
-    :capture => task.careless_result()
-  }
-}
-
-test "a student who has the habit that a term aims at is caught, and told which it is" {
-  trap: Trap = each(:shadowing, :scope, :capture)
+test "each trap in a term catches a student who has that habit, and nobody is told of another" {
+  aim: Aim = each(:only(:shadowing), :only(:scope), :only(:capture), :mixed)
   level: Level = each(:small, :medium, :large)
   for seed in 0..40 {
-    task = generate(:only(trap), level, seed).task
-    findings = diagnose(task, answer_of_one_who_falls_for(trap, task))
-    expect findings.any(finding => trap_behind(finding.slip) == some(trap))
+    problem = generate(aim, level, seed)
+    for habit in Habit.all {
+      for blamed in [blamed_in_arrows(habit, problem.task), blamed_in_answer(habit, problem.task)] {
+        expect blamed.all(trap => trap == some(habit.trap))
+        if problem.traps.has(habit.trap) { expect not blamed.is_empty() }
+      }
+    }
   }
 }
 

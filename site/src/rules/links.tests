@@ -10,3 +10,7 @@ expect marked("λx. x y x", [:binder(0), :free, :free]) == [(2, :cut_short(0))]
 expect marked("(λx. x) x", [:binder(0), :binder(0)]) == [(1, :captured(0))]
 expect marked("λx. (λx. x) x", [:binder(1), :binder(1)]) == [(1, :out_of_scope(1, 0))]
 expect marked("λx. λy. x z", [:binder(1), :binder(0)]) == [(0, :other_name(1)), (1, :other_name(0))]
+
+// She may have thought that the inner scope ended after the z, but an arrow can't show that.
+expect marked("λx. (λx. z x) x", [:free, :binder(0), :free])
+  == [(1, :shadowed(0, 1)), (2, :cut_short(0))]

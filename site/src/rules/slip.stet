@@ -7,7 +7,7 @@ pub type Slip =
   | captured_by_new_name(name: Name, old_name: Name)
   | replaced_bound(name: Name)
   | hidden_by_new_name(name: Name)
-  | replaced_late(name: Name)  // Its binder's earlier uses were rightly left alone.
+  | replaced_late(name: Name)  // An earlier bound use was rightly left alone.
   | left_behind(name: Name, new_name: Name)
   | closed_early(binder: Name)
   | ran_on(binder: Name)

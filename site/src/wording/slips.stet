@@ -28,7 +28,7 @@ pub fn explain(task: Substitution, slip: Slip) -> Text {
       "Your renaming put one $λ{name}$ inside another, and the inner one has taken a use from the "
         + "outer. Give them different names."
     :replaced_late(name) =>
-      "You rightly left one bound ${name}$ alone, but replaced a later one that the same $λ{name}$ "
+      "You rightly left one bound ${name}$ alone, but replaced a later one that a $λ{name}$ still "
         + "owns. A binder’s scope runs as far right as it can."
     :left_behind(name, new_name) =>
       "You renamed $λ{name}$ to $λ{new_name}$, but left behind a use of ${name}$ that it owned. A "

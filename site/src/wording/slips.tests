@@ -21,7 +21,7 @@ test "each slip is described with the right names in the right places" {
   expect said("λz. λy. x z y", "y", "λz. λz. y z z")
     == "Shadowing overlooked: Your renaming put one λz inside another, and the inner one has taken a use from the outer"
   expect said("x (λx. x x)", "y", "y (λx. x y)")
-    == "Scope ended too soon: You rightly left one bound x alone, but replaced a later one that the same λx owns"
+    == "Scope ended too soon: You rightly left one bound x alone, but replaced a later one that a λx still owns"
   expect said("λy. y x y", "y", "λz. z y y")
     == "Scope ended too soon: You renamed λy to λz, but left behind a use of y that it owned"
   expect said("λz. z x", "y", "(λz. z) y")

@@ -1,0 +1,86 @@
+// Students who each have one bad habit, and do everything else properly.
+import ./line { Line }
+import ./owner { Owner }
+import ./substitution { Substitution }
+import ./term { Name, Term }
+import ./trap { Trap }
+
+// Two of them end a scope too soon. In λx. (λy. y x) x, one has λx reach only the y, and the other
+// has it reach to the closing parenthesis.
+pub table Habit          | trap: Trap {
+  ignores_shadows        | :shadowing
+  stops_after_first_use  | :scope
+  stops_after_first_item | :scope
+  captures               | :capture
+}
+
+// The owner that she gives each use, from left to right.
+pub fn Habit.arrows(self, term: Term) -> List<Owner> {
+  var binders_seen = 0
+  var arrows = @follow(term, [], edit binders_seen)
+  if self is :captures {
+    line = Line.of(term)
+    for index, use in line.uses {
+      lookalike = line.binders.find_where(binder => binder.name == use.name) else continue
+      if arrows[index] is :free { arrows[index] = :binder(lookalike) }
+    }
+  }
+
+  arrows
+}
+
+// `scope` has the binders that she thinks reach this far, and `is_body` says that the term starts
+// right after the dot of the last of them.
+fn Habit.follow(
+  self,
+  term: Term,
+  scope: [(Name, Int)],
+  edit binders_seen: Int,
+  is_body: Bool = false,
+) -> List<Owner> {
+  match term {
+    :use(name) => {
+      rivals = scope.filter(it => it.0 == name)
+      chosen = if self is :ignores_shadows { rivals.first() } else { rivals.last() }
+      [chosen.map(it => Owner.binder(it.1)) else :free]
+    }
+    :lambda(name, body) => {
+      binders_seen += 1
+      @follow(body, scope + [(name, binders_seen - 1)], edit binders_seen, is_body: true)
+    }
+    :apply(function, argument) => {
+      reaching = match self {
+        :stops_after_first_use => 0
+        :stops_after_first_item if is_body => scope.size - 1
+        else => scope.size
+      }
+
+      left = @follow(function, scope, edit binders_seen, is_body: is_body)
+      left + @follow(argument, scope[..reaching], edit binders_seen)
+    }
+  }
+}
+
+// The result that she types.
+pub fn Habit.answer(self, task: Substitution) -> Term {
+  if self is :captures { return task.careless_result() }
+
+  body = task.renamed_body()
+  var verdicts = @arrows(body).reversed().map(owner => owner is :free or self is :ignores_shadows)
+  replacing(body, task, edit verdicts)
+}
+
+// `verdicts` says which uses she takes to be free, with the next use's verdict last.
+fn replacing(term: Term, task: Substitution, edit verdicts: List<Bool>) -> Term {
+  match term {
+    :use(name) => {
+      seems_free = verdicts.pop() else panic("each use has a verdict")
+      if seems_free and name == task.name { task.replacement } else { term }
+    }
+    :lambda(binder, body) => :lambda(binder, replacing(body, task, edit verdicts))
+    :apply(function, argument) => {
+      left = replacing(function, task, edit verdicts)
+      :apply(left, replacing(argument, task, edit verdicts))
+    }
+  }
+}
