@@ -28,8 +28,8 @@ A name is one letter from a to z in either case, and then any digits or primes, 
 ## The rules that it keeps
 
 **Answers that differ only by a consistent renaming of bound variables are equally right.**
-- Proved: an answer is accepted exactly when, with its bound names erased, it equals substitution done on the nameless term, where nothing can be captured. Renaming a term's outer binder and its uses, without a clash, leaves the nameless form as it was. Terms with the same nameless form have the same free names.
-- Only tested: that comparing nameless forms agrees with the textbook's α-equivalence, and that what's typed is read correctly.
+- Proved: an answer is accepted exactly when, with its bound names erased, it equals substitution done on the nameless term, where nothing can be captured. Two terms have the same nameless form exactly when they're α-equivalent as a textbook defines it. So if one answer is accepted, so is every consistent renaming of any of its binders, and nothing else is. The answer that the page shows is accepted.
+- Only tested: that what's typed is read correctly, and that a term is written out so that it reads back the same.
 
 **Every variable use has exactly one binder or is free.**
 - Proved: given where each scope starts and ends, a use's owner is the one innermost binder of its name whose scope it's in, and it's free exactly when there's no such binder. A set of arrows passes exactly when each goes to that owner.

@@ -1,5 +1,6 @@
-// What's proved about substitution. The four laws come first, and then the lemmas that they use.
+// What's proved about substitution. The laws come first, and then the lemmas that they use.
 import ./diagnosis { diagnose }
+import ./renaming_laws { is_renaming }
 import ./shape { Depth, Shape, are_equivalent, has_free, shape_of }
 import ./substitution { Substitution, captured_name, fresh_name, rename_apart, replace_free }
 import ./term { Name, Term }
@@ -33,6 +34,16 @@ pub proof fn marking_is_fair(task: Substitution, answer: Term) {
     == (shape_of(answer) == meaning(task.body, task.name, task.replacement))
 
   result_is_right(task)
+}
+
+// Every consistent renaming of an accepted answer is accepted, and nothing else is.
+pub proof fn just_renamings_are_equally_right(task: Substitution, accepted: Term, other: Term) {
+  claim diagnose(task, task.result()).is_empty()
+  claim if diagnose(task, accepted).is_empty() {
+    diagnose(task, other).is_empty() == is_renaming(other, accepted, :outside)
+  }
+
+  renaming_laws.equivalence_is_renaming(other, accepted)
 }
 
 // Careless substitution goes wrong on all the terms that risk a capture, and on no others.
