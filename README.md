@@ -32,8 +32,8 @@ A name is one letter from a to z in either case, and then any digits or primes, 
 - Only tested: that what's typed is read correctly, and that a term is written out so that it reads back the same.
 
 **Every variable use has exactly one binder or is free.**
-- Proved: given where each scope starts and ends, a use's owner is the one innermost binder of its name whose scope it's in, and it's free exactly when there's no such binder. A set of arrows passes exactly when each goes to that owner.
-- Only tested: finding where the scopes start and end, which is compared with a walk of the term's tree.
+- Proved: each scope holds just the uses in its λ's body. Each use has one right arrow, which goes to the innermost λ of its name around it, or to "free" if there's none. That's also where the use points in the nameless form that typed answers are marked by. The arrows that are reported as wrong are just those that go anywhere else.
+- Only tested: that the picture draws those scopes and arrows, and that a press, a drag or a key makes the arrow that you meant.
 
 **A term that's set to test capture always gives a different result under careless substitution,** which means replacing the free uses without renaming anything.
 - Proved: the careless result differs from the right one, by more than renaming, exactly when a free use of `x` lies under a binder of a name that's free in `N`. The generator checks each candidate for that, and keeps only one that passes.

@@ -1,4 +1,5 @@
 // A term written out as a line of tokens, with the place of each binder and each use.
+import ./binding { binder_count, binder_name, encloses, use_count, use_name }
 import ./term { Name, Term }
 
 pub type Token = binder(Name) | use(Name) | open | close | gap
@@ -11,7 +12,43 @@ pub data Use { name: Name, at: Int }
 // to one by its index in these lists.
 pub data Line { tokens: List<Token> = [], binders: List<Binder> = [], uses: List<Use> = [] }
 
+// Whether the line has just the term's binders and uses, and each scope holds just its λ's body.
+pub spec fn lays_out(line: Line, term: Term) -> Bool { ends_with(line, term, 0, 0) }
+
+// The same, for the part of a line that comes after so many binders and uses.
+spec fn ends_with(line: Line, term: Term, binders: Int, uses: Int) -> Bool {
+  line.binders.size == binders + binder_count(term)
+    and line.uses.size == uses + use_count(term)
+    and every b in binders..line.binders.size {
+      line.binders[b].name == binder_name(term, b - binders)
+    }
+    and every u in uses..line.uses.size { line.uses[u].name == use_name(term, u - uses) }
+    and every b in binders..line.binders.size {
+      every u in uses..line.uses.size {
+        (line.binders[b].at < line.uses[u].at < line.binders[b].end)
+          == encloses(term, b - binders, u - uses)
+      }
+    }
+}
+
+// Whether the line starts as it did before, and whatever is new lies among the new tokens.
+spec fn continues(line: Line, before: Line) -> Bool {
+  before.tokens.size <= line.tokens.size
+    and before.binders.size <= line.binders.size
+    and before.uses.size <= line.uses.size
+    and every b in 0..before.binders.size { line.binders[b] == before.binders[b] }
+    and every u in 0..before.uses.size { line.uses[u] == before.uses[u] }
+    and every b in before.binders.size..line.binders.size {
+      before.tokens.size <= line.binders[b].at and line.binders[b].end <= line.tokens.size
+    }
+    and every u in before.uses.size..line.uses.size {
+      before.tokens.size <= line.uses[u].at < line.tokens.size
+    }
+}
+
 pub fn Line.of(term: Term) -> Line {
+  claim lays_out(result, term)
+
   var line = Line {}
   line.write(term)
   line
@@ -34,6 +71,9 @@ pub fn Token.text(self) -> Text {
 // Application groups to the left and a λ's body runs as far right as it can, so those need no
 // parentheses. A λ that's an argument always gets them, as it does in most books.
 fn Line.write(edit self, term: Term) {
+  claim continues(self, old self)
+  claim ends_with(self, term, old @binders.size, old @uses.size)
+
   match term {
     :use(name) => {
       @uses.push(Use { name, at: @tokens.size })
@@ -55,6 +95,9 @@ fn Line.write(edit self, term: Term) {
 }
 
 fn Line.write_part(edit self, term: Term, is_enclosed: Bool = false) {
+  claim continues(self, old self)
+  claim ends_with(self, term, old @binders.size, old @uses.size)
+
   if is_enclosed { @tokens.push(:open) }
   @write(term)
   if is_enclosed { @tokens.push(:close) }

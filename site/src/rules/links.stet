@@ -1,4 +1,5 @@
 // Marks the arrows that a student has drawn.
+import ./binding_laws
 import ./line { Line, Use }
 import ./owner { Owner, owner_of }
 import ./trap { Trap }
@@ -24,6 +25,13 @@ pub table trap_behind(slip: LinkSlip) -> Trap? {
 pub fn wrong_links(line: Line, links: [Owner]) -> List<WrongLink> {
   require links.size == line.uses.size
   claim result.is_empty() == every index, use in line.uses { links[index] == owner_of(line, use) }
+  claim every found in result {
+    0 <= found.use < links.size and links[found.use] != owner_of(line, line.uses[found.use])
+  }
+
+  claim every index, use in line.uses {
+    links[index] == owner_of(line, use) or any found in result { found.use == index }
+  }
 
   var wrong = List<WrongLink>()
   for index, use in line.uses {

@@ -1,0 +1,92 @@
+// What scope and ownership mean in a term's tree, for the claims about lines, arrows and traps.
+// Binders and uses are each numbered from left to right, starting at 0.
+import ./term { Name, Term }
+
+pub spec fn use_count(term: Term) -> Int {
+  claim result >= 1
+
+  match term {
+    :use(_) => 1
+    :lambda(_, body) => use_count(body)
+    :apply(function, argument) => use_count(function) + use_count(argument)
+  }
+}
+
+pub spec fn binder_count(term: Term) -> Int {
+  claim result >= 0
+
+  match term {
+    :use(_) => 0
+    :lambda(_, body) => binder_count(body) + 1
+    :apply(function, argument) => binder_count(function) + binder_count(argument)
+  }
+}
+
+pub spec fn use_name(term: Term, use: Int) -> Name {
+  match term {
+    :use(name) => name
+    :lambda(_, body) => use_name(body, use)
+    :apply(function, _) if use < use_count(function) => use_name(function, use)
+    :apply(function, argument) => use_name(argument, use - use_count(function))
+  }
+}
+
+pub spec fn binder_name(term: Term, binder: Int) -> Name {
+  match term {
+    :use(_) => ""
+    :lambda(name, body) => if binder == 0 { name } else { binder_name(body, binder - 1) }
+    :apply(function, _) if binder < binder_count(function) => binder_name(function, binder)
+    :apply(function, argument) => binder_name(argument, binder - binder_count(function))
+  }
+}
+
+// Whether the use is in that λ's body.
+pub spec fn encloses(term: Term, binder: Int, use: Int) -> Bool {
+  claim if result { 0 <= binder < binder_count(term) }
+
+  match term {
+    :use(_) => false
+    :lambda(_, body) => binder == 0 or encloses(body, binder - 1, use)
+    :apply(function, _) if use < use_count(function) => encloses(function, binder, use)
+    :apply(function, argument) =>
+      encloses(argument, binder - binder_count(function), use - use_count(function))
+  }
+}
+
+// A λ owns the uses of its name that its body leaves free. This is none for a use that stays free.
+pub spec fn binder_of(term: Term, use: Int) -> Int? {
+  claim if result is some(binder) { 0 <= binder < binder_count(term) }
+
+  match term {
+    :use(_) => none
+    :lambda(name, body) => match binder_of(body, use) {
+      some(inner) => some(inner + 1)
+      none => if use_name(body, use) == name { some(0) } else { none }
+    }
+    :apply(function, _) if use < use_count(function) => binder_of(function, use)
+    :apply(function, argument) => match binder_of(argument, use - use_count(function)) {
+      some(inner) => some(inner + binder_count(function))
+      none => none
+    }
+  }
+}
+
+// Whether the use has that λ's name and is in its body.
+pub spec fn reaches(term: Term, binder: Int, use: Int) -> Bool {
+  encloses(term, binder, use) and binder_name(term, binder) == use_name(term, use)
+}
+
+// Of the λs that reach a use, its owner is the last to be written.
+pub proof fn owner_is_last_in_reach(term: Term, use: Int, rival: Int) {
+  claim if binder_of(term, use) is some(owner) { reaches(term, owner, use) }
+  claim if reaches(term, rival, use) { binder_of(term, use) is some(owner) and rival <= owner }
+
+  match term {
+    :use(_) => {}
+    :lambda(_, body) => owner_is_last_in_reach(body, use, rival - 1)
+    :apply(function, argument) => {
+      owner_is_last_in_reach(function, use, rival)
+      owner_is_last_in_reach(argument, use - use_count(function), rival - binder_count(function))
+    }
+  }
+}
