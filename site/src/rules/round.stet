@@ -1,6 +1,7 @@
 // One problem, from the first arrow to the final answer.
+import ./binding_laws { is_right_arrow }
 import ./diagnosis { diagnose }
-import ./line { Line }
+import ./line { Line, lays_out }
 import ./links { WrongLink, wrong_links }
 import ./owner { Owner }
 import ./problem { Problem }
@@ -28,15 +29,49 @@ pub type Round {
   traps_sprung: List<Trap> = [],
 }
   // Each use has room for one arrow, so a new one replaces the old.
-  claim @links.size == @line.uses.size
+  claim @links.size == @line.uses.size and lays_out(@line, @problem.task.body)
+  // The arrows that are held against her are just her own wrong ones, on this round's term.
+  claim if @stage is :linking { @wrong_links.is_empty() }
+  claim every wrong in @wrong_links {
+    0 <= wrong.use < @links.size and not has_right_arrow(@problem, @links, wrong.use)
+  }
+  claim if @stage is :links_checked {
+    every use in 0..@links.size {
+      has_right_arrow(@problem, @links, use) or any wrong in @wrong_links { wrong.use == use }
+    }
+  }
+  claim if @is_flawless { @wrong_links.is_empty() }
+  // No step changes the term, mends a spoiled round, redraws a checked arrow or reopens a round.
+  claim every method {
+    @problem == old @problem
+      and (old @is_flawless or not @is_flawless)
+      and (old @stage is :linking or (@stage is not :linking and @links == old @links))
+      and (not old @is_over() or identical(self, old self))
+  }
+
+spec fn has_right_arrow(problem: Problem, links: [Owner?], use: Int) -> Bool {
+  0 <= use < links.size
+    and links[use] is some(arrow)
+    and is_right_arrow(problem.task.body, use, arrow)
+}
 
 pub fn Round.new(problem: Problem) -> Round {
+  claim result.problem == problem and result.stage is :linking and result.is_flawless
+  claim result.traps_sprung.is_empty() and every link in result.links { link is none }
+
   line = Line.of(problem.task.body)
   Round { problem, line, links: List.filled(line.uses.size, none) }
 }
 
 // Passing none rubs an arrow out.
 pub fn Round.link(edit self, use: Int, owner: Owner?) {
+  claim identical(self, Round { ..old self, links: @links })
+  claim if @stage is :linking {
+    every index, link in @links {
+      link == if index == use { owner } else { (old @links)[index] }
+    }
+  }
+
   if @stage is :linking { @links[use] = owner }
 }
 
@@ -53,19 +88,44 @@ pub fn Round.next_unlinked(self, after: Int) -> Int? {
 }
 
 pub fn Round.check_links(edit self) -> List<Entry> {
+  spec is_ready = old @stage is :linking and every link in old @links { link is not none }
+  claim if is_ready { @stage is :links_checked }
+  claim if not is_ready { result.is_empty() and identical(self, old self) }
+  claim @links == old @links
   claim if @stage != old @stage {
     @is_flawless == (old @is_flawless and @wrong_links.is_empty())
+  }
+
+  // Arrows never earn a clean mark, and a slip is entered for each new trap behind a wrong one.
+  claim every entry in result { entry.mark is :slip }
+  claim if is_ready {
+    every trap: Trap {
+      result.has(Entry { trap, mark: :slip })
+        == (not (old @traps_sprung).has(trap)
+          and any wrong in @wrong_links { links.trap_behind(wrong.slip) == some(trap) })
+    }
   }
 
   if @stage is not :linking or not @is_fully_linked() { return [] }
 
   @stage = :links_checked
   @wrong_links = wrong_links(@line, @links.filter_map(link => link))
+  prove every use in 0..@links.size {
+    has_right_arrow(@problem, @links, use)
+      == (@links[use] == some(owner.owner_of(@line, @line.uses[use])))
+  } by {
+    binding_laws.arrows_follow_the_tree(@line, @problem.task.body, use)
+  }
+
   if @wrong_links.is_empty() { return [] }
-  @note_mistake(@wrong_links.filter_map(wrong => links.trap_behind(wrong.slip)))
+
+  @is_flawless = false
+  new_slips(edit @traps_sprung, @wrong_links.filter_map(wrong => links.trap_behind(wrong.slip)))
 }
 
 pub fn Round.start_substituting(edit self) {
+  claim @is_flawless == old @is_flawless and @is_over() == old @is_over()
+
   if @stage is :links_checked { @stage = :substituting }
 }
 
@@ -78,13 +138,33 @@ pub fn Round.check_answer(edit self, answer: Term) -> List<Entry> {
   // A round that had any mistake in it never counts toward clearing a slip.
   claim if result.any(entry => entry.mark is :clean) { old @is_flawless and @stage is :solved }
 
+  // One that had none counts once for each of its traps.
+  claim if old @is_over() { result.is_empty() }
+  claim if @is_flawless and not old @is_over() {
+    result == @problem.traps.map(trap => Entry { trap, mark: :clean })
+  }
+
+  // A slip is entered for each new trap that the answer is blamed on.
+  claim if not old @is_over() {
+    every trap: Trap {
+      result.has(Entry { trap, mark: :slip })
+        == (not (old @traps_sprung).has(trap) and any found in diagnose(@problem.task, answer) {
+          slip.trap_behind(found.slip) == some(trap)
+        })
+    }
+  }
+
   if @is_over() { return [] }
 
   findings = diagnose(@problem.task, answer)
   @attempt = Attempt { answer, findings }
   if not findings.is_empty() {
     @stage = :substituting
-    return @note_mistake(findings.filter_map(finding => slip.trap_behind(finding.slip)))
+    @is_flawless = false
+    return new_slips(
+      edit @traps_sprung,
+      findings.filter_map(finding => slip.trap_behind(finding.slip)),
+    )
   }
 
   @stage = :solved
@@ -92,15 +172,21 @@ pub fn Round.check_answer(edit self, answer: Term) -> List<Entry> {
 }
 
 pub fn Round.give_up(edit self) {
+  claim @is_over() and (@stage is :solved) == (old @stage is :solved)
+
   if not @is_over() { @stage = :given_up }
 }
 
 pub fn Round.is_over(self) -> Bool { @stage is :solved | :given_up }
 
 // A trap counts once in a round, however often it's sprung.
-fn Round.note_mistake(edit self, traps: [Trap]) -> List<Entry> {
-  fresh = Trap.all.filter(trap => traps.has(trap) and not @traps_sprung.has(trap))
-  @is_flawless = false
-  @traps_sprung.extend(fresh)
+fn new_slips(edit sprung: List<Trap>, traps: [Trap]) -> List<Entry> {
+  claim every trap: Trap {
+    result.has(Entry { trap, mark: :slip }) == (traps.has(trap) and not (old sprung).has(trap))
+      and sprung.has(trap) == (traps.has(trap) or (old sprung).has(trap))
+  }
+
+  fresh = Trap.all.filter(trap => traps.has(trap) and not sprung.has(trap))
+  sprung.extend(fresh)
   fresh.map(trap => Entry { trap, mark: :slip })
 }

@@ -49,3 +49,54 @@ test "an answer that was shown earns nothing" {
   round.give_up()
   expect round.check_answer(parse(right_answer)) == [] and round.stage == :given_up
 }
+
+type Use = Int where 0 <= it <= 2
+type Arrow = free | to_binder | rubbed_out
+type Answer = right | careless | unrelated
+type Step = link(Use, Arrow) | check_links | start_substituting | answer(Answer) | give_up
+
+table owner_for(arrow: Arrow) -> Owner? {
+  :free       => Owner.free
+  :to_binder  => Owner.binder(0)
+  :rubbed_out => none
+}
+
+table text_for(answer: Answer) -> Str {
+  :right     => right_answer
+  :careless  => careless_answer
+  :unrelated => "z"
+}
+
+test "a round is clean just if it's solved before any mistake" (steps: List<Step>) {
+  right_arrows: List<Arrow> = [:free, :to_binder, :free]
+  var round = capture_round(links: [:free, :binder(0), :free]), entries = List<Entry>()
+  var arrows = copy right_arrows, is_linking = true, can_be_clean = true, clean_marks = 0
+  for step in steps + [Step.check_links, Step.answer(:right)] {
+    match step {
+      :link(use, arrow) => {
+        round.link(use, owner_for(arrow))
+        arrows[use] = arrow
+      }
+      :check_links => {
+        entries.append(round.check_links())
+        if is_linking and not arrows.has(:rubbed_out) {
+          is_linking = false
+          if arrows != right_arrows { can_be_clean = false }
+        }
+      }
+      :start_substituting => round.start_substituting()
+      :answer(answer) => {
+        entries.append(round.check_answer(parse(text_for(answer))))
+        if answer is :right and can_be_clean { clean_marks = 1 }
+        can_be_clean = false
+      }
+      :give_up => {
+        round.give_up()
+        can_be_clean = false
+      }
+    }
+
+    expect entries.count(entry => entry.mark is :clean) == clean_marks
+    expect Trap.all.all(trap => entries.count(entry => entry.trap == trap) <= 1)
+  }
+}
