@@ -40,8 +40,10 @@ A name is one letter from a to z in either case, and then any digits or primes, 
 - Only tested: that its random search ends, and that its terms for shadowing and scope catch a student who has that habit.
 
 **A slip steers the next terms.**
-- Proved: once a slip is recorded the next aim is that trap, and the aim stays on unmended slips for as long as there are any. A round with a wrong arrow or a wrong answer earns no clean mark.
-- Only tested: which slip a mistake is put down to, and that the page records it and sets the term that's aimed at.
+- Proved of the record: once a slip is recorded the next aim is that trap. The aim stays on unmended slips for as long as there are any, and never passes over a fresher one. Only a clean mark at a trap counts toward mending it, and traps are mixed just when all three are cleared.
+- Proved of a round: once a check has found a wrong arrow or a wrong answer, or you've pressed "Show me", it earns no clean mark, whatever you do next. Arrows that you never have checked don't count. A round that's solved with no mistake earns a clean mark for each of its traps, and a check gives a slip for each trap that it blames for the first time.
+- Proved of the page, under Stet's experimental model of pages: the record is only written by the step that saves marks, which only gets marks from a check, or by "Forget my record" once you've confirmed it.
+- Only tested: which slip a mistake is put down to, that the page does save each check's marks, and that it sets the term that's aimed at.
 
 The proofs are about calls that return. The pictures, the wording, the handlers and the saving are only tested.
 

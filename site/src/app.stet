@@ -3,7 +3,21 @@ import widgets/tabs
 import ./drill/drill { Drill }
 import ./drill/keys
 import ./drill/session
+import ./rules/round { Round }
 import ./workbench { Workbench }
+
+// All that goes into her record comes from checking a round, and it's only wiped if she says so.
+claim before session.record(entries) {
+  Round.check_links returned entries or Round.check_answer returned entries
+}
+
+claim before session.forget_progress() { dialog.confirm returned true }
+
+claim never uses Storage.set except [
+  session.record,
+  session.forget_progress,
+  session.set_draws_arrows,
+]
 
 table Screen | label: Str {
   drill      | "Drill"

@@ -1,8 +1,9 @@
 import test_tabs { BrowserTab, css, open_tab }
 import ../rules/line { text_of }
 import ../rules/problem { Problem }
+import ../rules/students { Habit }
 import ../rules/trap { Trap }
-import ./helpers { answer, heading, note_titles, open_on, pass_links }
+import ./helpers { answer, heading, link_by_keys, note_titles, open_on, pass_links }
 
 with test_tabs
 
@@ -154,4 +155,33 @@ test "a record from before the previous slip was kept is still drilled to the en
   }
 
   expect tab.count(css(".badge")) == 0
+}
+
+test "a wrong arrow that's blamed on no trap still costs the round its clean mark" {
+  tab = open_on("λy. x y", "y")
+  pass_links(tab, "11")
+  answer(tab, "λz. y z")
+  expect heading(tab) == "That’s right" and tab.count(css(".marks li")) == 0
+}
+
+test "arrows that were never checked aren't held against her" {
+  tab = open_on("λy. x y", "y")
+  link_by_keys(tab, "11")
+  tab.click("Arrows first")
+  answer(tab, "λz. y z")
+  expect marks(tab, :capture) == ["clean"]
+}
+
+test "a student with one habit ends up drilled on it, and is marked down for no other" {
+  habit = each(Habit.all)
+  tab = open_tab("/")
+  tab.click("Arrows first")
+  for _ in 0..5 {
+    answer(tab, text_of(habit.answer(problem_shown(tab).task)))
+    tab.click(if tab.is_visible("Next term") { "Next term" } else { "Skip" })
+  }
+
+  expect tab.texts(css(".badge")) == ["Set for your slip: {habit.trap.title}"]
+  expect problem_shown(tab).traps == [habit.trap]
+  for trap in Trap.all { expect marks(tab, trap).has("slip") == (trap == habit.trap) }
 }

@@ -6,8 +6,8 @@ import ../rules/line { text_of }
 import ../rules/owner { Owner }
 import ../rules/parse { Unreadable, parse }
 import ../rules/problem { Problem }
-import ../rules/progress { Progress }
-import ../rules/round { Entry, Round, Stage }
+import ../rules/progress { Entry, Progress }
+import ../rules/round { Round, Stage }
 import ../rules/trap { Trap }
 
 live saved_progress = storage.slot("progress", Progress {})
@@ -123,12 +123,5 @@ pub fn give_up() { @round.give_up() }
 
 fn record(entries: [Entry]) {
   if entries.is_empty() { return }
-  @saved_progress.change(saved => {
-    for entry in entries {
-      match entry.mark {
-        :slip => saved.note_slip(entry.trap)
-        :clean => saved.note_clean(entry.trap)
-      }
-    }
-  })
+  @saved_progress.change(saved => saved.note(entries))
 }

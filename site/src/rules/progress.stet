@@ -11,6 +11,9 @@ const marks_kept = 10
 pub type Owed = Int where 0 <= it <= terms_to_clear
 pub type Mark = clean | slip
 
+// Something to add to the student's record.
+pub data Entry { trap: Trap, mark: Mark }
+
 pub data Tally { owed: Owed = 0, clean: Size = 0, recent: List<Mark> = [] }
 
 pub data Progress {
@@ -34,6 +37,27 @@ pub fn Progress.tally(self, trap: Trap) -> edit Tally {
   }
 }
 
+pub fn Progress.note(edit self, entries: [Entry]) {
+  // Only a clean mark at a trap counts toward clearing it, and a slip at it starts that over.
+  claim every trap: Trap {
+    earned = entries.count(entry => entry == Entry { trap, mark: :clean })
+    (was, now) = ((old self).tally(trap), @tally(trap))
+    has_slipped = entries.has(Entry { trap, mark: :slip })
+    now.clean == was.clean + earned
+      and (earned > 0 or now.owed == if has_slipped { terms_to_clear } else { was.owed })
+      and (has_slipped or now.owed == max(0, was.owed - earned))
+  }
+
+  claim if entries.last() is some(last) and last.mark is :slip { @next_aim() == :only(last.trap) }
+
+  for entry in entries {
+    match entry.mark {
+      :slip => @note_slip(entry.trap)
+      :clean => @note_clean(entry.trap)
+    }
+  }
+}
+
 // Whether her last slip at the first trap is known to have come after her last at the second.
 spec fn is_fresher(progress: Progress, first: Trap, second: Trap) -> Bool {
   first != second
@@ -41,7 +65,7 @@ spec fn is_fresher(progress: Progress, first: Trap, second: Trap) -> Bool {
     and (progress.latest_slip == some(first) or progress.previous_slip == some(first))
 }
 
-pub fn Progress.note_slip(edit self, trap: Trap) {
+fn Progress.note_slip(edit self, trap: Trap) {
   claim @next_aim() == :only(trap) and @tally(trap).owed == terms_to_clear
   claim @tally(trap).clean == (old self).tally(trap).clean
   claim every other: Trap { other == trap or @tally(other) == (old self).tally(other) }
@@ -61,7 +85,7 @@ pub fn Progress.note_slip(edit self, trap: Trap) {
 }
 
 // Notes that a term with this trap in it was finished without any mistake.
-pub fn Progress.note_clean(edit self, trap: Trap) {
+fn Progress.note_clean(edit self, trap: Trap) {
   claim @tally(trap).owed == max(0, (old self).tally(trap).owed - 1)
   claim @tally(trap).clean == (old self).tally(trap).clean + 1
   claim every other: Trap { other == trap or @tally(other) == (old self).tally(other) }

@@ -5,7 +5,7 @@ import ./line { Line, lays_out }
 import ./links { WrongLink, wrong_links }
 import ./owner { Owner }
 import ./problem { Problem }
-import ./progress { Mark }
+import ./progress { Entry }
 import ./shape { are_equivalent }
 import ./slip { Finding }
 import ./term { Term }
@@ -14,9 +14,6 @@ import ./trap { Trap }
 pub type Stage = linking | links_checked | substituting | solved | given_up
 
 pub data Attempt { answer: Term, findings: List<Finding> }
-
-// Something to add to the student's record.
-pub data Entry { trap: Trap, mark: Mark }
 
 pub type Round {
   pub readonly problem: Problem,
