@@ -53,6 +53,28 @@ pub spec fn encloses(term: Term, binder: Int, use: Int) -> Bool {
   }
 }
 
+// Whether the use is written right after that λ's dot, with not even a parenthesis between them.
+pub spec fn follows_dot(term: Term, binder: Int, use: Int) -> Bool {
+  claim if result { encloses(term, binder, use) }
+
+  match term {
+    :use(_) => false
+    :lambda(_, body) if binder == 0 => use == 0 and starts_with_use(body)
+    :lambda(_, body) => follows_dot(body, binder - 1, use)
+    :apply(function, _) if use < use_count(function) => follows_dot(function, binder, use)
+    :apply(function, argument) =>
+      follows_dot(argument, binder - binder_count(function), use - use_count(function))
+  }
+}
+
+pub spec fn starts_with_use(term: Term) -> Bool {
+  match term {
+    :use(_) => true
+    :lambda(_, _) => false
+    :apply(function, _) => starts_with_use(function)
+  }
+}
+
 // A λ owns the uses of its name that its body leaves free. This is none for a use that stays free.
 pub spec fn binder_of(term: Term, use: Int) -> Int? {
   claim if result is some(binder) { 0 <= binder < binder_count(term) }

@@ -1,5 +1,5 @@
 // A term written out as a line of tokens, with the place of each binder and each use.
-import ./binding { binder_count, binder_name, encloses, use_count, use_name }
+import ./binding { binder_count, binder_name, encloses, follows_dot, use_count, use_name }
 import ./term { Name, Term }
 
 pub type Token = binder(Name) | use(Name) | open | close | gap
@@ -26,7 +26,9 @@ spec fn ends_with(line: Line, term: Term, binders: Int, uses: Int) -> Bool {
     and every b in binders..line.binders.size {
       every u in uses..line.uses.size {
         (line.binders[b].at < line.uses[u].at < line.binders[b].end)
-          == encloses(term, b - binders, u - uses)
+            == encloses(term, b - binders, u - uses)
+          and (line.uses[u].at == line.binders[b].at + 1)
+            == follows_dot(term, b - binders, u - uses)
       }
     }
 }
@@ -39,7 +41,7 @@ spec fn continues(line: Line, before: Line) -> Bool {
     and every b in 0..before.binders.size { line.binders[b] == before.binders[b] }
     and every u in 0..before.uses.size { line.uses[u] == before.uses[u] }
     and every b in before.binders.size..line.binders.size {
-      before.tokens.size <= line.binders[b].at and line.binders[b].end <= line.tokens.size
+      before.tokens.size <= line.binders[b].at < line.binders[b].end - 1 < line.tokens.size
     }
     and every u in before.uses.size..line.uses.size {
       before.tokens.size <= line.uses[u].at < line.tokens.size
@@ -73,6 +75,9 @@ pub fn Token.text(self) -> Text {
 fn Line.write(edit self, term: Term) {
   claim continues(self, old self)
   claim ends_with(self, term, old @binders.size, old @uses.size)
+  claim every u in old @uses.size..@uses.size {
+    (@uses[u].at == old @tokens.size) == (u == old @uses.size and binding.starts_with_use(term))
+  }
 
   match term {
     :use(name) => {
@@ -97,6 +102,10 @@ fn Line.write(edit self, term: Term) {
 fn Line.write_part(edit self, term: Term, is_enclosed: Bool = false) {
   claim continues(self, old self)
   claim ends_with(self, term, old @binders.size, old @uses.size)
+  claim every u in old @uses.size..@uses.size {
+    (@uses[u].at == old @tokens.size)
+      == (u == old @uses.size and binding.starts_with_use(term) and not is_enclosed)
+  }
 
   if is_enclosed { @tokens.push(:open) }
   @write(term)

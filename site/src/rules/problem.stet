@@ -1,12 +1,14 @@
 // A substitution to practise on, and the traps that it has in it.
-import ./line { Line, text_of }
+import ./binding_laws { is_right_arrow }
+import ./line { Line, lays_out, text_of }
 import ./owner { owners_in }
 import ./parse { max_length, parse_name, try_parse }
 import ./shape { are_equivalent }
 import ./substitution { Substitution }
 import ./substitution_laws
-import ./term { Term }
+import ./term { Name, Term }
 import ./trap { Trap }
+import ./trap_laws { can_be_cut, has_scope_to_cut, has_shadowing }
 
 pub type Problem {
   pub readonly task: Substitution,
@@ -16,14 +18,17 @@ pub type Problem {
   claim @answer == @task.result()
   // A term that's set to test capture always gives a different result under careless substitution.
   claim @traps.has(:capture) == not are_equivalent(@task.careless_result(), @answer)
+  claim @traps.has(:shadowing) == has_shadowing(@task.body)
+  claim @traps.has(:scope) == has_scope_to_cut(@task.body, @task.name)
+  claim every trap: Trap { @traps.count(other => other == trap) <= 1 }
 
 pub fn Problem.new(task: Substitution) -> Problem {
   claim result.task == task
 
   line = Line.of(task.body)
   var traps = List<Trap>()
-  if has_hidden_binder(line) { traps.push(:shadowing) }
-  if has_long_scope(line, task.name) { traps.push(:scope) }
+  if has_hidden_binder(line, task.body) { traps.push(:shadowing) }
+  if has_long_scope(line, task.body, task.name) { traps.push(:scope) }
   if task.risks_capture() { traps.push(:capture) }
 
   proof substitution_laws.carelessness_shows(task)
@@ -31,17 +36,31 @@ pub fn Problem.new(task: Substitution) -> Problem {
 }
 
 // Whether some use is in the scope of two binders of its name.
-fn has_hidden_binder(line: Line) -> Bool {
+fn has_hidden_binder(line: Line, term: Term) -> Bool {
+  proved require lays_out(line, term)
+  claim result == has_shadowing(term)
+
   line.uses.any(use => line.binders.count(binder => binder.could_own(use)) > 1)
 }
 
 // Whether a binder of this name owns the use right after its dot, and another later on. Someone
 // who ends its scope too soon then spares the first and replaces the second, which tells that slip
 // apart from not noticing the binder at all.
-fn has_long_scope(line: Line, name: Str) -> Bool {
+fn has_long_scope(line: Line, term: Term, name: Name) -> Bool {
+  proved require lays_out(line, term)
+  claim result == has_scope_to_cut(term, name)
+
   owners = owners_in(line)
+  prove every use, found in owners { is_right_arrow(term, use, found) } by {
+    binding_laws.arrows_follow_the_tree(line, term, use)
+  }
+
   for index, binder in line.binders {
+    invariant every earlier in 0..index { not can_be_cut(term, earlier, name) }
+
     starts_with_use = line.uses.any(use => use.at == binder.at + 1 and use.name == name)
+    proof trap_laws.counting_owners(term, owners, index)
+    prove starts_with_use == trap_laws.is_led_by(term, index, name)
     if binder.name == name and starts_with_use and owners.count(it => it == :binder(index)) > 1 {
       return true
     }

@@ -1,0 +1,57 @@
+// What the shadowing and scope traps mean.
+import ./binding { binder_count, binder_name, binder_of, follows_dot, reaches, use_count, use_name }
+import ./binding_laws { is_right_arrow }
+import ./owner { Owner }
+import ./term { Name, Term }
+
+// Some use is inside two λs of its name.
+pub spec fn has_shadowing(term: Term) -> Bool {
+  any use in 0..use_count(term) {
+    any inner in 0..binder_count(term) {
+      reaches(term, inner, use) and any outer in 0..inner { reaches(term, outer, use) }
+    }
+  }
+}
+
+// Some λ of this name owns the use right after its dot, and another one too.
+pub spec fn has_scope_to_cut(term: Term, name: Name) -> Bool {
+  any binder in 0..binder_count(term) { can_be_cut(term, binder, name) }
+}
+
+pub spec fn can_be_cut(term: Term, binder: Int, name: Name) -> Bool {
+  binder_name(term, binder) == name and is_led_by(term, binder, name) and owns_several(term, binder)
+}
+
+pub spec fn is_led_by(term: Term, binder: Int, name: Name) -> Bool {
+  any use in 0..use_count(term) {
+    follows_dot(term, binder, use) and use_name(term, use) == name
+  }
+}
+
+pub spec fn owns_several(term: Term, binder: Int) -> Bool {
+  any later in 0..use_count(term) {
+    binder_of(term, later) == some(binder)
+      and any earlier in 0..later { binder_of(term, earlier) == some(binder) }
+  }
+}
+
+pub proof fn counting_owners(term: Term, owners: [Owner], binder: Int) {
+  require owners.size == use_count(term)
+  require every use, owner in owners { is_right_arrow(term, use, owner) }
+  claim (owners.count(it => it == :binder(binder)) > 1) == owns_several(term, binder)
+
+  prove every use in 0..owners.size {
+    (owners[use] == :binder(binder)) == (binder_of(term, use) == some(binder))
+  }
+
+  counting_to_two(owners, binder)
+}
+
+proof fn counting_to_two(owners: [Owner], binder: Int) {
+  claim (owners.count(it => it == :binder(binder)) > 1) == any later in 0..owners.size {
+    owners[later] == :binder(binder)
+      and any earlier in 0..later { owners[earlier] == :binder(binder) }
+  }
+
+  if owners.size > 0 { counting_to_two(owners[..owners.size - 1], binder) }
+}
