@@ -36,8 +36,12 @@ A name is one letter from a to z in either case, and then any digits or primes, 
 - Only tested: that the picture draws those scopes and arrows, and that a press, a drag or a key makes the arrow that you meant.
 
 **A term that's set to test capture always gives a different result under careless substitution,** which means replacing the free uses without renaming anything.
-- Proved: the careless result differs from the right one, by more than renaming, exactly when a free use of `x` lies under a binder of a name that's free in `N`. The generator checks each candidate for that, and keeps only one that passes.
-- Only tested: that its random search ends, and that its terms for shadowing and scope catch a student who has that habit.
+- Proved: the careless result differs from the right one, by more than renaming, exactly when a free use of `x` lies under a binder of a name that's free in `N`. A term is labelled with the capture trap in just those cases. The generator checks each candidate's labels, and keeps only one that has just the trap that was asked for, or at least two for a mixed term.
+- Only tested: that its random search ends.
+
+**A term that's set for shadowing or scope catches a student who has that habit.**
+- Proved: a term is labelled with shadowing exactly when some use is inside two λs of its name, and with scope exactly when a `λx` owns the use right after its dot and another as well. On a term that's set for shadowing alone, replacing every `x` gives a wrong result. On one that's set for scope alone, so does sparing only the first use after each `λx`.
+- Only tested, with four model students on 480 generated terms: that each trap in a term, mixed or not, catches its habit both in the arrows and in the answer, and that no habit is reported as another.
 
 **A slip steers the next terms.**
 - Proved of the record: once a slip is recorded the next aim is that trap. The aim stays on unmended slips for as long as there are any, and never passes over a fresher one. Only a clean mark at a trap counts toward mending it, and traps are mixed just when all three are cleared.

@@ -1,5 +1,7 @@
 // Makes up problems. It grows terms at random until one has just the collision that's wanted.
 import random { Rng }
+import ./binding_laws
+import ./habit_laws { binds, result_ignoring_binders, result_with_short_scopes }
 import ./line { Line }
 import ./owner { owners_in }
 import ./problem { Problem }
@@ -32,6 +34,14 @@ pub fn generate(aim: Aim, level: Level, seed: Int) -> Problem {
     not are_equivalent(result.task.careless_result(), result.answer)
   }
 
+  claim if aim == :only(:shadowing) {
+    not are_equivalent(result_ignoring_binders(result.task), result.answer)
+  }
+
+  claim if aim == :only(:scope) {
+    not are_equivalent(result_with_short_scopes(result.task), result.answer)
+  }
+
   claim result.task.body.has_free(result.task.name)
 
   var rng = random.new(seed)
@@ -47,17 +57,26 @@ pub fn generate(aim: Aim, level: Level, seed: Int) -> Problem {
       problem.traps.size >= 2
     }
 
-    if is_on_target and is_tempting(problem) and tells_slips_apart(task) { return problem }
+    if is_on_target and is_tempting(problem) and tells_slips_apart(task) {
+      proof if aim == :only(:shadowing) { habit_laws.ignoring_binders_shows(task) }
+      proof if aim == :only(:scope) { habit_laws.short_scopes_show(task) }
+      return problem
+    }
   }
 }
 
 // Whether each trap can be fallen into both while linking and while substituting. Every binder has
 // to own something, or the arrows could be drawn without thinking.
 fn is_tempting(problem: Problem) -> Bool {
+  claim if result and problem.traps.has(:shadowing) { binds(problem.task.body, problem.task.name) }
+
   line = Line.of(problem.task.body)
   owners = owners_in(line)
   var binds_target = false, has_free_lookalike = false
   for index, use in line.uses {
+    invariant if binds_target { binds(problem.task.body, problem.task.name) }
+
+    proof binding_laws.arrows_follow_the_tree(line, problem.task.body, index)
     if owners[index] is :free {
       if line.binders.any(binder => binder.name == use.name) { has_free_lookalike = true }
     } else if use.name == problem.task.name {
