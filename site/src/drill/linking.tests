@@ -125,3 +125,18 @@ test "Enter on a use selects it" {
   tab.press_in("the third x", "enter")
   expect heading(tab) == "Which binder owns the third x?"
 }
+
+test "once every use is linked, the arrow keys start again from either end" {
+  (key, use) = each(("right", "first"), ("left", "fourth"))
+  tab = open_on(term, "y")
+  link_by_keys(tab, "f121")
+  tab.press(key)
+  expect heading(tab) == "Which binder owns the {use} x?"
+}
+
+test "the ninth binder has a key too" {
+  tab = open_on("λabcdefghi. i a", "y")
+  link_by_keys(tab, "91")
+  tab.click("Check arrows")
+  expect heading(tab) == "Every arrow is right"
+}

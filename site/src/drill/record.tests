@@ -185,3 +185,14 @@ test "a student with one habit ends up drilled on it, and is marked down for no 
   expect problem_shown(tab).traps == [habit.trap]
   for trap in Trap.all { expect marks(tab, trap).has("slip") == (trap == habit.trap) }
 }
+
+test "slips that one check finds are drilled capture first, and shadowing last" {
+  tab = open_on("x (λx. x (λx. x) x)", "y")
+  pass_links(tab, "111f")
+  tab.click("Arrows first")
+  tab.click("Skip")
+  for trap in [Trap.capture, :capture, :scope, :scope, :shadowing, :shadowing] {
+    expect problem_shown(tab).traps == [trap]
+    solve(tab)
+  }
+}

@@ -100,3 +100,16 @@ test "the walk finds no fault with just those answers that are right" {
     }
   }
 }
+
+test "any answer at all is marked, and only uses that it has are blamed" {
+  replacement = parse(each("y", "x y", "λy. x"))
+  answers = terms_of_size(each(1..=6))
+  for body in terms_of_size(each(1..=4)) {
+    task = Substitution { body, name: "x", replacement }
+    for answer in answers {
+      blamed = diagnose(task, answer).flat_map(finding => finding.uses)
+      expect Set.of(blamed).size == blamed.size
+      expect blamed.all(use => 0 <= use < Line.of(answer).uses.size)
+    }
+  }
+}

@@ -1,4 +1,5 @@
 // A substitution to practise on, and the traps that it has in it.
+import ./binding
 import ./binding_laws { is_right_arrow }
 import ./line { Line, lays_out, text_of }
 import ./owner { owners_in }
@@ -74,6 +75,8 @@ pub const most_binders = 9
 
 // A problem of someone's own. It's none if the texts can't be read, or are too much to drill on.
 pub fn Problem.read(body: Str, name: Str, replacement: Str) -> Problem? {
+  claim if result is some(problem) { binding.binder_count(problem.task.body) <= most_binders }
+
   task = Substitution {
     body: try try_parse(body),
     name: parse_name(name) catch _ { return none },

@@ -1,4 +1,5 @@
 import ./parse { parse }
+import ./samples { Sample }
 
 fn traps(body: Str, replacement: Str) -> List<Trap> {
   Problem(Substitution { body: parse(body), name: "x", replacement: parse(replacement) }).traps
@@ -19,4 +20,16 @@ test "a problem of one's own has to be readable, and small enough to answer" {
   expect Problem.read("λabcdefghij. x", "x", "y") is none
   expect Problem.read("x".repeat(20), "x", "y".repeat(20)) is none
   expect Problem.read("z", "x", "y".repeat(150)) is none
+}
+
+test "a problem of one's own comes back from its address, and its answer can be typed" (
+  body: Sample,
+  filler: Sample,
+) {
+  // Without its spaces a term can be short enough to type, and yet too long once it's tidied.
+  (typed, typed_filler) = (text_of(body.term()), text_of(filler.term()))
+  problem = Problem.read(typed.replace(" ", ""), "x", typed_filler.replace(" ", "")) else return
+  expect problem.task == Substitution { body: body.term(), name: "x", replacement: filler.term() }
+  expect Problem.read(typed, "x", typed_filler) == some(problem)
+  expect parse(text_of(problem.answer)) == problem.answer
 }
