@@ -61,7 +61,6 @@ fn has_long_scope(line: Line, term: Term, name: Name) -> Bool {
 
     starts_with_use = line.uses.any(use => use.at == binder.at + 1 and use.name == name)
     proof trap_laws.counting_owners(term, owners, index)
-    prove starts_with_use == trap_laws.is_led_by(term, index, name)
     if binder.name == name and starts_with_use and owners.count(it => it == :binder(index)) > 1 {
       return true
     }

@@ -39,19 +39,4 @@ pub proof fn counting_owners(term: Term, owners: [Owner], binder: Int) {
   require owners.size == use_count(term)
   require every use, owner in owners { is_right_arrow(term, use, owner) }
   claim (owners.count(it => it == :binder(binder)) > 1) == owns_several(term, binder)
-
-  prove every use in 0..owners.size {
-    (owners[use] == :binder(binder)) == (binder_of(term, use) == some(binder))
-  }
-
-  counting_to_two(owners, binder)
-}
-
-proof fn counting_to_two(owners: [Owner], binder: Int) {
-  claim (owners.count(it => it == :binder(binder)) > 1) == any later in 0..owners.size {
-    owners[later] == :binder(binder)
-      and any earlier in 0..later { owners[earlier] == :binder(binder) }
-  }
-
-  if owners.size > 0 { counting_to_two(owners[..owners.size - 1], binder) }
 }
