@@ -48,6 +48,17 @@ pub fn Progress.note(edit self, entries: [Entry]) {
       and (has_slipped or now.owed == max(0, was.owed - earned))
   }
 
+  // Her new slips go ahead of the others, which stay in their order.
+  claim every first: Trap {
+    every second: Trap {
+      is_ahead =
+        entries.has(Entry { trap: first, mark: :slip }) or is_fresher(old self, first, second)
+      if is_ahead and not entries.has(Entry { trap: second, mark: :slip }) {
+        is_fresher(self, first, second)
+      }
+    }
+  }
+
   claim if entries.last() is some(last) and last.mark is :slip { @next_aim() == :only(last.trap) }
 
   for entry in entries {

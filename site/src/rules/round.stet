@@ -52,6 +52,13 @@ spec fn has_right_arrow(problem: Problem, links: [Owner?], use: Int) -> Bool {
     and is_right_arrow(problem.task.body, use, arrow)
 }
 
+// A trap only counts as sprung once a slip at it has been entered.
+spec fn springs_just(sprung: [Trap], before: [Trap], entries: [Entry]) -> Bool {
+  every trap: Trap {
+    sprung.has(trap) == (before.has(trap) or entries.has(Entry { trap, mark: :slip }))
+  }
+}
+
 pub fn Round.new(problem: Problem) -> Round {
   claim result.problem == problem and result.stage is :linking and result.is_flawless
   claim result.traps_sprung.is_empty() and every link in result.links { link is none }
@@ -95,6 +102,7 @@ pub fn Round.check_links(edit self) -> List<Entry> {
 
   // Arrows never earn a clean mark, and a slip is entered for each new trap behind a wrong one.
   claim every entry in result { entry.mark is :slip }
+  claim springs_just(@traps_sprung, old @traps_sprung, result)
   claim if is_ready {
     every trap: Trap {
       result.has(Entry { trap, mark: :slip })
@@ -121,7 +129,7 @@ pub fn Round.check_links(edit self) -> List<Entry> {
 }
 
 pub fn Round.start_substituting(edit self) {
-  claim @is_flawless == old @is_flawless and @is_over() == old @is_over()
+  claim identical(self, Round { ..old self, stage: @stage }) and @is_over() == old @is_over()
 
   if @stage is :links_checked { @stage = :substituting }
 }
@@ -142,6 +150,7 @@ pub fn Round.check_answer(edit self, answer: Term) -> List<Entry> {
   }
 
   // A slip is entered for each new trap that the answer is blamed on.
+  claim springs_just(@traps_sprung, old @traps_sprung, result)
   claim if not old @is_over() {
     every trap: Trap {
       result.has(Entry { trap, mark: :slip })
