@@ -49,13 +49,13 @@ A name is one letter from a to z in either case, and then any digits or primes, 
 - Proved of the page, under Stet's experimental model of pages: the record is only written by the step that saves marks, which only gets marks from a check, or by "Forget my record" once you've confirmed it.
 - Only tested: which slip a mistake is put down to, that the page does save each check's marks, and that it sets the term that's aimed at.
 
-The proofs are about calls that return. The pictures, the wording, the handlers and the saving are only tested.
+The proofs are about calls that return, so they don't rule out a panic. The pictures, the worked steps, the wording, reading the record back, and all else that the handlers do are only tested.
 
 ## The code
 
 | In site/src | |
 |-|-|
-| rules/ | Terms, substitution, marking, the generator and the record, with no vars or views. The main proofs are in substitution_laws.stet |
+| rules/ | Terms, substitution, marking, the generator and the record, with no vars or views. The main proofs are in the files that end in _laws.stet, and binding.stet has the meaning of scope that they use. The model students are in students.tests |
 | diagram/ | A term's picture, laid out in ems so that nothing is measured |
 | drill/ | The drill's state and its views |
 | wording/ | The sentences that explain a mistake or a step |
