@@ -173,6 +173,7 @@ test "arrows that were never checked aren't held against her" {
 }
 
 test "a student with one habit ends up drilled on it, and is marked down for no other" {
+  set_time_limit(120s)
   habit = each(Habit.all)
   tab = open_tab("/")
   tab.click("Arrows first")

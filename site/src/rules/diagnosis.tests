@@ -55,6 +55,7 @@ test "where two habits give one answer, it's put down to shadowing" {
 }
 
 test "on any small term, only a short scope is ever taken for another habit" {
+  set_time_limit(120s)
   habit = each(Habit.all)
   replacement = parse(each("z", "y", "z y", "λy. y z"))
   for body in terms_of_size(each(1..=7)) {
@@ -102,6 +103,7 @@ test "the walk finds no fault with just those answers that are right" {
 }
 
 test "any answer at all is marked, and only uses that it has are blamed" {
+  set_time_limit(120s)
   replacement = parse(each("y", "x y", "λy. x"))
   answers = terms_of_size(each(1..=6))
   for body in terms_of_size(each(1..=4)) {

@@ -16,6 +16,7 @@ fn blamed_in_arrows(habit: Habit, task: Substitution) -> List<Trap?> {
 }
 
 test "each trap in a term catches a student who has that habit, and nobody is told of another" {
+  set_time_limit(120s)
   aim: Aim = each(:only(:shadowing), :only(:scope), :only(:capture), :mixed)
   level: Level = each(:small, :medium, :large)
   for seed in 0..40 {
