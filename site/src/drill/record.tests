@@ -72,6 +72,22 @@ test "a capture brings terms that tempt capture, until two are clean" {
   expect problem_shown(tab).traps == [Trap.shadowing] and tab.count(css(".badge")) == 0
 }
 
+test "copying out an answer that she's been shown doesn't put a slip right" {
+  tab = slip_on_capture()
+  tab.click("Show me")
+  tab.reload()
+  answer(tab, "λy′. y y′")
+  expect marks(tab, :capture) == ["slip"]
+
+  tab.click("Your own term")
+  result = tab.texts(css(".result .math")).join("")
+  tab.click("Drill this term")
+  answer(tab, result)
+  expect heading(tab) == "Right, with no slips" and marks(tab, :capture) == ["slip"]
+  tab.click("Next term")
+  expect tab.texts(css(".badge")) == ["Set for your slip: Free name captured"]
+}
+
 test "a slip in the arrows steers the next term too, and outlasts a reload" {
   tab = open_on("x (λx. x y x)", "y")
   pass_links(tab, "f1ff")
