@@ -43,6 +43,7 @@ pub fn generate(aim: Aim, level: Level, seed: Int) -> Problem {
   }
 
   claim result.task.body.has_free(result.task.name)
+  claim result.source is :generated
 
   var rng = random.new(seed)
   names = alphabets[rng.below(alphabets.size)]
@@ -50,7 +51,7 @@ pub fn generate(aim: Aim, level: Level, seed: Int) -> Problem {
     task = random_task(edit rng, names, level)
     if not task.body.has_free(task.name) { continue }
 
-    problem = Problem(task)
+    problem = Problem(task, :generated)
     is_on_target = if aim is :only(trap) {
       problem.traps == [trap]
     } else {

@@ -11,8 +11,12 @@ import ./term { Name, Term }
 import ./trap { Trap }
 import ./trap_laws { can_be_cut, has_scope_to_cut, has_shadowing }
 
+// Her own term comes from a screen that shows its answer, or from an address that she can reload.
+pub type Source = generated | own
+
 pub type Problem {
   pub readonly task: Substitution,
+  pub readonly source: Source,
   pub readonly answer: Term,
   pub readonly traps: List<Trap>,
 }
@@ -23,8 +27,8 @@ pub type Problem {
   claim @traps.has(:scope) == has_scope_to_cut(@task.body, @task.name)
   claim every trap: Trap { @traps.count(other => other == trap) <= 1 }
 
-pub fn Problem.new(task: Substitution) -> Problem {
-  claim result.task == task
+pub fn Problem.new(task: Substitution, source: Source) -> Problem {
+  claim result.task == task and result.source == source
 
   line = Line.of(task.body)
   var traps = List<Trap>()
@@ -33,7 +37,7 @@ pub fn Problem.new(task: Substitution) -> Problem {
   if task.risks_capture() { traps.push(:capture) }
 
   proof substitution_laws.carelessness_shows(task)
-  Problem { task, answer: task.result(), traps }
+  Problem { task, source, answer: task.result(), traps }
 }
 
 // Whether some use is in the scope of two binders of its name.
@@ -75,6 +79,7 @@ pub const most_binders = 9
 // A problem of someone's own. It's none if the texts can't be read, or are too much to drill on.
 pub fn Problem.read(body: Str, name: Str, replacement: Str) -> Problem? {
   claim if result is some(problem) { binding.binder_count(problem.task.body) <= most_binders }
+  claim if result is some(problem) { problem.source is :own }
 
   task = Substitution {
     body: try try_parse(body),
@@ -89,5 +94,5 @@ pub fn Problem.read(body: Str, name: Str, replacement: Str) -> Problem? {
     if text_of(term).char_count() > max_length { return none }
   }
 
-  Problem(task)
+  Problem(task, :own)
 }

@@ -2,7 +2,8 @@ import ./parse { parse }
 import ./samples { Sample }
 
 fn traps(body: Str, replacement: Str) -> List<Trap> {
-  Problem(Substitution { body: parse(body), name: "x", replacement: parse(replacement) }).traps
+  task = Substitution { body: parse(body), name: "x", replacement: parse(replacement) }
+  Problem(task, :own).traps
 }
 
 expect traps("(λx. x) (λx. x) x", "y") == []

@@ -143,7 +143,10 @@ pub fn Round.check_answer(edit self, answer: Term) -> List<Entry> {
   // A round that had any mistake in it never counts toward clearing a slip.
   claim if result.any(entry => entry.mark is :clean) { old @is_flawless and @stage is :solved }
 
-  // One that had none counts once for each of its traps.
+  // Nor does a term that she chose herself, whose answer she may have seen.
+  claim if result.any(entry => entry.mark is :clean) { @problem.source is :generated }
+
+  // Any other round counts once for each of its traps.
   claim if old @is_over() { result.is_empty() }
   claim if @is_flawless and not old @is_over() {
     result == @problem.traps.map(trap => Entry { trap, mark: :clean })

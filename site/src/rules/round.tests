@@ -4,7 +4,7 @@ import ./substitution { Substitution }
 // (λy. x y) y, with y to go in place of x.
 fn capture_round(links: [Owner] = []) -> Round {
   task = Substitution { body: parse("(λy. x y) y"), name: "x", replacement: parse("y") }
-  var round = Round(Problem(task))
+  var round = Round(Problem(task, :generated))
   for use, owner in links { round.link(use, owner) }
   round
 }
