@@ -21,7 +21,7 @@ A mistake doesn't always show which slip is behind it, so the page goes by these
 
 So on a term of your own, a scope that's ended too soon can be reported as shadowing. The page avoids such terms when it sets its own.
 
-**Your own term** works through any substitution that you type, and can turn it into a drill with an address that you can share.
+**Your own term** works through any substitution that you type, and can turn it into a drill with an address that you can share. A slip on such a term goes in your record, but a right answer doesn't count as clean, since you may have seen it.
 
 A name is one letter from a to z in either case, and then any digits or primes, so `xy` is `x` applied to `y`, and `λxy. x` has two binders. A typed term can have 200 characters. One of your own can have nine binders, and its parts and its result have to fit that length once they're spaced out.
 
@@ -45,7 +45,7 @@ A name is one letter from a to z in either case, and then any digits or primes, 
 
 **A slip steers the next terms.**
 - Proved of the record: once a slip is recorded the next aim is that trap. The aim stays on unmended slips for as long as there are any, and never passes over a fresher one. Only a clean mark at a trap counts toward mending it, and traps are mixed just when all three are cleared.
-- Proved of a round: once a check has found a wrong arrow or a wrong answer, or you've pressed "Show me", it earns no clean mark, whatever you do next. Arrows that you never have checked don't count. A round that's solved with no mistake earns a clean mark for each of its traps, and a check gives a slip for each trap that it blames for the first time.
+- Proved of a round: once a check has found a wrong arrow or a wrong answer, or you've pressed "Show me", it earns no clean mark, whatever you do next. Arrows that you never have checked don't count. A term of your own earns none either. A generated term that's solved with no mistake earns a clean mark for each of its traps, and a check gives a slip for each trap that it blames for the first time.
 - Proved of the page, under Stet's experimental model of pages: the record is only written by the step that saves marks, which only gets marks from a check, or by "Forget my record" once you've confirmed it.
 - Only tested: which slip a mistake is put down to, that the page does save each check's marks, and that it sets the term that's aimed at.
 

@@ -1,5 +1,6 @@
 import test_tabs { BrowserTab, css, open_tab }
-import ../rules/line { text_of }
+import ../rules/line { Line, text_of }
+import ../rules/owner { Owner, owners_in }
 import ../rules/problem { Problem }
 import ../rules/students { Habit }
 import ../rules/trap { Trap }
@@ -24,7 +25,32 @@ fn problem_shown(tab: BrowserTab) -> Problem {
 fn solve(tab: BrowserTab) {
   answer(tab, text_of(problem_shown(tab).answer))
   expect heading(tab) == "Right, with no slips"
+  expect not tab.is_visible("Only the terms that the page sets count as clean in your record.")
   tab.click("Next term")
+}
+
+// Asks for a term that tests capture, and reads it before going on to its arrows.
+fn open_set_term() -> (BrowserTab, Problem) {
+  tab = open_tab("/")
+  tab.click("Try one: Free name captured")
+  tab.click("Arrows first")
+  problem = problem_shown(tab)
+  tab.click("Arrows first")
+  (tab, problem)
+}
+
+fn keys_for(arrows: [Owner]) -> Text {
+  arrows.map(arrow => if arrow is :binder(index) { "{index + 1}" } else { "f" }).join("")
+}
+
+// These arrows are right, except that one goes to a λ of some other name.
+fn keys_with_a_misfit(problem: Problem) -> Text {
+  line = Line.of(problem.task.body)
+  misfit =
+    line.uses.find_where(use => use.name != line.binders[0].name) else panic("a term has two names")
+  var arrows = owners_in(line)
+  arrows[misfit] = :binder(0)
+  keys_for(arrows)
 }
 
 // Opens a term that risks capture, and falls for it.
@@ -84,6 +110,7 @@ test "copying out an answer that she's been shown doesn't put a slip right" {
   tab.click("Drill this term")
   answer(tab, result)
   expect heading(tab) == "Right, with no slips" and marks(tab, :capture) == ["slip"]
+  expect tab.is_visible("Only the terms that the page sets count as clean in your record.")
   tab.click("Next term")
   expect tab.texts(css(".badge")) == ["Set for your slip: Free name captured"]
 }
@@ -139,11 +166,11 @@ test "the record is forgotten only if she confirms it" {
 }
 
 test "two tabs add to one record" {
+  (second, problem) = open_set_term()
   first = open_on("x (λx. x y x)", "y")
-  second = open_on("λy. x y", "y")
-  pass_links(second, "f1")
+  pass_links(second, keys_for(owners_in(Line.of(problem.task.body))))
   pass_links(first, "f1ff")
-  answer(second, "λz. y z")
+  answer(second, text_of(problem.answer))
   for tab in [first, second] {
     expect standings(tab) == ["Not tried yet", "2 clean terms to put it right", "Going well"]
   }
@@ -174,17 +201,18 @@ test "a record from before the previous slip was kept is still drilled to the en
 }
 
 test "a wrong arrow that's blamed on no trap still costs the round its clean mark" {
-  tab = open_on("λy. x y", "y")
-  pass_links(tab, "11")
-  answer(tab, "λz. y z")
+  (tab, problem) = open_set_term()
+  pass_links(tab, keys_with_a_misfit(problem))
+  answer(tab, text_of(problem.answer))
   expect heading(tab) == "That’s right" and tab.count(css(".marks li")) == 0
 }
 
 test "arrows that were never checked aren't held against her" {
-  tab = open_on("λy. x y", "y")
-  link_by_keys(tab, "11")
+  (tab, problem) = open_set_term()
+  link_by_keys(tab, keys_with_a_misfit(problem))
+  expect tab.is_enabled("Check arrows")
   tab.click("Arrows first")
-  answer(tab, "λz. y z")
+  answer(tab, text_of(problem.answer))
   expect marks(tab, :capture) == ["clean"]
 }
 

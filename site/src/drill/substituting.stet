@@ -83,6 +83,9 @@ pub view Finished(round: Round) {
     } else {
       <h2>"Here’s how it goes"</h2>
     }
+    if round.stage is :solved and @problem.source is :own {
+      <p>"Only the terms that the page sets count as clean in your record."</p>
+    }
     if @shown != @problem.answer {
       <p>
         <Prose text="It’s the same term as ${text_of(@problem.answer)}$, with other bound names."/>

@@ -148,7 +148,7 @@ pub fn Round.check_answer(edit self, answer: Term) -> List<Entry> {
 
   // Any other round counts once for each of its traps.
   claim if old @is_over() { result.is_empty() }
-  claim if @is_flawless and not old @is_over() {
+  claim if @is_flawless and not old @is_over() and @problem.source is :generated {
     result == @problem.traps.map(trap => Entry { trap, mark: :clean })
   }
 
@@ -177,7 +177,8 @@ pub fn Round.check_answer(edit self, answer: Term) -> List<Entry> {
   }
 
   @stage = :solved
-  if @is_flawless { @problem.traps.map(trap => Entry { trap, mark: :clean }) } else { [] }
+  if not @is_flawless or @problem.source is :own { return [] }
+  @problem.traps.map(trap => Entry { trap, mark: :clean })
 }
 
 pub fn Round.give_up(edit self) {
