@@ -35,6 +35,14 @@ test "each slip is named and pointed at, and she can try again" {
   expect heading(tab) == "That’s right" and note_titles(tab) == []
 }
 
+test "a renaming that runs on under an inner binder of that name has overlooked shadowing" {
+  tab = open_on("λy. x y (λy. y)", "y")
+  pass_links(tab, "f12")
+  answer(tab, "λz. y z (λy. z)")
+  expect note_titles(tab) == ["Shadowing overlooked"]
+  expect tab.is_visible("2 clean terms to put it right")
+}
+
 test "a typing mistake is pointed out, and isn't held against her" {
   tab = open_question()
   tab.click("Check answer")
