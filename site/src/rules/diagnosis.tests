@@ -1,3 +1,5 @@
+import ./links
+import ./owner { Owner, owners_in }
 import ./parse { parse }
 import ./samples { Sample, terms_of_size }
 import ./slip { trap_behind }
@@ -64,6 +66,37 @@ test "on any small term, only a short scope is ever taken for another habit" {
       is_mistaken = trap_behind(finding.slip) != some(habit.trap)
       if is_mistaken {
         expect habit.trap == :scope and finding.slip == :replaced_bound("x")
+      }
+    }
+  }
+}
+
+// The term with a new name for each λ, and each use named for the λ that its arrow goes to.
+fn renamed_by(line: Line, arrows: [Owner]) -> Term {
+  var words = line.tokens.map(token => token.text())
+  for index, binder in line.binders { words[binder.at] = "λb{index}." }
+  for index, use in line.uses {
+    if arrows[index] is :binder(owner) { words[use.at] = "b{owner}" }
+  }
+
+  parse(words.join(""))
+}
+
+test "misjudging a bound use is the same slip in a renaming as it is in an arrow" {
+  set_time_limit(120s)
+  for body in terms_of_size(each(1..=7)) {
+    (task, line) = (Substitution { body, name: "w", replacement: :use("z") }, Line.of(body))
+    for index, use in line.uses {
+      var choices: List<Owner> = [:free]
+      for rival, binder in line.binders {
+        if binder.could_own(use) { choices.push(:binder(rival)) }
+      }
+
+      var arrows = owners_in(line)
+      for choice in choices {
+        arrows[index] = choice
+        expect diagnose(task, renamed_by(line, arrows)).map(it => trap_behind(it.slip))
+          == links.wrong_links(line, arrows).map(it => links.trap_behind(it.slip))
       }
     }
   }
