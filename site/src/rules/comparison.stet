@@ -93,6 +93,7 @@ fn Comparison.slip_at_use(self, name: Name, now: Name, owner: Int?) -> Slip? {
     (some(index), some(taker)) if index == taker => none
     (some(index), _) if @scope[index].now == now => :hidden_by_new_name(now)
     (some(index), _) if now == name => :left_behind(name, @scope[index].now)
+    (some(_), some(taker)) if @scope[taker].was == name => :renamed_for_outer(name, now)
     (some(index), _) => :wrong_name(@scope[index].now, now)
     (none, some(_)) => :wrong_name(name, now)
   }

@@ -7,6 +7,7 @@ pub type Slip =
   | captured_by_new_name(name: Name, old_name: Name)
   | replaced_bound(name: Name)
   | hidden_by_new_name(name: Name)
+  | renamed_for_outer(name: Name, written: Name)
   | replaced_late(name: Name)  // An earlier bound use was rightly left alone.
   | left_behind(name: Name, new_name: Name)
   | closed_early(binder: Name)
@@ -21,8 +22,8 @@ pub type Slip =
 pub data Finding { slip: Slip, uses: List<Int> = [] }
 
 pub table trap_behind(slip: Slip) -> Trap? {
-  :captured(_) or :captured_by_new_name(_, _)  => :capture
-  :replaced_bound(_) or :hidden_by_new_name(_) => :shadowing
+  :captured(_) or :captured_by_new_name(_, _) => :capture
+  :replaced_bound(_) or :hidden_by_new_name(_) or :renamed_for_outer(_, _) => :shadowing
   :replaced_late(_) or :left_behind(_, _) or :closed_early(_) => :scope
-  else                                         => none
+  else                                        => none
 }

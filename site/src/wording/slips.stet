@@ -27,6 +27,9 @@ pub fn explain(task: Substitution, slip: Slip) -> Text {
     :hidden_by_new_name(name) =>
       "Your renaming put one $λ{name}$ inside another, and the inner one has taken a use from the "
         + "outer. Give them different names."
+    :renamed_for_outer(name, written) =>
+      "You renamed an outer $λ{name}$ to $λ{written}$, and with it a use that an inner $λ{name}$ "
+        + "owns. A renaming stops where another binder of that name hides it."
     :replaced_late(name) =>
       "You rightly left one bound ${name}$ alone, but replaced a later one that a $λ{name}$ still "
         + "owns. A binder’s scope runs as far right as it can."

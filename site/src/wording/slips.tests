@@ -20,6 +20,8 @@ test "each slip is described with the right names in the right places" {
     == "Shadowing overlooked: You replaced a use of x that a λx owns"
   expect said("λz. λy. x z y", "y", "λz. λz. y z z")
     == "Shadowing overlooked: Your renaming put one λz inside another, and the inner one has taken a use from the outer"
+  expect said("λy. x y (λy. y)", "y", "λz. y z (λy. z)")
+    == "Shadowing overlooked: You renamed an outer λy to λz, and with it a use that an inner λy owns"
   expect said("x (λx. x x)", "y", "y (λx. x y)")
     == "Scope ended too soon: You rightly left one bound x alone, but replaced a later one that a λx still owns"
   expect said("λy. y x y", "y", "λz. z y y")
