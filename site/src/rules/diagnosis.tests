@@ -38,6 +38,11 @@ test "a scope that's ended too soon is found" {
   expect found("λy. y x y", "y", "λz. z y y") == [(:left_behind("y", "z"), [2])]
 }
 
+test "closing every λ after its first item is a scope that's ended too soon" {
+  expect found("(λx. x x) (λy. y y) x", "z y", "(λx. x) (z y) ((λy. y) y) (z y)")
+    == [(:closed_early("x"), [])]
+}
+
 test "once she has spared a bound use, replacing a later one is a scope that ended too soon" {
   expect found("(λx. (λx. x) x) x", "y", "(λx. (λx. x) y) y") == [(:replaced_late("x"), [1])]
   expect found("λx. x (λx. z x)", "y", "λx. x (λx. z y)") == [(:replaced_late("x"), [2])]
