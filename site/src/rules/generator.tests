@@ -3,7 +3,7 @@ import ./line { text_of }
 import ./links { wrong_links }
 import ./parse { max_length }
 import ./slip
-import ./students { Habit }
+import ./students { Habit, closing_early }
 
 // What each of her mistakes is put down to.
 fn blamed_in_answer(habit: Habit, task: Substitution) -> List<Trap?> {
@@ -26,6 +26,26 @@ test "each trap in a term catches a student who has that habit, and nobody is to
         expect blamed.all(trap => trap == some(habit.trap))
         if problem.traps.has(habit.trap) { expect not blamed.is_empty() }
       }
+    }
+  }
+}
+
+test "closing λs early is put down to scope, whichever names she does it to" {
+  set_time_limit(120s)
+  aim: Aim = each(:only(:shadowing), :only(:scope), :only(:capture), :mixed)
+  level: Level = each(:small, :medium, :large)
+  for seed in 0..20 {
+    task = generate(aim, level, seed).task
+    var choices: List<List<Name>> = [[]]
+    for name in Set.of(Line.of(task.body).binders.map(binder => binder.name)) {
+      choices = choices + choices.map(names => names + [name])
+    }
+
+    for names in choices {
+      body = closing_early(task.body, names)
+      if body == task.body { continue }
+      findings = diagnose(task, Substitution { ..task, body }.result())
+      expect findings.map(finding => slip.trap_behind(finding.slip)) == [some(Trap.scope)]
     }
   }
 }

@@ -84,3 +84,22 @@ fn replacing(term: Term, task: Substitution, edit verdicts: List<Bool>) -> Term 
     }
   }
 }
+
+// The term as she brackets it if she takes λa. b c to mean (λa. b) c, for the λs of these names.
+pub fn closing_early(term: Term, names: [Name]) -> Term {
+  match term {
+    :use(_) => term
+    :lambda(binder, body) => {
+      var items: List<Term> = [copy body]
+      while names.has(binder) and items[0] is :apply(function, argument) {
+        items = [function, argument] + items[1..]
+      }
+
+      var closed = Term.lambda(binder, closing_early(items[0], names))
+      for item in items[1..] { closed = :apply(closed, closing_early(item, names)) }
+      closed
+    }
+    :apply(function, argument) =>
+      :apply(closing_early(function, names), closing_early(argument, names))
+  }
+}
