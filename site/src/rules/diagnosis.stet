@@ -16,11 +16,15 @@ pub fn diagnose(task: Substitution, answer: Term) -> List<Finding> {
 }
 
 fn slip_in_grouping(task: Substitution, answer: Term) -> Slip {
-  misread = Substitution { ..task, body: with_short_scopes(task.body, task.name) }
-  if are_equivalent(answer, misread.result()) { return :closed_early(task.name) }
-
   (written, right) = (Line.of(answer), Line.of(task.result()))
-  if outline(written) != outline(right) { return :unrecognized }
+  if outline(written) != outline(right) {
+    return if replaces_what_it_freed(task, written) {
+      :closed_early(task.name)
+    } else {
+      :unrecognized
+    }
+  }
+
   for index, binder in written.binders {
     extra = reach(written, binder) - reach(right, right.binders[index])
     if extra < 0 { return :closed_early(binder.name) }
@@ -28,6 +32,18 @@ fn slip_in_grouping(task: Substitution, answer: Term) -> Slip {
   }
 
   :regrouped
+}
+
+// Closing λx early frees some of its uses, and replacing those changes the answer's outline. She
+// may have closed other λs early too.
+fn replaces_what_it_freed(task: Substitution, written: Line) -> Bool {
+  misread = Line.of(Substitution { ..task, body: with_short_scopes(task.body, task.name) }.result())
+  if outline(written) != outline(misread) { return false }
+  for index, binder in written.binders {
+    if reach(written, binder) > reach(misread, misread.binders[index]) { return false }
+  }
+
+  true
 }
 
 // The term as someone sees it who takes λx. a b to mean (λx. a) b, for the given name.

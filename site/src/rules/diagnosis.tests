@@ -115,6 +115,7 @@ test "other mistakes aren't blamed on the three traps" {
   expect found("f x", "y z", "f y z") == [(:regrouped, [])]
   expect found("x y", "λz. z", "λz. z y") == [(:ran_on("z"), [])]
   expect found("λy. x y", "z", "z") == [(:unrecognized, [])]
+  expect found("λx. z x", "f y", "λx. z f y") == [(:unrecognized, [])]
 }
 
 test "two mistakes in one answer are both found" {
