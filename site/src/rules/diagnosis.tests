@@ -53,6 +53,10 @@ test "once she has spared a bound use, replacing a later one is a scope that end
   expect found("λx. z x x", "y", "λx. z y x") == [(:replaced_bound("x"), [1])]
 }
 
+test "sparing the use of a later λx also shows that she heeds such binders" {
+  expect found("λx. y x (λx. x)", "z", "λx. y z (λx. x)") == [(:replaced_late("x"), [1])]
+}
+
 test "where two habits give one answer, it's put down to shadowing" {
   task = Substitution { body: parse("(λn. (λn. s n n) n) n"), name: "n", replacement: parse("s") }
   answer = parse("(λn. (λn. s s s) s) s")
