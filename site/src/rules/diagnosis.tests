@@ -65,7 +65,7 @@ test "where two habits give one answer, it's put down to shadowing" {
   expect diagnose(task, answer).map(finding => finding.slip) == [Slip.replaced_bound("n")]
 }
 
-test "on any small term, only a short scope is ever taken for another habit" {
+test "on any small term, a habit is only taken for another that gives the same answer" {
   set_time_limit(120s)
   habit = each(Habit.all)
   replacement = parse(each("z", "y", "z y", "λy. y z"))
@@ -75,6 +75,7 @@ test "on any small term, only a short scope is ever taken for another habit" {
       is_mistaken = trap_behind(finding.slip) != some(habit.trap)
       if is_mistaken {
         expect habit.trap == :scope and finding.slip == :replaced_bound("x")
+        expect are_equivalent(habit.answer(task), Habit.ignores_shadows.answer(task))
       }
     }
   }
