@@ -16,12 +16,12 @@ The page looks for three slips: **shadowing overlooked**, **scope ended too soon
 
 A mistake doesn't always show which slip is behind it, so the page goes by these rules:
 
-- A bound `x` that's replaced is "scope ended too soon" if you rightly left an earlier bound `x` alone, and this one isn't the first use after its λ's dot. Otherwise it's "shadowing overlooked". Both habits answer `((λn. (λn. s n n) n) n)[n := s]` with `(λn. (λn. s s s) s) s`, and that's put down to shadowing.
+- A bound `x` that's replaced is "scope ended too soon" if you rightly left alone an earlier bound `x`, or one of another λ, and this one isn't the first use after its λ's dot. Otherwise it's "shadowing overlooked". Both habits answer `((λn. (λn. s n n) n) n)[n := s]` with `(λn. (λn. s s s) s) s`, and that's put down to shadowing.
 - A bound use that's marked free is "scope ended too soon", and a free use that's linked to a λ of its name is a capture. An arrow to an outer λ of the right name is "shadowing overlooked", even if you drew it because you thought that the inner scope had ended.
 - A renaming is judged as its arrows would be. A use that keeps its old name when its λ is renamed is "scope ended too soon", and one that takes the new name of an outer λ that's hidden is "shadowing overlooked".
 - Parentheses that close a λ before the end of its body are "scope ended too soon".
 
-So on a term of your own, a scope that's ended too soon can be reported as shadowing. The page avoids such terms when it sets its own.
+So on a term of your own, a scope that's ended too soon can be reported as shadowing, where both habits give the same answer or the same arrow. The page avoids such terms when it sets its own.
 
 **Your own term** works through any substitution that you type, and can turn it into a drill with an address that you can share. A slip on such a term goes in your record, but a right answer doesn't count as clean, since you may have seen it.
 

@@ -6,19 +6,27 @@ import ./substitution { Substitution }
 import ./term { Name, Term }
 
 // One λ, with its name in the question and its name in the answer.
-data Pair { was: Name, now: Name, uses_before: Int }
+data Pair { number: Int, was: Name, now: Name, uses_before: Int }
+
+// A bound use of the name that's being substituted for, which she rightly left to its binder.
+data Spared { binder: Int, use: Int }
 
 type Comparison {
   scope: List<Pair> = [],
+  binders_passed: Int = 0,
   uses_passed: Int = 0,
-  has_spared_a_target: Bool = false,
+  spared: Set<Spared> = Set(),
   findings: List<Finding> = [],
 }
 
 // Returns none if the answer is built so differently that the uses can't be matched up.
 pub fn compare_uses(task: Substitution, answer: Term) -> List<Finding>? {
-  var comparison = Comparison {}
-  if not comparison.walk(task, task.body, answer, none) { return none }
+  // What she spares can explain a slip that comes before it, so a first walk looks for that.
+  var survey = Comparison {}
+  if not survey.walk(task, task.body, answer, none) { return none }
+
+  var comparison = Comparison { spared: survey.spared }
+  _ = comparison.walk(task, task.body, answer, none)
   comparison.findings
 }
 
@@ -38,7 +46,8 @@ fn Comparison.walk(
       true
     }
     (:lambda(was, body), :lambda(now, written_body)) => {
-      @scope.push(Pair { was, now, uses_before: @uses_passed })
+      @scope.push(Pair { number: @binders_passed, was, now, uses_before: @uses_passed })
+      @binders_passed += 1
       fits = @walk(task, body, written_body, floor)
       _ = @scope.pop()
       fits
@@ -65,18 +74,27 @@ fn Comparison.walk_target(edit self, task: Substitution, written: Term) -> Bool 
   }
 
   if is_replaced and written != :use(@scope[owner].now) {
-    // Sparing a bound use shows that she heeds such binders, so she must think that this one's
-    // scope is over. But nobody thinks that of the first use after its dot.
-    is_late = @has_spared_a_target and @uses_passed > @scope[owner].uses_before
+    is_late = @seems_over(@scope[owner])
     slip: Slip = if is_late { :replaced_late(name) } else { :replaced_bound(name) }
     @note(slip, Line.of(written).uses.size)
     return true
   }
 
   :use(now) = written else return false
-  if @owner_in_answer(now) == some(owner) { @has_spared_a_target = true }
+  if @owner_in_answer(now) == some(owner) {
+    _ = @spared.add(Spared { binder: @scope[owner].number, use: @uses_passed })
+  }
+
   @compare_use(name, now, 0)
   true
+}
+
+// Sparing a bound use shows that she heeds such binders, so if she replaces the current use she
+// must think that its binder's scope is over. But nobody thinks that of the first use after the
+// dot, and sparing a later use of this same binder is no sign of it.
+fn Comparison.seems_over(self, binder: Pair) -> Bool {
+  @uses_passed > binder.uses_before
+    and @spared.any(it => it.use < @uses_passed or it.binder != binder.number)
 }
 
 fn Comparison.compare_use(edit self, name: Name, now: Name, floor: Int) {

@@ -48,7 +48,7 @@ test "once she has spared a bound use, replacing a later one is a scope that end
   expect found("λx. x (λx. z x)", "y", "λx. x (λx. z y)") == [(:replaced_late("x"), [2])]
   expect found("λx. x (λx. z x)", "y", "λa. a (λb. z y)") == [(:replaced_late("x"), [2])]
 
-  // Sparing some other name shows nothing, and nor does sparing an x further on.
+  // Sparing some other name shows nothing, and nor does sparing a later x of the same binder.
   expect found("λz. z (λx. z x)", "y", "λz. z (λx. z y)") == [(:replaced_bound("x"), [2])]
   expect found("λx. z x x", "y", "λx. z y x") == [(:replaced_bound("x"), [1])]
 }

@@ -104,8 +104,8 @@ fn tells_slips_apart(task: Substitution) -> Bool {
       continue
     }
 
-    // She thinks that the owner's scope is over by now. In her answer, that only shows as such if
-    // she has spared an earlier use.
+    // She thinks that the owner's scope is over by now. In her answer, that's sure to show as such
+    // if she has spared an earlier use.
     if use.name == task.name and not has_spared_a_target { return false }
 
     // In her arrows, it only shows if the outer binders seem to be over too. One whose body starts

@@ -8,7 +8,7 @@ pub type Slip =
   | replaced_bound(name: Name)
   | hidden_by_new_name(name: Name)
   | renamed_for_outer(name: Name, written: Name)
-  | replaced_late(name: Name)  // An earlier bound use was rightly left alone.
+  | replaced_late(name: Name)  // Another bound use was rightly left alone.
   | left_behind(name: Name, new_name: Name)
   | closed_early(binder: Name)
   | ran_on(binder: Name)

@@ -31,7 +31,7 @@ pub fn explain(task: Substitution, slip: Slip) -> Text {
       "You renamed an outer $λ{name}$ to $λ{written}$, and with it a use that an inner $λ{name}$ "
         + "owns. A renaming stops where another binder of that name hides it."
     :replaced_late(name) =>
-      "You rightly left one bound ${name}$ alone, but replaced a later one that a $λ{name}$ still "
+      "You rightly left one bound ${name}$ alone, but replaced another that a $λ{name}$ still "
         + "owns. A binder’s scope runs as far right as it can."
     :left_behind(name, new_name) =>
       "You renamed $λ{name}$ to $λ{new_name}$, but left behind a use of ${name}$ that it owned. A "

@@ -23,7 +23,7 @@ test "each slip is described with the right names in the right places" {
   expect said("λy. x y (λy. y)", "y", "λz. y z (λy. z)")
     == "Shadowing overlooked: You renamed an outer λy to λz, and with it a use that an inner λy owns"
   expect said("x (λx. x x)", "y", "y (λx. x y)")
-    == "Scope ended too soon: You rightly left one bound x alone, but replaced a later one that a λx still owns"
+    == "Scope ended too soon: You rightly left one bound x alone, but replaced another that a λx still owns"
   expect said("λy. y x y", "y", "λz. z y y")
     == "Scope ended too soon: You renamed λy to λz, but left behind a use of y that it owned"
   expect said("λz. z x", "y", "(λz. z) y")
