@@ -68,6 +68,15 @@ test "a use can be dragged to a binder or to the rail" {
   expect tab.is_visible("2 of 4 linked") and tab.count(css(".loose")) == 0
 }
 
+test "a use that's dropped on a binder's digit is linked to that binder" {
+  tab = open_on("λy. x y", "y")
+  tab.hover("the y")
+  tab.pointer_down()
+  tab.point_at(css(".key"), 3.0, 9.0)
+  tab.pointer_up()
+  expect link_of(tab, "the y") == "linked to the λy"
+}
+
 test "a drag that's interrupted draws nothing" {
   tab = open_blank_tab()
   tab.add_touch_screen()
