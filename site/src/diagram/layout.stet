@@ -110,11 +110,12 @@ pub fn Point.text(self) -> Text { "{@x.to_fixed(2)},{@y.to_fixed(2)}" }
 pub fn Layout.target_at(self, point: Point) -> Owner? {
   row_bottom = @row_top + row_height
   if point.x < 0.0 or point.x > @width or point.y > @height + 0.5 { return none }
-  if point.y > row_bottom + 0.2 { return Owner.free }
   if point.y < @row_top - 0.7 { return none }
 
-  index = try @line.binders.find_where(binder => @cells[binder.at].spans(point.x))
-  Owner.binder(index)
+  // A binder's digit hangs below it, so a binder reaches down as far as the rail.
+  above = @line.binders.find_where(binder => @cells[binder.at].spans(point.x))
+  if above is some(index) and point.y < @rail { return Owner.binder(index) }
+  if point.y > row_bottom + 0.2 { Owner.free } else { none }
 }
 
 fn Box.spans(self, x: F64) -> Bool { @x <= x <= @x + @width }
