@@ -48,8 +48,8 @@ A name is one letter from a to z in either case, and then any digits or primes, 
 **A slip steers the next terms.**
 - Proved of the record: once a slip is recorded the next aim is that trap. The aim stays on unmended slips for as long as there are any, and never passes over a fresher one. Only a clean mark at a trap counts toward mending it, and traps are mixed just when all three are cleared.
 - Proved of a round: once a check has found a wrong arrow or a wrong answer, or you've pressed "Show me", it earns no clean mark, whatever you do next. Arrows that you never have checked don't count. A term of your own earns none either. A generated term that's solved with no mistake earns a clean mark for each of its traps, and a check gives a slip for each trap that it blames for the first time.
-- Proved of the page, under Stet's experimental model of pages: the record is only written by the step that saves marks, which only gets marks from a check, or by "Forget my record" once you've confirmed it.
-- Only tested: which slip a mistake is put down to, that the page does save each check's marks, and that it sets the term that's aimed at.
+- Proved of the page, under Stet's experimental model of pages: nothing is saved except by the step that saves marks, which only gets marks from a check, by "Forget my record" once you've confirmed it, and by the "Arrows first" switch.
+- Only tested: which slip a mistake is put down to, that the page saves each check's marks just once, that the switch leaves the record alone, and that it sets the term that's aimed at.
 
 The proofs are about calls that return, so they don't rule out a panic. The pictures, the worked steps, the wording, reading the record back, and all else that the handlers do are only tested.
 

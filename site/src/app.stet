@@ -6,7 +6,7 @@ import ./drill/session
 import ./rules/round { Round }
 import ./workbench { Workbench }
 
-// All that goes into her record comes from checking a round, and it's only wiped if she says so.
+// The marks that are recorded come from checking a round, and she's asked before they're forgotten.
 claim before session.record(entries) {
   Round.check_links returned entries or Round.check_answer returned entries
 }

@@ -155,6 +155,15 @@ test "turning the arrows off and on again keeps those she drew, and the choice i
   expect tab.is_visible("Your answer")
 }
 
+test "turning the arrows on or off leaves the record alone" {
+  tab = slip_on_capture()
+  record = tab.stored(:local, "progress")
+  for _ in 0..2 {
+    tab.click("Arrows first")
+    expect tab.stored(:local, "progress") == record and marks(tab, :capture) == ["slip"]
+  }
+}
+
 test "the record is forgotten only if she confirms it" {
   tab = slip_on_capture()
   tab.click("Forget my record")
