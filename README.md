@@ -5,6 +5,15 @@ A drill on scope and substitution in small lambda terms. It runs in the browser,
     stet run --watch    # serves it at http://127.0.0.1:8080
     stet release        # writes the site to site/dist
 
+## Open questions for the owner
+
+The spec doesn't settle these. Each says what the page does today, and then the alternative.
+
+- **Should a right answer on a term of one's own count as clean?** It doesn't, since the answer may have been copied, and that goes for a link from a teacher too. It could count the first time that the term is seen.
+- **Should unfinished work be kept?** A reload loses the arrows, the half-typed answer and the fields of "Your own term". "Start from the term" replaces a typed answer, and "Try one" and "Drill this term" replace the round, with no undo. The page could save these, or ask first.
+- **Should a slip in a renaming get terms that need one?** It's drilled on ordinary scope or shadowing terms, which never do, so it can be put right without renaming anything. The page could set terms that have the capture trap as well.
+- **What should be recorded when two habits give the same answer?** On a term of one's own it's put down to shadowing, even if the arrows of that round showed a short scope, and then both are drilled. The page could go by the arrows, or blame neither.
+
 ## Using it
 
 Each term has two steps.
