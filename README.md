@@ -5,15 +5,6 @@ A drill on scope and substitution in small lambda terms. It runs in the browser,
     stet run --watch    # serves it at http://127.0.0.1:8080
     stet release        # writes the site to site/dist
 
-## Open questions for the owner
-
-The spec doesn't settle these. Each says what the page does today, and then the alternative.
-
-- **Should a right answer on a term of one's own count as clean?** It doesn't, since the answer may have been copied, and that goes for a link from a teacher too. It could count the first time that the term is seen.
-- **Should unfinished work be kept?** A reload loses the arrows, the half-typed answer and the fields of "Your own term". "Start from the term" replaces a typed answer, and "Try one" and "Drill this term" replace the round, with no undo. The page could save these, or ask first.
-- **Should a slip in a renaming get terms that need one?** It's drilled on ordinary scope or shadowing terms, which never do, so it can be put right without renaming anything. The page could set terms that have the capture trap as well.
-- **What should be recorded when two habits give the same answer?** On a term of one's own it's put down to shadowing, even if the arrows of that round showed a short scope, and then both are drilled. The page could go by the arrows, or blame neither.
-
 ## Using it
 
 Each term has two steps.
@@ -21,7 +12,9 @@ Each term has two steps.
 1. **Link** every use to the λ that owns it, or mark it free. Drag the use, or press its owner, or use the keys: a digit for a binder, F for free, and ← and → to move. Turn off "Arrows first" to leave this step out.
 2. **Substitute.** Type the result of `M[x := N]`, with `\` for λ. A wrong answer is drawn with its own arrows, and you can try again. At the end the substitution is worked through in pictures.
 
-The page looks for three slips: **shadowing overlooked**, **scope ended too soon** and **a free name captured**. After one, it sets terms with just that collision until you've done two without any mistake. Slips are drilled from the latest back. A trap counts once in a round, and slips that are found by one check are drilled in the order capture, scope, shadowing. Once each trap has had two clean terms, they're mixed. Other mistakes, such as missing parentheses, are explained but not blamed on a trap. Typing errors, skipping and "Show me" add nothing to your record, which is kept in the browser. A reload keeps the record, but not a half-finished term.
+The page looks for three slips: **shadowing overlooked**, **scope ended too soon** and **a free name captured**. After one, it sets terms with just that collision until you've done two without any mistake. Slips are drilled from the latest back. A trap counts once in a round, and slips that are found by one check are drilled in the order capture, scope, shadowing. Once each trap has had two clean terms, they're mixed. Other mistakes, such as missing parentheses, are explained but not blamed on a trap. Typing errors, skipping and "Show me" add nothing to your record, which is kept in the browser.
+
+Unfinished work isn't kept. A reload keeps the record, but loses the arrows, a half-typed answer and the fields of "Your own term". "Start from the term" replaces a typed answer, and "Try one" and "Drill this term" replace the round, with no undo.
 
 A mistake doesn't always show which slip is behind it, so the page goes by these rules:
 
@@ -30,9 +23,9 @@ A mistake doesn't always show which slip is behind it, so the page goes by these
 - A renaming is judged as its arrows would be. A use that keeps its old name when its λ is renamed is "scope ended too soon", and one that takes the new name of an outer λ that's hidden is "shadowing overlooked".
 - Parentheses that close a λ before the end of its body are "scope ended too soon".
 
-So on a term of your own, a scope that's ended too soon can be reported as shadowing, where both habits give the same answer or the same arrow. The page avoids such terms when it sets its own.
+An answer or an arrow that two habits share is put down to shadowing, even if the arrows of that round showed a short scope, and then both are drilled. So on a term of your own, a scope that's ended too soon can be reported as shadowing. The page avoids such terms when it sets its own.
 
-**Your own term** works through any substitution that you type, and can turn it into a drill with an address that you can share. A slip on such a term goes in your record, but a right answer doesn't count as clean, since you may have seen it.
+**Your own term** works through any substitution that you type, and can turn it into a drill with an address that you can share. A slip on such a term goes in your record, but a right answer never counts as clean, since you may have seen it. That goes for a link from a teacher too.
 
 A name is one letter from a to z in either case, and then any digits or primes, so `xy` is `x` applied to `y`, and `λxy. x` has two binders. A typed term can have 200 characters. One of your own can have nine binders, and its parts and its result have to fit that length once they're spaced out.
 
