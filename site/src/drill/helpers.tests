@@ -1,4 +1,7 @@
 import test_tabs { BrowserTab, css, open_tab }
+import ../rules/line { text_of }
+import ../rules/problem { Problem }
+import ../rules/trap { Trap }
 
 pub fn address_of(term: Str, replacement: Str) -> Text {
   "/?term={term}&name=x&with={replacement}".replace(" ", "%20").replace("λ", "%CE%BB")
@@ -33,4 +36,25 @@ pub fn answer(tab: BrowserTab, text: Str) {
 // The term that the nth of a row of pictures shows.
 pub fn term_pictured(tab: BrowserTab, figure: Int) -> Text {
   tab.name_of(css("figure:nth-child({figure}) .sheet")).cut(':').0
+}
+
+pub fn standings(tab: BrowserTab) -> List<Text> { tab.texts(css(".standing")) }
+
+pub fn marks(tab: BrowserTab, trap: Trap) -> List<Text> {
+  tab.texts(css("[data-trap={trap.name}] .marks li"))
+}
+
+// Reads the question, which looks like (body)[name := replacement], back from the page.
+pub fn problem_shown(tab: BrowserTab) -> Problem {
+  question = tab.texts(css(".question")).join("")
+  (body, some(rest)) = question.cut('[') else panic("a question has a bracket")
+  (name, some(replacement)) = rest.replace("]", "").cut_text(":=") else panic("and a :=")
+  Problem.read(body, name, replacement) else panic("a question can be read")
+}
+
+pub fn solve(tab: BrowserTab) {
+  answer(tab, text_of(problem_shown(tab).answer))
+  expect heading(tab) == "Right, with no slips"
+  expect not tab.is_visible("Only the terms that the page sets count as clean in your record.")
+  tab.click("Next term")
 }

@@ -4,30 +4,9 @@ import ../rules/owner { Owner, owners_in }
 import ../rules/problem { Problem }
 import ../rules/students { Habit }
 import ../rules/trap { Trap }
-import ./helpers { answer, heading, link_by_keys, note_titles, open_on, pass_links }
+import ./helpers { answer, heading, link_by_keys, marks, note_titles, open_on, pass_links, problem_shown, solve, standings }
 
 with test_tabs
-
-fn standings(tab: BrowserTab) -> List<Text> { tab.texts(css(".standing")) }
-
-fn marks(tab: BrowserTab, trap: Trap) -> List<Text> {
-  tab.texts(css("[data-trap={trap.name}] .marks li"))
-}
-
-// Reads the question, which looks like (body)[name := replacement], back from the page.
-fn problem_shown(tab: BrowserTab) -> Problem {
-  question = tab.texts(css(".question")).join("")
-  (body, some(rest)) = question.cut('[') else panic("a question has a bracket")
-  (name, some(replacement)) = rest.replace("]", "").cut_text(":=") else panic("and a :=")
-  Problem.read(body, name, replacement) else panic("a question can be read")
-}
-
-fn solve(tab: BrowserTab) {
-  answer(tab, text_of(problem_shown(tab).answer))
-  expect heading(tab) == "Right, with no slips"
-  expect not tab.is_visible("Only the terms that the page sets count as clean in your record.")
-  tab.click("Next term")
-}
 
 // Asks for a term that tests capture, and reads it before going on to its arrows.
 fn open_set_term() -> (BrowserTab, Problem) {

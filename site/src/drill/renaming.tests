@@ -1,0 +1,30 @@
+// What follows a slip in a renaming.
+import test_tabs { BrowserTab, css }
+import ../rules/trap { Trap }
+import ./helpers { answer, note_titles, open_on, problem_shown }
+
+with test_tabs
+
+// Opens term[x := replacement] with an empty record, and answers it.
+fn answered(term: Str, replacement: Str, text: Str) -> BrowserTab {
+  tab = open_on(term, replacement)
+  tab.click("Arrows first")
+  answer(tab, text)
+  tab
+}
+
+test "a use that's left behind brings terms that need a renaming" {
+  tab = answered("λy. x y y", "y", "λz. y z y")
+  expect note_titles(tab) == ["Scope ended too soon"]
+  tab.click("Skip")
+  expect tab.texts(css(".badge")) == ["Set for your slip: Scope ended too soon"]
+  expect problem_shown(tab).traps == [Trap.scope, :capture]
+}
+
+test "a renaming that passes an inner λ brings terms that need a renaming" {
+  tab = answered("λy. x y (λy. y)", "y", "λz. y z (λy. z)")
+  expect note_titles(tab) == ["Shadowing overlooked"]
+  tab.click("Skip")
+  expect tab.texts(css(".badge")) == ["Set for your slip: Shadowing overlooked"]
+  expect problem_shown(tab).traps == [Trap.shadowing, :capture]
+}
