@@ -1,5 +1,7 @@
 // What follows a slip in a renaming.
 import test_tabs { BrowserTab, css }
+import ../rules/line { text_of }
+import ../rules/students { RenamingHabit }
 import ../rules/trap { Trap }
 import ./helpers { answer, note_titles, open_on, problem_shown }
 
@@ -27,4 +29,31 @@ test "a renaming that passes an inner λ brings terms that need a renaming" {
   tab.click("Skip")
   expect tab.texts(css(".badge")) == ["Set for your slip: Shadowing overlooked"]
   expect problem_shown(tab).traps == [Trap.shadowing, :capture]
+}
+
+// The ways to get another term without solving this one.
+type Route = skip | show_me | reload | try_one
+
+fn go_on(tab: BrowserTab, route: Route, trap: Trap) {
+  match route {
+    :skip => tab.click("Skip")
+    :show_me => {
+      tab.click("Show me")
+      tab.click("Next term")
+    }
+    :reload => tab.visit("/")
+    :try_one => tab.click("Try one: {trap.title}")
+  }
+}
+
+test "however she renames badly and however she goes on, the next term catches her again" {
+  set_time_limit(120s)
+  habit = each(RenamingHabit.all)
+  tab = open_on("λy. x y y (λy. y)", "y")
+  tab.click("Arrows first")
+  for route in Route.all[..] + Route.all {
+    answer(tab, text_of(habit.answer(problem_shown(tab).task)))
+    expect note_titles(tab) == [habit.trap.title]
+    go_on(tab, route, habit.trap)
+  }
 }

@@ -1,7 +1,8 @@
 // Students who each have one bad habit, and do everything else properly.
 import ./line { Line }
 import ./owner { Owner }
-import ./substitution { Substitution }
+import ./parse { parse }
+import ./substitution { Substitution, replace_free }
 import ./term { Name, Term }
 import ./trap { Trap }
 
@@ -102,4 +103,34 @@ pub fn closing_early(term: Term, names: [Name]) -> Term {
     :apply(function, argument) =>
       :apply(closing_early(function, names), closing_early(argument, names))
   }
+}
+
+// These students draw every arrow properly and see which λs have to be renamed, but give the new
+// name to the wrong uses.
+pub table RenamingHabit | trap: Trap {
+  renames_no_use        | :scope
+  renames_first_use     | :scope
+  renames_past_inner    | :shadowing
+}
+
+// The result that she types. Her new names are w0, w1 and so on, which clash with nothing.
+pub fn RenamingHabit.answer(self, task: Substitution) -> Term {
+  (line, apart) = (Line.of(task.body), Line.of(task.renamed_body()))
+  var words = line.tokens.map(token => token.text())
+  for index, binder in reverse line.binders {
+    if apart.binders[index].name == binder.name { continue }
+
+    in_reach = line.uses.filter(use => binder.could_own(use))
+    owned = in_reach.filter(use => owner.owner_of(line, use) == :binder(index))
+    renamed = match self {
+      :renames_no_use => owned[..0]
+      :renames_first_use => owned[..min(1, owned.size)]
+      :renames_past_inner => in_reach[..]
+    }
+
+    words[binder.at] = "λw{index}."
+    for use in renamed { words[use.at] = "w{index}" }
+  }
+
+  replace_free(parse(words.join("")), task.name, task.replacement)
 }
