@@ -4,7 +4,10 @@ import ../rules/owner { Owner, owners_in }
 import ../rules/problem { Problem }
 import ../rules/students { Habit }
 import ../rules/trap { Trap }
-import ./helpers { answer, heading, link_by_keys, marks, note_titles, open_on, pass_links, problem_shown, solve, standings }
+import ./helpers {
+  answer, heading, link_by_keys, marks, note_titles, open_on, pass_links, problem_shown, solve,
+  standings,
+}
 
 with test_tabs
 

@@ -32,6 +32,8 @@ pub spec fn use_name(term: Term, use: Int) -> Name {
 }
 
 pub spec fn binder_name(term: Term, binder: Int) -> Name {
+  claim result.size <= Size.max_items()  // So it can be passed to ordinary code.
+
   match term {
     :use(_) => ""
     :lambda(name, body) => if binder == 0 { name } else { binder_name(body, binder - 1) }

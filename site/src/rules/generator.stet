@@ -4,13 +4,19 @@ import ./binding_laws
 import ./habit_laws { binds, result_ignoring_binders, result_with_short_scopes }
 import ./line { Line }
 import ./owner { owners_in }
-import ./problem { Problem }
+import ./problem { Problem, Source, invites_bad_renaming }
 import ./shape { are_equivalent }
 import ./substitution { Substitution }
 import ./term { Name, Term }
 import ./trap { Trap }
+import ./working
 
-pub type Aim = only(Trap) | mixed
+// A term for a slip in a renaming has that slip's trap, and a capture to make her rename.
+pub type Aim = only(Trap) | renaming(Trap) | mixed
+
+pub fn Aim.trap(self) -> Trap? {
+  if self is :only(trap) | :renaming(trap) { trap } else { none }
+}
 
 pub table Level | fewest_binders: Int | fewest_uses: Int {
   small         | 1                   | 3
@@ -29,8 +35,15 @@ const alphabets: List<List<Name>> = [
 ]
 
 pub fn generate(aim: Aim, level: Level, seed: Int) -> Problem {
-  claim if aim is :only(trap) { result.traps == [trap] } else { result.traps.size >= 2 }
-  claim if aim == :only(:capture) {
+  claim match aim {
+    :only(trap) => result.traps == [trap]
+    :renaming(trap) => every other: Trap {
+      result.traps.has(other) == (other == trap or other is :capture)
+    }
+    :mixed => result.traps.size >= 2
+  }
+
+  claim if aim is :only(:capture) | :renaming(_) {
     not are_equivalent(result.task.careless_result(), result.answer)
   }
 
@@ -43,19 +56,22 @@ pub fn generate(aim: Aim, level: Level, seed: Int) -> Problem {
   }
 
   claim result.task.body.has_free(result.task.name)
-  claim result.source is :generated
+  claim result.source
+    == if aim is :renaming(trap) { Source.for_renaming(trap) } else { Source.generated }
 
   var rng = random.new(seed)
   names = alphabets[rng.below(alphabets.size)]
+  source: Source = if aim is :renaming(trap) { :for_renaming(trap) } else { :generated }
   loop {
-    task = random_task(edit rng, names, level)
+    task = random_task(edit rng, names, aim, level)
     if not task.body.has_free(task.name) { continue }
+    if aim is :renaming(trap) and not has_just_this_renaming(task, trap) { continue }
 
-    problem = Problem(task, :generated)
-    is_on_target = if aim is :only(trap) {
-      problem.traps == [trap]
-    } else {
-      problem.traps.size >= 2
+    problem = Problem(task, source)
+    is_on_target = match aim {
+      :only(trap) => problem.traps == [trap]
+      :renaming(trap) => problem.traps == Trap.all.filter(it => it == trap or it is :capture)
+      :mixed => problem.traps.size >= 2
     }
 
     if is_on_target and is_tempting(problem) and tells_slips_apart(task) {
@@ -64,6 +80,11 @@ pub fn generate(aim: Aim, level: Level, seed: Int) -> Problem {
       return problem
     }
   }
+}
+
+// With only one λ to rename, a mistake in renaming it can't be mixed up with a capture by another.
+fn has_just_this_renaming(task: Substitution, trap: Trap) -> Bool {
+  task.risks_capture() and invites_bad_renaming(task, trap) and working.renamings(task).size == 1
 }
 
 // Whether each trap can be fallen into both while linking and while substituting. Every binder has
@@ -118,9 +139,11 @@ fn tells_slips_apart(task: Substitution) -> Bool {
   true
 }
 
-fn random_task(edit rng: Rng, names: [Name], level: Level) -> Substitution {
-  binders = level.fewest_binders + rng.below(2)
-  uses = level.fewest_uses + rng.below(2)
+fn random_task(edit rng: Rng, names: [Name], aim: Aim, level: Level) -> Substitution {
+  // The λ that's to be renamed needs room beside the trap's ordinary form.
+  extra = if aim is :renaming(_) { 1 } else { 0 }
+  binders = level.fewest_binders + extra + rng.below(2)
+  uses = level.fewest_uses + extra + rng.below(2)
   body = random_term(edit rng, names, [], binders, uses)
   Substitution { body, name: names[0], replacement: random_replacement(edit rng, names, level) }
 }

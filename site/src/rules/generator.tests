@@ -3,7 +3,17 @@ import ./line { text_of }
 import ./links { wrong_links }
 import ./parse { max_length }
 import ./slip
-import ./students { Habit, closing_early }
+import ./students { Habit, RenamingHabit, closing_early }
+
+const aims: List<Aim> = [:only(:shadowing), :only(:scope), :only(:capture), :mixed]
+
+// The record never asks for a large one of these.
+const renaming_aims: List<Aim> = [:renaming(:shadowing), :renaming(:scope)]
+
+fn aims_and_levels() -> List<(Aim, Level)> {
+  aims.flat_map(aim => Level.all.map(level => (aim, level)))
+    + renaming_aims.flat_map(aim => [(aim, Level.small), (aim, Level.medium)])
+}
 
 // What each of her mistakes is put down to.
 fn blamed_in_answer(habit: Habit, task: Substitution) -> List<Trap?> {
@@ -17,8 +27,7 @@ fn blamed_in_arrows(habit: Habit, task: Substitution) -> List<Trap?> {
 
 test "each trap in a term catches a student who has that habit, and nobody is told of another" {
   set_time_limit(120s)
-  aim: Aim = each(:only(:shadowing), :only(:scope), :only(:capture), :mixed)
-  level: Level = each(:small, :medium, :large)
+  (aim, level) = each(aims_and_levels())
   for seed in 0..40 {
     problem = generate(aim, level, seed)
     for habit in Habit.all {
@@ -30,10 +39,24 @@ test "each trap in a term catches a student who has that habit, and nobody is to
   }
 }
 
+test "a term for a slip in a renaming catches each such habit, and nobody is told of another" {
+  set_time_limit(120s)
+  trap = each(Trap.shadowing, Trap.scope)
+  level: Level = each(:small, :medium)
+  for seed in 0..100 {
+    problem = generate(:renaming(trap), level, seed)
+    expect problem.traps == [trap, :capture] and working.renamings(problem.task).size == 1
+    for habit in RenamingHabit.all {
+      findings = diagnose(problem.task, habit.answer(problem.task))
+      expect findings.all(finding => slip.trap_behind(finding.slip) == some(habit.trap))
+      if habit.trap == trap { expect not findings.is_empty() }
+    }
+  }
+}
+
 test "closing λs early is put down to scope, whichever names she does it to" {
   set_time_limit(120s)
-  aim: Aim = each(:only(:shadowing), :only(:scope), :only(:capture), :mixed)
-  level: Level = each(:small, :medium, :large)
+  (aim, level) = each(aims_and_levels())
   for seed in 0..20 {
     task = generate(aim, level, seed).task
     var choices: List<List<Name>> = [[]]
@@ -51,8 +74,8 @@ test "closing λs early is put down to scope, whichever names she does it to" {
 }
 
 test "terms are small and varied, and their answers can be typed" {
-  aim: Aim = each(:only(:shadowing), :only(:scope), :only(:capture), :mixed)
-  level: Level = each(:small, :medium, :large)
+  set_time_limit(120s)
+  (aim, level) = each(aims_and_levels())
   var seen = Set<Text>()
   for seed in 0..40 {
     task = generate(aim, level, seed).task

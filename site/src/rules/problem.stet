@@ -9,10 +9,15 @@ import ./substitution { Substitution }
 import ./substitution_laws
 import ./term { Name, Term }
 import ./trap { Trap }
-import ./trap_laws { can_be_cut, has_scope_to_cut, has_shadowing }
+import ./trap_laws {
+  can_be_cut, has_renaming_for, has_room_for, has_scope_to_cut, has_shadowing, is_hidden_from,
+  is_target_in, must_be_renamed,
+}
 
-// Her own term comes from a screen that shows its answer, or from an address that she can reload.
-pub type Source = generated | own
+pub type Source =
+  | generated
+  | for_renaming(Trap)  // It was generated for a slip that she made at this trap while renaming.
+  | own  // It comes from a screen that shows its answer, or from an address that she can reload.
 
 pub type Problem {
   pub readonly task: Substitution,
@@ -26,8 +31,10 @@ pub type Problem {
   claim @traps.has(:shadowing) == has_shadowing(@task.body)
   claim @traps.has(:scope) == has_scope_to_cut(@task.body, @task.name)
   claim every trap: Trap { @traps.count(other => other == trap) <= 1 }
+  claim if @source is :for_renaming(trap) { has_renaming_for(@task, trap) }
 
 pub fn Problem.new(task: Substitution, source: Source) -> Problem {
+  proved require if source is :for_renaming(trap) { has_renaming_for(task, trap) }
   claim result.task == task and result.source == source
 
   line = Line.of(task.body)
@@ -68,6 +75,44 @@ fn has_long_scope(line: Line, term: Term, name: Name) -> Bool {
     if binder.name == name and starts_with_use and owners.count(it => it == :binder(index)) > 1 {
       return true
     }
+  }
+
+  false
+}
+
+// Whether some binder has to be renamed, and could be renamed badly in this trap's way.
+pub fn invites_bad_renaming(task: Substitution, trap: Trap) -> Bool {
+  claim result == has_renaming_for(task, trap)
+
+  line = Line.of(task.body)
+  owners = owners_in(line)
+  prove every use, found in owners { is_right_arrow(task.body, use, found) } by {
+    binding_laws.arrows_follow_the_tree(line, task.body, use)
+  }
+
+  for index, binder in line.binders {
+    invariant every earlier in 0..index {
+      not (must_be_renamed(task, earlier) and has_room_for(task.body, earlier, trap))
+    }
+
+    var covers_a_target = false, is_hidden = false
+    for number, use in line.uses {
+      invariant covers_a_target == any earlier in 0..number { is_target_in(task, index, earlier) }
+      invariant is_hidden == any earlier in 0..number { is_hidden_from(task.body, index, earlier) }
+
+      is_target = use.name == task.name and owners[number] is :free
+      if is_target and binder.covers(use) { covers_a_target = true }
+      if binder.could_own(use) and owners[number] != :binder(index) { is_hidden = true }
+    }
+
+    proof trap_laws.counting_owners(task.body, owners, index)
+    has_room = match trap {
+      :scope => owners.count(it => it == :binder(index)) > 1
+      :shadowing => is_hidden
+      :capture => true
+    }
+
+    if task.replacement.has_free(binder.name) and covers_a_target and has_room { return true }
   }
 
   false

@@ -14,6 +14,21 @@ expect traps("λy. x y", "y") == [:capture]
 expect traps("λy. x y", "λy. y") == []
 expect traps("λy. x (λx. x (λy. y x))", "y") == [:shadowing, :scope, :capture]
 
+// The traps that can be fallen into while renaming a λ of body[x := y].
+fn in_renaming(body: Str) -> List<Trap> {
+  task = Substitution { body: parse(body), name: "x", replacement: :use("y") }
+  [Trap.shadowing, :scope].filter(trap => invites_bad_renaming(task, trap))
+}
+
+expect in_renaming("λy. x y") == []
+expect in_renaming("λy. x y y") == [:scope]
+expect in_renaming("λy. x y (λy. y)") == [:shadowing]
+expect in_renaming("λy. x y (λy. z)") == []
+expect in_renaming("λy. y (λy. y) x y") == [:shadowing, :scope]
+expect in_renaming("x (λy. y y (λy. y))") == []
+expect in_renaming("λx. λy. x y y") == []
+expect in_renaming("(λy. x y) (λy. y y)") == []
+
 test "a problem of one's own has to be readable, and small enough to answer" {
   expect Problem.read(`\y. x y`, "x", "y").map(problem => problem.traps) == some([Trap.capture])
   expect Problem.read("(x", "x", "y") is none and Problem.read("x", "x y", "y") is none

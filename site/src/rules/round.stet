@@ -144,11 +144,11 @@ pub fn Round.check_answer(edit self, answer: Term) -> List<Entry> {
   claim if result.any(entry => entry.mark is :clean) { old @is_flawless and @stage is :solved }
 
   // Nor does a term that she chose herself, whose answer she may have seen.
-  claim if result.any(entry => entry.mark is :clean) { @problem.source is :generated }
+  claim if result.any(entry => entry.mark is :clean) { @problem.source is not :own }
 
   // Any other round counts once for each of its traps.
   claim if old @is_over() { result.is_empty() }
-  claim if @is_flawless and not old @is_over() and @problem.source is :generated {
+  claim if @is_flawless and not old @is_over() and @problem.source is not :own {
     result == @problem.traps.map(trap => Entry { trap, mark: :clean })
   }
 

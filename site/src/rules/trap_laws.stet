@@ -1,8 +1,12 @@
 // What the shadowing and scope traps mean.
-import ./binding { binder_count, binder_name, binder_of, follows_dot, reaches, use_count, use_name }
+import ./binding {
+  binder_count, binder_name, binder_of, encloses, follows_dot, reaches, use_count, use_name,
+}
 import ./binding_laws { is_right_arrow }
 import ./owner { Owner }
+import ./substitution { Substitution }
 import ./term { Name, Term }
+import ./trap { Trap }
 
 // Some use is inside two λs of its name.
 pub spec fn has_shadowing(term: Term) -> Bool {
@@ -33,6 +37,37 @@ pub spec fn owns_several(term: Term, binder: Int) -> Bool {
     binder_of(term, later) == some(binder)
       and any earlier in 0..later { binder_of(term, earlier) == some(binder) }
   }
+}
+
+// Some λ has to be renamed, and there's room to fall into this trap while renaming it.
+pub spec fn has_renaming_for(task: Substitution, trap: Trap) -> Bool {
+  any binder in 0..binder_count(task.body) {
+    must_be_renamed(task, binder) and has_room_for(task.body, binder, trap)
+  }
+}
+
+// The λ has a name that's free in the replacement, and a use that's to be replaced in its body.
+pub spec fn must_be_renamed(task: Substitution, binder: Int) -> Bool {
+  task.replacement.has_free(binder_name(task.body, binder))
+    and any use in 0..use_count(task.body) { is_target_in(task, binder, use) }
+}
+
+pub spec fn is_target_in(task: Substitution, binder: Int, use: Int) -> Bool {
+  term = task.body
+  encloses(term, binder, use) and use_name(term, use) == task.name and binder_of(term, use) is none
+}
+
+pub spec fn has_room_for(term: Term, binder: Int, trap: Trap) -> Bool {
+  match trap {
+    :scope => owns_several(term, binder)
+    :shadowing => any use in 0..use_count(term) { is_hidden_from(term, binder, use) }
+    :capture => true
+  }
+}
+
+// The use has that λ's name and is in its body, but a λ further in owns it.
+pub spec fn is_hidden_from(term: Term, binder: Int, use: Int) -> Bool {
+  reaches(term, binder, use) and binder_of(term, use) != some(binder)
 }
 
 pub proof fn counting_owners(term: Term, owners: [Owner], binder: Int) {
