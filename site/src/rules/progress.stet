@@ -11,10 +11,23 @@ const marks_kept = 10
 pub type Owed = Int where 0 <= it <= terms_to_clear
 pub type Mark = clean | slip
 
-// Something to add to the student's record.
-pub data Entry { trap: Trap, mark: Mark }
+pub type Outcome =
+  | clean
+  | clean_renaming  // The term was set for a slip in a renaming at this trap.
+  | slip
+  // She slipped while renaming. The round's one mark for that comes with its `slip`.
+  | bad_renaming
 
-pub data Tally { owed: Owed = 0, clean: Size = 0, recent: List<Mark> = [] }
+// Something to add to the student's record.
+pub data Entry { trap: Trap, outcome: Outcome }
+
+pub data Tally {
+  owed: Owed = 0,
+  clean: Size = 0,
+  recent: List<Mark> = [],
+  // Whether what's owed is for a slip in a renaming, which only terms that need one can put right.
+  in_renaming: Bool = false,
+}
 
 pub data Progress {
   shadowing: Tally = Tally {},
@@ -38,33 +51,43 @@ pub fn Progress.tally(self, trap: Trap) -> edit Tally {
 }
 
 pub fn Progress.note(edit self, entries: [Entry]) {
-  // Only a clean mark at a trap counts toward clearing it, and a slip at it starts that over.
+  // Only a clean mark at a trap counts toward clearing it, and a slip at it starts that over. After
+  // a slip in a renaming, only a term that was set for that counts, until nothing is owed.
   claim every trap: Trap {
-    earned = entries.count(entry => entry == Entry { trap, mark: :clean })
     (was, now) = ((old self).tally(trap), @tally(trap))
-    has_slipped = entries.has(Entry { trap, mark: :slip })
+    renamings = entries.count(entry => entry == Entry { trap, outcome: :clean_renaming })
+    earned = renamings + entries.count(entry => entry == Entry { trap, outcome: :clean })
+    counted = if was.in_renaming { renamings } else { earned }
+    has_misrenamed = entries.has(Entry { trap, outcome: :bad_renaming })
+    has_slipped = has_misrenamed or entries.has(Entry { trap, outcome: :slip })
     now.clean == was.clean + earned
       and (earned > 0 or now.owed == if has_slipped { terms_to_clear } else { was.owed })
-      and (has_slipped or now.owed == max(0, was.owed - earned))
+      and (earned > 0 or now.in_renaming == (was.in_renaming or has_misrenamed))
+      and (has_slipped or now.owed == max(0, was.owed - counted))
+      and (has_slipped or earned == 0 or now.in_renaming == (was.in_renaming and now.owed > 0))
   }
 
   // Her new slips go ahead of the others, which stay in their order.
   claim every first: Trap {
     every second: Trap {
       is_ahead =
-        entries.has(Entry { trap: first, mark: :slip }) or is_fresher(old self, first, second)
-      if is_ahead and not entries.has(Entry { trap: second, mark: :slip }) {
+        entries.has(Entry { trap: first, outcome: :slip }) or is_fresher(old self, first, second)
+      if is_ahead and not entries.has(Entry { trap: second, outcome: :slip }) {
         is_fresher(self, first, second)
       }
     }
   }
 
-  claim if entries.last() is some(last) and last.mark is :slip { @next_aim() == :only(last.trap) }
+  claim if entries.last() is some(last) and last.outcome is :slip {
+    @next_aim() == @aim_at(last.trap)
+  }
 
   for entry in entries {
-    match entry.mark {
+    match entry.outcome {
       :slip => @note_slip(entry.trap)
+      :bad_renaming => @note_bad_renaming(entry.trap)
       :clean => @note_clean(entry.trap)
+      :clean_renaming => @note_clean(entry.trap, was_renaming: true)
     }
   }
 }
@@ -77,8 +100,9 @@ spec fn is_fresher(progress: Progress, first: Trap, second: Trap) -> Bool {
 }
 
 fn Progress.note_slip(edit self, trap: Trap) {
-  claim @next_aim() == :only(trap) and @tally(trap).owed == terms_to_clear
+  claim @next_aim() == @aim_at(trap) and @tally(trap).owed == terms_to_clear
   claim @tally(trap).clean == (old self).tally(trap).clean
+  claim @tally(trap).in_renaming == (old self).tally(trap).in_renaming
   claim every other: Trap { other == trap or @tally(other) == (old self).tally(other) }
 
   // This slip goes to the front, and the others stay in their order behind it.
@@ -95,15 +119,25 @@ fn Progress.note_slip(edit self, trap: Trap) {
   @tally(trap).add_mark(:slip)
 }
 
+fn Progress.note_bad_renaming(edit self, trap: Trap) {
+  edit tally = @tally(trap)
+  tally.owed = terms_to_clear
+  tally.in_renaming = true
+}
+
 // Notes that a term with this trap in it was finished without any mistake.
-fn Progress.note_clean(edit self, trap: Trap) {
-  claim @tally(trap).owed == max(0, (old self).tally(trap).owed - 1)
-  claim @tally(trap).clean == (old self).tally(trap).clean + 1
+fn Progress.note_clean(edit self, trap: Trap, was_renaming: Bool = false) {
+  spec was = (old self).tally(trap)
+  spec counts = was_renaming or not was.in_renaming
+  claim @tally(trap).owed == if counts { max(0, was.owed - 1) } else { was.owed }
+  claim @tally(trap).in_renaming == (was.in_renaming and @tally(trap).owed > 0)
+  claim @tally(trap).clean == was.clean + 1
   claim every other: Trap { other == trap or @tally(other) == (old self).tally(other) }
   claim @latest_slip == old @latest_slip and @previous_slip == old @previous_slip
 
   edit tally = @tally(trap)
-  tally.owed = max(0, tally.owed - 1)
+  if was_renaming or not tally.in_renaming { tally.owed = max(0, tally.owed - 1) }
+  if tally.owed == 0 { tally.in_renaming = false }
   tally.clean += 1
   tally.add_mark(:clean)
 }
@@ -113,39 +147,49 @@ fn Tally.add_mark(edit self, mark: Mark) {
   if @recent.size > marks_kept { @recent.remove_range(0, @recent.size - marks_kept) }
 }
 
+// The kind of term that she's set for this trap, whether the page chooses the trap or she does.
+pub fn Progress.aim_at(self, trap: Trap) -> Aim {
+  if @tally(trap).in_renaming { :renaming(trap) } else { :only(trap) }
+}
+
 // Slips come first, from the latest back. Then comes the trap that she's had least practice at.
 pub fn Progress.next_aim(self) -> Aim {
   // The drill never moves on while a slip is still to be put right.
   claim if any trap: Trap { @tally(trap).owed > 0 } {
-    result is :only(aim) and @tally(aim).owed > 0
+    result.trap() is some(aim) and @tally(aim).owed > 0
   }
 
   // Nor does it go to one slip while a fresher one is waiting.
   claim every waiting: Trap {
-    if result is :only(aim) and @tally(waiting).owed > 0 { not is_fresher(self, waiting, aim) }
+    if result.trap() is some(aim) and @tally(waiting).owed > 0 {
+      not is_fresher(self, waiting, aim)
+    }
   }
+
+  // A trap's terms are for a renaming just while a slip in one is still to be put right there.
+  claim if result.trap() is some(aim) { (result is :renaming(_)) == @tally(aim).in_renaming }
 
   // The traps are mixed just when she has cleared all three.
   claim (result is :mixed) == every trap: Trap {
     @tally(trap).owed == 0 and @tally(trap).clean >= terms_to_clear
   }
 
-  if @latest_slip is some(trap) and @tally(trap).owed > 0 { return :only(trap) }
-  if @previous_slip is some(trap) and @tally(trap).owed > 0 { return :only(trap) }
-  if Trap.all.first_where(trap => @tally(trap).owed > 0) is some(trap) { return :only(trap) }
+  if @latest_slip is some(trap) and @tally(trap).owed > 0 { return @aim_at(trap) }
+  if @previous_slip is some(trap) and @tally(trap).owed > 0 { return @aim_at(trap) }
+  if Trap.all.first_where(trap => @tally(trap).owed > 0) is some(trap) { return @aim_at(trap) }
 
   weakest = Trap.all.min_by(trap => @tally(trap).clean) else panic("there are three traps")
-  if @tally(weakest).clean < terms_to_clear { :only(weakest) } else { :mixed }
+  if @tally(weakest).clean < terms_to_clear { @aim_at(weakest) } else { :mixed }
 }
 
 // The slip that the next term is set for, if there's one still to put right.
 pub fn Progress.next_slip(self) -> Trap? {
-  if @next_aim() is :only(trap) and @tally(trap).owed > 0 { trap } else { none }
+  if @next_aim().trap() is some(trap) and @tally(trap).owed > 0 { trap } else { none }
 }
 
 // A trap is met in a small term at first, and again just after a slip.
 pub fn Progress.level_for(self, aim: Aim) -> Level {
-  :only(trap) = aim else return :large
+  trap = aim.trap() else return :large
   tally = @tally(trap)
   if tally.clean == 0 or tally.owed == terms_to_clear { :small } else { :medium }
 }

@@ -4,7 +4,11 @@ fn flawless_run(take progress: Progress, count: Int) -> List<(Aim, Level)> {
   for _ in 0..count {
     aim = progress.next_aim()
     run.push((aim, progress.level_for(aim)))
-    if aim is :only(trap) { progress.note_clean(trap) }
+    match aim {
+      :only(trap) => progress.note_clean(trap)
+      :renaming(trap) => progress.note_clean(trap, was_renaming: true)
+      :mixed => {}
+    }
   }
 
   run
@@ -41,24 +45,42 @@ test "three slips are drilled from the latest back, in whatever order they were 
   }
 }
 
-test "the drill agrees with a plain stack of the terms that she owes" (marks: List<(Trap, Mark)>) {
-  var progress = Progress {}, owed = List<Trap>()
-  for (trap, mark) in marks {
+test "the drill agrees with a plain stack of the terms that she owes" (
+  rounds: List<(Trap, Mark, Bool)>,
+) {
+  var progress = Progress {}, owed = List<Aim>()
+  for (trap, mark, in_renaming) in rounds {
+    (ordinary, renaming) = (Aim.only(trap), Aim.renaming(trap))
     match mark {
       :slip => {
-        progress.note_slip(trap)
-        owed = owed.filter(other => other != trap) + [trap, trap]
+        if in_renaming { progress.note([Entry { trap, outcome: :bad_renaming }]) }
+        progress.note([Entry { trap, outcome: :slip }])
+        aim = if in_renaming or owed.has(renaming) { renaming } else { ordinary }
+        owed = owed.filter(other => other != ordinary and other != renaming) + [aim, aim]
       }
       :clean => {
-        progress.note_clean(trap)
-        if owed.find(trap) is some(at) { owed.remove(at) }
+        progress.note([Entry { trap, outcome: if in_renaming { :clean_renaming } else { :clean } }])
+        paid = owed.find_where(aim => aim == ordinary or (in_renaming and aim == renaming))
+        if paid is some(at) { owed.remove(at) }
       }
     }
 
-    expect progress.next_slip() == owed.last()
-    expect flawless_run(progress, owed.size).map(term => term.0)
-      == owed.reversed().map(next => Aim.only(next))
+    expect progress.next_slip() == owed.last()?.trap()
+    expect progress.aim_at(trap) == if owed.has(renaming) { renaming } else { ordinary }
+    expect flawless_run(progress, owed.size).map(term => term.0) == owed.reversed()
   }
+}
+
+test "a slip in a renaming is drilled twice on terms that need one, and no other term counts" {
+  var progress = Progress {}
+  progress.note([
+    Entry { trap: :scope, outcome: :bad_renaming },
+    Entry { trap: :scope, outcome: :slip },
+  ])
+  for _ in 0..3 { progress.note_clean(:scope) }
+  expect progress.scope.recent == [Mark.slip, :clean, :clean, :clean]
+  expect flawless_run(progress, 3)
+    == [(:renaming(:scope), :small), (:renaming(:scope), :medium), (:only(:shadowing), :small)]
 }
 
 test "only the last ten marks are kept" {

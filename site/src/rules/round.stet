@@ -55,7 +55,7 @@ spec fn has_right_arrow(problem: Problem, links: [Owner?], use: Int) -> Bool {
 // A trap only counts as sprung once a slip at it has been entered.
 spec fn springs_just(sprung: [Trap], before: [Trap], entries: [Entry]) -> Bool {
   every trap: Trap {
-    sprung.has(trap) == (before.has(trap) or entries.has(Entry { trap, mark: :slip }))
+    sprung.has(trap) == (before.has(trap) or entries.has(Entry { trap, outcome: :slip }))
   }
 }
 
@@ -101,11 +101,11 @@ pub fn Round.check_links(edit self) -> List<Entry> {
   }
 
   // Arrows never earn a clean mark, and a slip is entered for each new trap behind a wrong one.
-  claim every entry in result { entry.mark is :slip }
+  claim every entry in result { entry.outcome is :slip }
   claim springs_just(@traps_sprung, old @traps_sprung, result)
   claim if is_ready {
     every trap: Trap {
-      result.has(Entry { trap, mark: :slip })
+      result.has(Entry { trap, outcome: :slip })
         == (not (old @traps_sprung).has(trap)
           and any wrong in @wrong_links { links.trap_behind(wrong.slip) == some(trap) })
     }
@@ -141,22 +141,22 @@ pub fn Round.check_answer(edit self, answer: Term) -> List<Entry> {
   claim @is_flawless == (old @is_flawless and (is_right or old @is_over()))
 
   // A round that had any mistake in it never counts toward clearing a slip.
-  claim if result.any(entry => entry.mark is :clean) { old @is_flawless and @stage is :solved }
+  claim if result.any(entry => entry.outcome is :clean) { old @is_flawless and @stage is :solved }
 
   // Nor does a term that she chose herself, whose answer she may have seen.
-  claim if result.any(entry => entry.mark is :clean) { @problem.source is not :own }
+  claim if result.any(entry => entry.outcome is :clean) { @problem.source is not :own }
 
   // Any other round counts once for each of its traps.
   claim if old @is_over() { result.is_empty() }
   claim if @is_flawless and not old @is_over() and @problem.source is not :own {
-    result == @problem.traps.map(trap => Entry { trap, mark: :clean })
+    result == @problem.traps.map(trap => Entry { trap, outcome: :clean })
   }
 
   // A slip is entered for each new trap that the answer is blamed on.
   claim springs_just(@traps_sprung, old @traps_sprung, result)
   claim if not old @is_over() {
     every trap: Trap {
-      result.has(Entry { trap, mark: :slip })
+      result.has(Entry { trap, outcome: :slip })
         == (not (old @traps_sprung).has(trap) and any found in diagnose(@problem.task, answer) {
           slip.trap_behind(found.slip) == some(trap)
         })
@@ -178,7 +178,7 @@ pub fn Round.check_answer(edit self, answer: Term) -> List<Entry> {
 
   @stage = :solved
   if not @is_flawless or @problem.source is :own { return [] }
-  @problem.traps.map(trap => Entry { trap, mark: :clean })
+  @problem.traps.map(trap => Entry { trap, outcome: :clean })
 }
 
 pub fn Round.give_up(edit self) {
@@ -192,11 +192,11 @@ pub fn Round.is_over(self) -> Bool { @stage is :solved | :given_up }
 // A trap counts once in a round, however often it's sprung.
 fn new_slips(edit sprung: List<Trap>, traps: [Trap]) -> List<Entry> {
   claim every trap: Trap {
-    result.has(Entry { trap, mark: :slip }) == (traps.has(trap) and not (old sprung).has(trap))
+    result.has(Entry { trap, outcome: :slip }) == (traps.has(trap) and not (old sprung).has(trap))
       and sprung.has(trap) == (traps.has(trap) or (old sprung).has(trap))
   }
 
   fresh = Trap.all.filter(trap => traps.has(trap) and not sprung.has(trap))
   sprung.extend(fresh)
-  fresh.map(trap => Entry { trap, mark: :slip })
+  fresh.map(trap => Entry { trap, outcome: :slip })
 }

@@ -15,14 +15,14 @@ const careless_answer = "(λy. y y) y"
 test "a flawless round is entered as clean, once" {
   var round = capture_round(links: [:free, :binder(0), :free])
   expect round.check_links() == []
-  expect round.check_answer(parse(right_answer)) == [Entry { trap: :capture, mark: :clean }]
+  expect round.check_answer(parse(right_answer)) == [Entry { trap: :capture, outcome: :clean }]
   expect round.check_answer(parse(right_answer)) == []
   expect round.check_answer(parse(careless_answer)) == [] and round.stage == :solved
 }
 
 test "a slip is entered once, and mending it afterward earns nothing" {
   var round = capture_round(links: [:free, :binder(0), :binder(0)])
-  expect round.check_links() == [Entry { trap: :capture, mark: :slip }]
+  expect round.check_links() == [Entry { trap: :capture, outcome: :slip }]
   expect round.check_links() == []
   expect round.check_answer(parse(careless_answer)) == []
   expect round.check_answer(parse(right_answer)) == [] and round.stage == :solved
@@ -30,7 +30,7 @@ test "a slip is entered once, and mending it afterward earns nothing" {
 
 test "the slip that's entered is the one she made, and not the one that was aimed at" {
   var round = capture_round(links: [:free, :free, :free])
-  expect round.check_links() == [Entry { trap: :scope, mark: :slip }]
+  expect round.check_links() == [Entry { trap: :scope, outcome: :slip }]
 }
 
 test "arrows can't be checked until all are drawn, or changed once they're checked" {
@@ -96,7 +96,7 @@ test "a round is clean just if it's solved before any mistake" (steps: List<Step
       }
     }
 
-    expect entries.count(entry => entry.mark is :clean) == clean_marks
+    expect entries.count(entry => entry.outcome is :clean) == clean_marks
     expect Trap.all.all(trap => entries.count(entry => entry.trap == trap) <= 1)
   }
 }
