@@ -14,6 +14,14 @@ Each term has two steps.
 
 The page looks for three slips: **shadowing overlooked**, **scope ended too soon** and **a free name captured**. After one, it sets terms with just that collision until you've done two without any mistake. Slips are drilled from the latest back. A trap counts once in a round, and slips that are found by one check are drilled in the order capture, scope, shadowing. Once each trap has had two clean terms, they're mixed. Other mistakes, such as missing parentheses, are explained but not blamed on a trap. Typing errors, skipping and "Show me" add nothing to your record, which is kept in the browser.
 
+A **slip in a renaming** is a use that's left behind when its λ is renamed (scope), or a renaming that passes an inner λ or lets one take a use (shadowing). It has the note, the card and the place in the order of any slip at that trap, but other terms:
+
+- Until it's put right, every term that's set for that trap, also by "Skip", "Try one" or a reload, has just one λ that must be renamed. For scope, that λ owns at least two uses. For shadowing, it has another λ of its name inside, which owns a use. These terms tempt the ordinary form of the slip too, and have the capture trap but not the third.
+- It takes two flawless rounds on those terms. Any other term still earns its clean marks, but doesn't count toward the two.
+- A slip at that trap in a later round, of either kind, starts the two over, still on those terms. A slip in a renaming brings them even if the trap has already counted in that round, though it then adds no mark and doesn't change the order.
+- The page can't foresee which new name you'll choose. So a new name that captures a free one is an ordinary capture, and one that clashes with another λ gets the shadowing terms above, which may not tempt you to that name again.
+- A record that was saved before the page told these slips apart owes ordinary ones.
+
 Unfinished work isn't kept. A reload keeps the record, but loses the arrows, a half-typed answer and the fields of "Your own term". "Start from the term" replaces a typed answer, and "Try one" and "Drill this term" replace the round, with no undo.
 
 A mistake doesn't always show which slip is behind it, so the page goes by these rules:

@@ -1,9 +1,11 @@
 // What follows a slip in a renaming.
-import test_tabs { BrowserTab, css }
+import test_tabs { BrowserTab, css, open_tab }
 import ../rules/line { text_of }
-import ../rules/students { RenamingHabit }
+import ../rules/students { Habit, RenamingHabit }
 import ../rules/trap { Trap }
-import ./helpers { answer, note_titles, open_on, problem_shown }
+import ./helpers {
+  address_of, answer, marks, note_titles, open_on, pass_links, problem_shown, solve, standings,
+}
 
 with test_tabs
 
@@ -15,20 +17,119 @@ fn answered(term: Str, replacement: Str, text: Str) -> BrowserTab {
   tab
 }
 
+fn slip_on_scope_in_renaming() -> BrowserTab { answered("λy. x y y", "y", "λz. y z y") }
+
+// Solves terms with just these traps, one after another.
+fn solve_all(tab: BrowserTab, terms: List<List<Trap>>) {
+  for traps in terms {
+    expect problem_shown(tab).traps == traps
+    solve(tab)
+  }
+}
+
+// Has each student who renames badly at this trap answer the term that's shown.
+fn expect_a_renaming_for(tab: BrowserTab, trap: Trap) {
+  problem = problem_shown(tab)
+  expect problem.traps == [trap, :capture]
+  for habit in RenamingHabit.all.filter(habit => habit.trap == trap) {
+    answer(tab, text_of(habit.answer(problem.task)))
+    expect note_titles(tab) == [trap.title]
+  }
+}
+
 test "a use that's left behind brings terms that need a renaming" {
-  tab = answered("λy. x y y", "y", "λz. y z y")
+  set_time_limit(120s)
+  tab = slip_on_scope_in_renaming()
   expect note_titles(tab) == ["Scope ended too soon"]
-  tab.click("Skip")
-  expect tab.texts(css(".badge")) == ["Set for your slip: Scope ended too soon"]
-  expect problem_shown(tab).traps == [Trap.scope, :capture]
+  for _ in 0..10 {
+    tab.click("Skip")
+    expect tab.texts(css(".badge")) == ["Set for your slip: Scope ended too soon"]
+    expect_a_renaming_for(tab, :scope)
+  }
+
+  tab.reload()
+  expect_a_renaming_for(tab, :scope)
+  tab.click("Try one: Scope ended too soon")
+  expect_a_renaming_for(tab, :scope)
 }
 
 test "a renaming that passes an inner λ brings terms that need a renaming" {
+  set_time_limit(120s)
   tab = answered("λy. x y (λy. y)", "y", "λz. y z (λy. z)")
   expect note_titles(tab) == ["Shadowing overlooked"]
+  for _ in 0..5 {
+    tab.click("Skip")
+    expect tab.texts(css(".badge")) == ["Set for your slip: Shadowing overlooked"]
+    expect_a_renaming_for(tab, :shadowing)
+    answer(tab, text_of(Habit.ignores_shadows.answer(problem_shown(tab).task)))
+    expect tab.texts(css(".note p")).join("").starts_with("You replaced a use of")
+  }
+}
+
+test "the terms that follow go by the kind of slip" {
+  (term, replacement, text, title, next): (Str, Str, Str, Str, List<Trap>) = each(
+    ("x (λx. x x)", "z", "z (λx. x z)", "Scope ended too soon", [:scope]),
+    ("λy. x y y", "y", "(λz. y) z z", "Scope ended too soon", [:scope]),
+    ("λy. x y z", "y", "λz. y z z", "Free name captured", [:capture]),
+    ("λz. λy. x z y", "y", "λz. λz. y z z", "Shadowing overlooked", [:shadowing, :capture]),
+  )
+  tab = answered(term, replacement, text)
+  expect note_titles(tab) == [title]
   tab.click("Skip")
-  expect tab.texts(css(".badge")) == ["Set for your slip: Shadowing overlooked"]
-  expect problem_shown(tab).traps == [Trap.shadowing, :capture]
+  solve_all(tab, [next, next])
+  expect tab.count(css(".badge")) == 0
+}
+
+test "a further slip of the ordinary kind starts the two renamings over" {
+  tab = slip_on_scope_in_renaming()
+  tab.click("Skip")
+  solve(tab)
+  expect standings(tab) == ["Not tried yet", "1 clean term to put it right", "Going well"]
+  tab.visit(address_of("x (λx. x x)", "z"))
+  answer(tab, "z (λx. x z)")
+  expect standings(tab)[1] == "2 clean terms to put it right"
+  tab.click("Skip")
+  solve_all(tab, [[:scope, :capture], [:scope, :capture]])
+  expect marks(tab, :scope) == ["slip", "clean", "slip", "clean", "clean"]
+  expect marks(tab, :capture) == ["clean", "clean", "clean"] and marks(tab, :shadowing) == []
+  tab.click("Try one: Scope ended too soon")
+  expect problem_shown(tab).traps == [Trap.scope]
+}
+
+test "a bad renaming after another slip at that trap adds no mark, and keeps the trap's place" {
+  tab = open_on("λy. x y y (λx. x)", "y")
+  pass_links(tab, "f1f2")
+  answer(tab, "λz. y z z (λx. y)")
+  answer(tab, "λz. y z y (λx. x)")
+  expect marks(tab, :scope) == ["slip"]
+  tab.click("Arrows first")
+  tab.click("Skip")
+  solve_all(tab, [[:shadowing], [:shadowing], [:scope, :capture], [:scope, :capture]])
+}
+
+test "an ordinary term that was open in another tab doesn't put a bad renaming right" {
+  first = open_tab("/")
+  first.click("Arrows first")
+  first.click("Try one: Scope ended too soon")
+  answer(open_on("λy. x y y", "y"), "λz. y z y")
+  solve_all(first, [[:scope]])
+  expect marks(first, :scope) == ["slip", "clean"]
+  expect standings(first)[1] == "2 clean terms to put it right"
+  solve_all(first, [[:scope, :capture], [:scope, :capture], [:shadowing]])
+}
+
+test "a record from before renamings were drilled owes ordinary terms" {
+  tab = open_tab("/")
+  tab.click("Arrows first")
+  tab.store(
+    :local,
+    "progress",
+    `{"shadowing":{"owed":0,"clean":0,"recent":[]},"scope":{"owed":2,"clean":0,"recent":["slip"]},`
+      + `"capture":{"owed":0,"clean":0,"recent":[]},"latest_slip":"scope"}`,
+  )
+  tab.reload()
+  expect standings(tab) == ["Not tried yet", "2 clean terms to put it right", "Not tried yet"]
+  solve_all(tab, [[:scope], [:scope], [:shadowing]])
 }
 
 // The ways to get another term without solving this one.

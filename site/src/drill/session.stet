@@ -52,7 +52,7 @@ pub fn start_next() {
   @slip_being_drilled = @progress.next_slip()
 }
 
-pub fn start_on(trap: Trap) { start(problem_for(:only(trap))) }
+pub fn start_on(trap: Trap) { start(problem_for(@progress.aim_at(trap))) }
 
 // Her own term goes in the address, so that she can keep it or send it to someone.
 pub fn start_own(problem: Problem) {

@@ -5,7 +5,7 @@ import ./line { Line, lays_out }
 import ./links { WrongLink, wrong_links }
 import ./owner { Owner }
 import ./problem { Problem }
-import ./progress { Entry }
+import ./progress { Entry, Outcome }
 import ./shape { are_equivalent }
 import ./slip { Finding }
 import ./term { Term }
@@ -24,6 +24,7 @@ pub type Round {
   pub readonly attempt: Attempt? = none,
   pub readonly is_flawless: Bool = true,
   traps_sprung: List<Trap> = [],
+  sprung_in_renaming: List<Trap> = [],
 }
   // Each use has room for one arrow, so a new one replaces the old.
   claim @links.size == @line.uses.size and lays_out(@line, @problem.task.body)
@@ -53,15 +54,18 @@ spec fn has_right_arrow(problem: Problem, links: [Owner?], use: Int) -> Bool {
 }
 
 // A trap only counts as sprung once a slip at it has been entered.
-spec fn springs_just(sprung: [Trap], before: [Trap], entries: [Entry]) -> Bool {
+spec fn springs_just(sprung: [Trap], before: [Trap], entries: [Entry], outcome: Outcome) -> Bool {
   every trap: Trap {
-    sprung.has(trap) == (before.has(trap) or entries.has(Entry { trap, outcome: :slip }))
+    sprung.has(trap) == (before.has(trap) or entries.has(Entry { trap, outcome }))
   }
 }
 
+spec fn is_clean(entry: Entry) -> Bool { entry.outcome is :clean | :clean_renaming }
+
 pub fn Round.new(problem: Problem) -> Round {
   claim result.problem == problem and result.stage is :linking and result.is_flawless
-  claim result.traps_sprung.is_empty() and every link in result.links { link is none }
+  claim result.traps_sprung.is_empty() and result.sprung_in_renaming.is_empty()
+  claim every link in result.links { link is none }
 
   line = Line.of(problem.task.body)
   Round { problem, line, links: List.filled(line.uses.size, none) }
@@ -95,14 +99,14 @@ pub fn Round.check_links(edit self) -> List<Entry> {
   spec is_ready = old @stage is :linking and every link in old @links { link is not none }
   claim if is_ready { @stage is :links_checked }
   claim if not is_ready { result.is_empty() and identical(self, old self) }
-  claim @links == old @links
+  claim @links == old @links and @sprung_in_renaming == old @sprung_in_renaming
   claim if @stage != old @stage {
     @is_flawless == (old @is_flawless and @wrong_links.is_empty())
   }
 
   // Arrows never earn a clean mark, and a slip is entered for each new trap behind a wrong one.
   claim every entry in result { entry.outcome is :slip }
-  claim springs_just(@traps_sprung, old @traps_sprung, result)
+  claim springs_just(@traps_sprung, old @traps_sprung, result, :slip)
   claim if is_ready {
     every trap: Trap {
       result.has(Entry { trap, outcome: :slip })
@@ -125,7 +129,8 @@ pub fn Round.check_links(edit self) -> List<Entry> {
   if @wrong_links.is_empty() { return [] }
 
   @is_flawless = false
-  new_slips(edit @traps_sprung, @wrong_links.filter_map(wrong => links.trap_behind(wrong.slip)))
+  blamed = @wrong_links.filter_map(wrong => links.trap_behind(wrong.slip))
+  new_slips(edit @traps_sprung, blamed, :slip)
 }
 
 pub fn Round.start_substituting(edit self) {
@@ -141,25 +146,44 @@ pub fn Round.check_answer(edit self, answer: Term) -> List<Entry> {
   claim @is_flawless == (old @is_flawless and (is_right or old @is_over()))
 
   // A round that had any mistake in it never counts toward clearing a slip.
-  claim if result.any(entry => entry.outcome is :clean) { old @is_flawless and @stage is :solved }
+  claim if result.any(is_clean) { old @is_flawless and @stage is :solved }
 
   // Nor does a term that she chose herself, whose answer she may have seen.
-  claim if result.any(entry => entry.outcome is :clean) { @problem.source is not :own }
+  claim if result.any(is_clean) { @problem.source is not :own }
 
   // Any other round counts once for each of its traps.
   claim if old @is_over() { result.is_empty() }
   claim if @is_flawless and not old @is_over() and @problem.source is not :own {
-    result == @problem.traps.map(trap => Entry { trap, outcome: :clean })
+    result.map(entry => entry.trap) == @problem.traps and result.all(is_clean)
+  }
+
+  // It counts toward a slip in a renaming just if the term was set for that.
+  claim every entry in result {
+    if is_clean(entry) {
+      (entry.outcome is :clean_renaming) == (@problem.source == :for_renaming(entry.trap))
+    }
   }
 
   // A slip is entered for each new trap that the answer is blamed on.
-  claim springs_just(@traps_sprung, old @traps_sprung, result)
+  claim springs_just(@traps_sprung, old @traps_sprung, result, :slip)
   claim if not old @is_over() {
     every trap: Trap {
       result.has(Entry { trap, outcome: :slip })
         == (not (old @traps_sprung).has(trap) and any found in diagnose(@problem.task, answer) {
           slip.trap_behind(found.slip) == some(trap)
         })
+    }
+  }
+
+  // A trap's first slip in a renaming is entered as such, even if the trap was already sprung.
+  claim springs_just(@sprung_in_renaming, old @sprung_in_renaming, result, :bad_renaming)
+  claim if not old @is_over() {
+    every trap: Trap {
+      result.has(Entry { trap, outcome: :bad_renaming })
+        == (not (old @sprung_in_renaming).has(trap)
+          and any found in diagnose(@problem.task, answer) {
+            slip.is_in_renaming(found.slip) and slip.trap_behind(found.slip) == some(trap)
+          })
     }
   }
 
@@ -170,15 +194,17 @@ pub fn Round.check_answer(edit self, answer: Term) -> List<Entry> {
   if not findings.is_empty() {
     @stage = :substituting
     @is_flawless = false
-    return new_slips(
-      edit @traps_sprung,
-      findings.filter_map(finding => slip.trap_behind(finding.slip)),
-    )
+    in_renaming = findings.filter(finding => slip.is_in_renaming(finding.slip))
+    return new_slips(edit @sprung_in_renaming, traps_behind(in_renaming), :bad_renaming)
+      + new_slips(edit @traps_sprung, traps_behind(findings), :slip)
   }
 
   @stage = :solved
   if not @is_flawless or @problem.source is :own { return [] }
-  @problem.traps.map(trap => Entry { trap, outcome: :clean })
+  @problem.traps.map(trap => Entry {
+    trap,
+    outcome: if @problem.source == :for_renaming(trap) { :clean_renaming } else { :clean },
+  })
 }
 
 pub fn Round.give_up(edit self) {
@@ -189,14 +215,19 @@ pub fn Round.give_up(edit self) {
 
 pub fn Round.is_over(self) -> Bool { @stage is :solved | :given_up }
 
+fn traps_behind(findings: [Finding]) -> List<Trap> {
+  findings.filter_map(finding => slip.trap_behind(finding.slip))
+}
+
 // A trap counts once in a round, however often it's sprung.
-fn new_slips(edit sprung: List<Trap>, traps: [Trap]) -> List<Entry> {
+fn new_slips(edit sprung: List<Trap>, traps: [Trap], outcome: Outcome) -> List<Entry> {
+  claim every entry in result { entry.outcome == outcome }
   claim every trap: Trap {
-    result.has(Entry { trap, outcome: :slip }) == (traps.has(trap) and not (old sprung).has(trap))
+    result.has(Entry { trap, outcome }) == (traps.has(trap) and not (old sprung).has(trap))
       and sprung.has(trap) == (traps.has(trap) or (old sprung).has(trap))
   }
 
   fresh = Trap.all.filter(trap => traps.has(trap) and not sprung.has(trap))
   sprung.extend(fresh)
-  fresh.map(trap => Entry { trap, outcome: :slip })
+  fresh.map(trap => Entry { trap, outcome })
 }

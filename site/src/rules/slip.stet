@@ -27,3 +27,9 @@ pub table trap_behind(slip: Slip) -> Trap? {
   :replaced_late(_) or :left_behind(_, _) or :closed_early(_) => :scope
   else                                        => none
 }
+
+// Whether she gave a λ a new name, and then it lost a use or took another's. A new name that
+// captures a free one is an ordinary capture, since no term can foresee which name she'll choose.
+pub fn is_in_renaming(slip: Slip) -> Bool {
+  slip is :left_behind(_, _) | :renamed_for_outer(_, _) | :hidden_by_new_name(_)
+}
