@@ -48,12 +48,20 @@ A name is one letter from a to z in either case, and then any digits or primes, 
 - Only tested: that the picture draws those scopes and arrows, and that a press, a drag or a key makes the arrow that you meant.
 
 **A term that's set to test capture always gives a different result under careless substitution,** which means replacing the free uses without renaming anything.
-- Proved: the careless result differs from the right one, by more than renaming, exactly when a free use of `x` lies under a binder of a name that's free in `N`. A term is labelled with the capture trap in just those cases. The generator checks each candidate's labels, and keeps only one that has just the trap that was asked for, or at least two for a mixed term.
+- Proved: the careless result differs from the right one, by more than renaming, exactly when a free use of `x` lies under a binder of a name that's free in `N`. A term is labelled with the capture trap in just those cases. The generator checks each candidate's labels, and keeps only one that has just the trap that was asked for, with capture added for a slip in a renaming, or at least two for a mixed term.
 - Only tested: that its random search ends.
 
 **A term that's set for shadowing or scope catches a student who has that habit.**
 - Proved: a term is labelled with shadowing exactly when some use is inside two λs of its name, and with scope exactly when a `λx` owns the use right after its dot and another as well. On a term that's set for shadowing alone, replacing every `x` gives a wrong result. On one that's set for scope alone, so does sparing only the first use after each `λx`.
-- Only tested, with four model students on 480 generated terms: that each trap in a term, mixed or not, catches its habit both in the arrows and in the answer, and that no habit is reported as another.
+- Only tested, with four model students on 640 generated terms: that each trap in a term, mixed or not, catches its habit both in the arrows and in the answer, and that no habit is reported as another.
+
+**A term that's set for a slip in a renaming always gives a wrong result if she leaves a use behind (scope) or renames past the inner λ (shadowing), and also under careless substitution.**
+- Proved: such a term has a λ whose name is free in `N`, with a free `x` in its body. For scope that λ owns two uses or more, and for shadowing a λ of its name inside it owns a use. The term is labelled with that trap and capture alone, and its careless result is wrong. On any term, an answer is wrong if it renames a λ and one of its uses keeps the old name, or if it gives a use the name of one λ while calling that use's owner something else.
+- Only tested, with three more model students on 400 such terms: that each of those slips is put down to its own trap, and that just one λ needs renaming. That these terms catch the ordinary habit too is tested with the four above.
+
+**A slip in a renaming is put right only by two flawless rounds on such terms.**
+- Proved: the first answer in a round that's blamed on a bad renaming at a trap is entered as that, and the record then owes two terms. Until they're paid, only a flawless round on a term that was set for that slip takes one off, another slip at the trap sets them back to two, and the aim for that trap is such a term. After that it's an ordinary one.
+- Only tested: which mistakes count as bad renamings, and that "Skip", "Try one" and a reload go by the record's aim.
 
 **A slip steers the next terms.**
 - Proved of the record: once a slip is recorded the next aim is that trap. The aim stays on unmended slips for as long as there are any, and never passes over a fresher one. Only a clean mark at a trap counts toward mending it, and traps are mixed just when all three are cleared.

@@ -79,7 +79,7 @@ spec fn binders_in(shape: Shape) -> Int {
   }
 }
 
-proof fn shapes_follow_the_tree(term: Term, use: Int) {
+pub proof fn shapes_follow_the_tree(term: Term, use: Int) {
   spec shape = shape_of(term)
   claim uses_in(shape) == use_count(term) and binders_in(shape) == binder_count(term)
   claim match binder_of(term, use) {

@@ -9,6 +9,7 @@ import ./shape { are_equivalent }
 import ./substitution { Substitution }
 import ./term { Name, Term }
 import ./trap { Trap }
+import ./trap_laws { has_renaming_for }
 import ./working
 
 // A term for a slip in a renaming has that slip's trap, and a capture to make her rename.
@@ -55,6 +56,9 @@ pub fn generate(aim: Aim, level: Level, seed: Int) -> Problem {
     not are_equivalent(result_with_short_scopes(result.task), result.answer)
   }
 
+  // misrenaming_laws.stet proves that falling into either trap there gives a wrong answer.
+  claim if aim is :renaming(trap) { has_renaming_for(result.task, trap) }
+  claim if result.traps.has(:shadowing) { binds(result.task.body, result.task.name) }
   claim result.task.body.has_free(result.task.name)
   claim result.source
     == if aim is :renaming(trap) { Source.for_renaming(trap) } else { Source.generated }

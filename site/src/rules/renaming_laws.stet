@@ -16,7 +16,7 @@ pub spec fn is_renaming(first: Term, second: Term, pairs: Pairs) -> Bool {
   }
 }
 
-spec fn uses_match(a: Name, b: Name, pairs: Pairs) -> Bool {
+pub spec fn uses_match(a: Name, b: Name, pairs: Pairs) -> Bool {
   match pairs {
     :outside => a == b
     :pair(first, second, _) if first == a or second == b => first == a and second == b

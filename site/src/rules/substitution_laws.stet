@@ -92,7 +92,7 @@ proof fn replacing_is_right_without_capture(term: Term, name: Name, replacement:
   }
 }
 
-proof fn renaming_apart_works(term: Term, name: Name, replacement: Term) {
+pub proof fn renaming_apart_works(term: Term, name: Name, replacement: Term) {
   claim are_equivalent(rename_apart(term, name, replacement), term)
   claim captured_name(rename_apart(term, name, replacement), name, replacement) is none
 

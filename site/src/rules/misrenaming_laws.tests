@@ -1,0 +1,23 @@
+import ./generator { Level, generate }
+import ./students { RenamingHabit }
+
+spec fn misrenames(term: Term, answer: Term, is_scope: Bool) -> Bool {
+  any binder in 0..binder_count(term) {
+    any use in 0..use_count(term) {
+      if is_scope {
+        leaves_behind(term, answer, binder, use)
+      } else {
+        renames_past(term, answer, binder, use)
+      }
+    }
+  }
+}
+
+test "the slips that the claim names are those of the students in the tests" {
+  set_time_limit(120s)
+  habit = each(RenamingHabit.all)
+  task = generate(:renaming(habit.trap), each(Level.small, Level.medium), each(0..10)).task
+  answer = habit.answer(task)
+  claim misrenames(task.body, answer, habit.trap is :scope)
+  claim not misrenames(task.body, answer, habit.trap is not :scope)
+}
