@@ -9,7 +9,7 @@ A drill on scope and substitution in small lambda terms. It runs in the browser,
 
 Each term has two steps.
 
-1. **Link** every use to the λ that owns it, or mark it free. Drag the use, or press its owner, or use the keys: a digit for a binder, F for free, and ← and → to move. Turn off "Arrows first" to leave this step out.
+1. **Link** every use to the λ that owns it, or mark it free. Drag the use, or press its owner, or use the keys: a digit for a binder, F for free, and ← and → to move. The use that you're asked about is scrolled wholly into view, if it isn't already, but never during a drag. Turn off "Arrows first" to leave this step out.
 2. **Substitute.** Type the result of `M[x := N]`, with `\` for λ. A wrong answer is drawn with its own arrows, and you can try again. At the end the substitution is worked through in pictures.
 
 The page looks for three slips: **shadowing overlooked**, **scope ended too soon** and **a free name captured**. After one, it sets terms with just that collision until you've done two without any mistake. Slips are drilled from the latest back. A trap counts once in a round, and slips that are found by one check are drilled in the order capture, scope, shadowing. Once each trap has had two clean terms, they're mixed. Other mistakes, such as missing parentheses, are explained but not blamed on a trap. Typing errors, skipping and "Show me" add nothing to your record, which is kept in the browser.
@@ -45,7 +45,7 @@ A name is one letter from a to z in either case, and then any digits or primes, 
 
 **Every variable use has exactly one binder or is free.**
 - Proved: each scope holds just the uses in its λ's body. Each use has one right arrow, which goes to the innermost λ of its name around it, or to "free" if there's none. That's also where the use points in the nameless form that typed answers are marked by. The arrows that are reported as wrong are just those that go anywhere else.
-- Only tested: that the picture draws those scopes and arrows, and that a press, a drag or a key makes the arrow that you meant.
+- Only tested: that the picture draws those scopes and arrows, that a press, a drag or a key makes the arrow that you meant, and that the selected use comes into view.
 
 **A term that's set to test capture always gives a different result under careless substitution,** which means replacing the free uses without renaming anything.
 - Proved: the careless result differs from the right one, by more than renaming, exactly when a free use of `x` lies under a binder of a name that's free in `N`. A term is labelled with the capture trap in just those cases. The generator checks each candidate's labels, and keeps only one that has just the trap that was asked for, with capture added for a slip in a renaming, or at least two for a mixed term.

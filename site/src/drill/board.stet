@@ -12,6 +12,14 @@ pub view Board(layout: Layout, links: [Owner?]) {
   var drag: Drag? = none
   live target = target_of(layout, @drag)
 
+  // A long term scrolls sideways. It mustn't move under a drag, so it catches up afterward.
+  task show_selected {
+    run while @drag is none
+    restart on session.selected
+
+    if session.selected is some(use) { Window.scroll_into_view("use-{use}") }
+  }
+
   fn pick_up(use: Int, event: PointerEvent) {
     if event.button != 0 { return }
     session.select(use)
@@ -72,6 +80,7 @@ pub view Board(layout: Layout, links: [Owner?]) {
       // A pointer selects a use on the way down, so only a key's click is wanted here.
       <Cell box={layout.use_box(index)} data-hue={hue_of(links[index])}>
         <button
+          id="use-{index}"
           class="plain use"
           aria-label={plain(use_phrase(layout.line, index))}
           aria-description={plain(link_phrase(layout.line, links[index]))}
