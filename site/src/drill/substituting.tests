@@ -74,3 +74,18 @@ test "Show me gives the right answer, and not her last wrong one" {
   expect heading(tab) == "Here’s how it goes"
   expect tab.texts(css(".question")) == ["(λy. x y (λx. x x))[x := f y] = λy′. f y y′ (λx. x x)"]
 }
+
+test "the worked step says which λ is renamed, if there are several of its name" {
+  (term, caption) = each(
+    ("λy. x y", "λy would capture the incoming y, so it becomes λy′."),
+    (
+      "λy. y (λy. x y)",
+      "The first λy would capture the incoming y, so it becomes λy′′. "
+        + "The second λy would capture the incoming y, so it becomes λy′.",
+    ),
+  )
+  tab = open_on(term, "y")
+  tab.click("Arrows first")
+  tab.click("Show me")
+  expect tab.texts(css("figcaption p"))[1] == caption
+}
