@@ -10,7 +10,7 @@ A drill on scope and substitution in small lambda terms. It runs in the browser,
 Each term has two steps.
 
 1. **Link** every use to the λ that owns it, or mark it free. Drag the use, or press its owner, or use the keys: a digit for a binder, F for free, and ← and → to move. The use that you're asked about is scrolled wholly into view, if it isn't already, but never during a drag. Turn off "Arrows first" to leave this step out.
-2. **Substitute.** Type the result of `M[x := N]`, with `\` for λ. A wrong answer is drawn with its own arrows, and you can try again. At the end the substitution is worked through in pictures.
+2. **Substitute.** Type the result of `M[x := N]`, with `\` for λ. A wrong answer is drawn with its own arrows, and you can try again. At the end the substitution is worked through in pictures. If the term has several λs of a name, the step that renames one says which, counting from the left.
 
 The page looks for three slips: **shadowing overlooked**, **scope ended too soon** and **a free name captured**. After one, it sets terms with just that collision until you've done two without any mistake. Slips are drilled from the latest back. A trap counts once in a round, and slips that are found by one check are drilled in the order capture, scope, shadowing. Once each trap has had two clean terms, they're mixed. Other mistakes, such as missing parentheses, are explained but not blamed on a trap. Typing errors, skipping and "Show me" add nothing to your record, which is kept in the browser.
 

@@ -5,7 +5,7 @@ import ./owner { owner_of }
 import ./substitution { Substitution }
 import ./term { Name }
 
-pub data Renaming { from: Name, to: Name }
+pub data Renaming { binder: Int, from: Name, to: Name }
 
 // The uses in the body that are to be replaced.
 pub fn targets(task: Substitution) -> List<Int> {
@@ -24,7 +24,7 @@ pub fn renamings(task: Substitution) -> List<Renaming> {
   var found = List<Renaming>()
   for index, binder in Line.of(task.body).binders {
     if after[index].name != binder.name {
-      found.push(Renaming { from: binder.name, to: after[index].name })
+      found.push(Renaming { binder: index, from: binder.name, to: after[index].name })
     }
   }
 

@@ -13,6 +13,13 @@ pub fn binder_phrase(line: Line, index: Int) -> Text {
   "the {position(names, index)}$λ{names[index]}$"
 }
 
+// To start a sentence, as in "The second $λx$", or just "$λx$" if there's only one.
+pub fn binder_subject(line: Line, index: Int) -> Text {
+  names = line.binders.map(binder => binder.name)
+  which = position(names, index)
+  if which.is_empty() { "$λ{names[index]}$" } else { "The {which}$λ{names[index]}$" }
+}
+
 fn position(names: [Text], index: Int) -> Text {
   if names.count(name => name == names[index]) == 1 { return "" }
   "{ordinal(names[..=index].count(name => name == names[index]))} "

@@ -2,6 +2,7 @@
 import ../rules/line { Line, text_of }
 import ../rules/substitution { Substitution }
 import ../rules/working
+import ./names { binder_subject }
 
 pub fn about_targets(task: Substitution) -> Text {
   free = working.targets(task).size
@@ -24,8 +25,12 @@ pub fn about_targets(task: Substitution) -> Text {
 }
 
 pub fn about_renaming(task: Substitution) -> Text {
+  line = Line.of(task.body)
   working.renamings(task)
-    .map(it => "$λ{it.from}$ would capture the incoming ${it.from}$, so it becomes $λ{it.to}$.")
+    .map(
+      it => "{binder_subject(line, it.binder)} would capture the incoming ${it.from}$, so it "
+        + "becomes $λ{it.to}$."
+    )
     .join(" ")
 }
 
