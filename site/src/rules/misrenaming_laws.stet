@@ -61,12 +61,15 @@ pub proof fn bad_renamings_show(task: Substitution, answer: Term, binder: Int, u
     not are_equivalent(answer, task.result())
   }
 
+  // Renaming the term's λs apart leaves each use with the same owner.
   apart = task.renamed_body()
   substitution_laws.renaming_apart_works(task.body, task.name, task.replacement)
   renaming_laws.equivalence_is_renaming(apart, task.body)
-  renaming_laws.equivalence_is_renaming(answer, task.result())
   binding_laws.shapes_follow_the_tree(apart, use)
   binding_laws.shapes_follow_the_tree(task.body, use)
+
+  // And a right answer calls each bound use of that term whatever it calls the owner.
+  renaming_laws.equivalence_is_renaming(answer, task.result())
   if are_equivalent(answer, task.result()) and binder_of(task.body, use) is some(owner) {
     renaming_moves_nothing(apart, task.body, :outside, answer, owner, use)
     bound_use_follows_its_binder(apart, task.name, task.replacement, answer, :outside, use)

@@ -10,8 +10,7 @@ import ./substitution_laws
 import ./term { Name, Term }
 import ./trap { Trap }
 import ./trap_laws {
-  can_be_cut, has_renaming_for, has_room_for, has_scope_to_cut, has_shadowing, is_hidden_from,
-  is_target_in, must_be_renamed,
+  can_be_cut, has_renaming_for, has_scope_to_cut, has_shadowing, is_hidden_from, is_target_in,
 }
 
 pub type Source =
@@ -91,10 +90,6 @@ pub fn invites_bad_renaming(task: Substitution, trap: Trap) -> Bool {
   }
 
   for index, binder in line.binders {
-    invariant every earlier in 0..index {
-      not (must_be_renamed(task, earlier) and has_room_for(task.body, earlier, trap))
-    }
-
     var covers_a_target = false, is_hidden = false
     for number, use in line.uses {
       invariant covers_a_target == any earlier in 0..number { is_target_in(task, index, earlier) }
