@@ -149,6 +149,8 @@ fn Tally.add_mark(edit self, mark: Mark) {
 
 // The kind of term that she's set for this trap, whether the page chooses the trap or she does.
 pub fn Progress.aim_at(self, trap: Trap) -> Aim {
+  claim result == :only(trap) or result == :renaming(trap)
+
   if @tally(trap).in_renaming { :renaming(trap) } else { :only(trap) }
 }
 
