@@ -9,14 +9,23 @@ A drill on scope and substitution in small lambda terms. It runs in the browser,
 
 Each term has two steps.
 
-1. **Link** every use to the λ that owns it, or mark it free. Drag the use, or press its owner, or use the keys: a digit for a binder, F for free, and ← and → to move. The use that you're asked about is scrolled wholly into view, if it isn't already, but never during a drag. Turn off "Arrows first" to leave this step out.
-2. **Substitute.** Type the result of `M[x := N]`, with `\` for λ. A wrong answer is drawn with its own arrows, and you can try again. At the end the substitution is worked through in pictures. If the term has several λs of a name, the step that renames one says which, counting from the left.
+1. **Link** every use to the λ or the let that owns it, or mark it free. Drag the use, or press its owner, or use the keys: a digit for a binder, F for free, and ← and → to move. The use that you're asked about is scrolled wholly into view, if it isn't already, but never during a drag. Turn off "Arrows first" to leave this step out.
+2. **Substitute.** Type the result of `M[x := N]`, with `\` for λ. A wrong answer is drawn with its own arrows, and you can try again. At the end the substitution is worked through in pictures. If the term has several λs of a name, or several lets, the step that renames one says which, counting from the left.
 
-The page looks for three slips: **shadowing overlooked**, **scope ended too soon** and **a free name captured**. After one, it sets terms with just that collision until you've done two without any mistake. Slips are drilled from the latest back. A trap counts once in a round, and slips that are found by one check are drilled in the order capture, scope, shadowing. Once each trap has had two clean terms, they're mixed. Other mistakes, such as missing parentheses, are explained but not blamed on a trap. Typing errors, skipping and "Show me" add nothing to your record, which is kept in the browser.
+The page looks for four slips: **shadowing overlooked**, **scope ended too soon**, **a free name captured** and **a let taken as recursive**. After one, it sets terms with just that collision until you've done two without any mistake. Slips are drilled from the latest back. A trap counts once in a round, and slips that are found by one check are drilled in the order capture, scope, shadowing, let. With nothing owed, you meet the let's trap once the other three have had two clean terms each, and "Try one" gives it at any time. Once all four have had two, they're mixed. Other mistakes, such as missing parentheses, are explained but not blamed on a trap. Typing errors, skipping and "Show me" add nothing to your record, which is kept in the browser.
 
-A **slip in a renaming** is a use that's left behind when its λ is renamed (scope), or a renaming that passes an inner λ or lets one take a use (shadowing). It has the note, the card and the place in the order of any slip at that trap, but other terms:
+A **let**, `let x = M in N`, goes wherever a term does. It binds one name. M is its definition, which ends at the matching `in`, and N is its body, which runs as far right as it can.
 
-- Until it's put right, every term that's set for that trap, also by "Skip", "Try one" or a reload, has just one λ that must be renamed. For scope, that λ owns at least two uses. For shadowing, it has another λ of its name inside, which owns a use. These terms tempt the ordinary form of the slip too, and have the capture trap but not the third.
+- It owns the uses of its name that its body leaves free, and none in its definition, which is left out where its scope is shaded. It's numbered with the λs from the left, and counts toward the nine binders. A sentence counts it only among the lets of its name, so `λx. let x = x in x` has "the λx" and "the let x".
+- Substitution always enters the definition, and enters the body unless the let binds that name. The page renames a let only if it would capture something in its body. That leaves the definition alone, and the new name is one that the definition doesn't have. `(λx. N) M` is a different answer.
+- You've **taken it as recursive** if you link an `x` in the definition of a `let x` to that let, if you leave a free `x` unreplaced there, or if you rename a let and give the new name to a use of the old one in its definition. Otherwise it's judged as a λ is, with `in` for its dot, and what's said of a λ below goes for a let too.
+- A term that's set for this trap is always small, and has no other trap. It has a `let x` that owns a use, and has a free `x` to replace in its definition.
+- Until this trap has had two clean terms, terms for the other traps have no let. After that, about half of those and of mixed terms have one, often as the binder that shadows, is cut short or captures. Mixed terms can have this trap.
+- A record that was saved before there were lets keeps its debts and their order, and has this trap not tried.
+
+A **slip in a renaming** is a use that's left behind when its λ is renamed (scope), a renaming that passes an inner λ or lets one take a use (shadowing), or a let's new name in its own definition (let). It has the note, the card and the place in the order of any slip at that trap, but other terms:
+
+- Until it's put right, every term that's set for that trap, also by "Skip", "Try one" or a reload, has just one λ that must be renamed. For scope, that λ owns at least two uses. For shadowing, it has another λ of its name inside, which owns a use. For the let's trap, it's a let that owns a use, and has a free use of its name in its definition. These terms tempt the ordinary form of the slip too, and have that trap and capture alone.
 - It takes two flawless rounds on those terms. Any other term still earns its clean marks, but doesn't count toward the two.
 - A slip at that trap in a later round, of either kind, starts the two over, still on those terms. A slip in a renaming brings them even if the trap has already counted in that round, though it then adds no mark and doesn't change the order.
 - The page can't foresee which new name you'll choose. So a new name that captures a free one is an ordinary capture, and one that clashes with another λ gets the shadowing terms above, which may not tempt you to that name again.
@@ -35,7 +44,7 @@ An answer or an arrow that two habits share is put down to shadowing, even if th
 
 **Your own term** works through any substitution that you type, and can turn it into a drill with an address that you can share. A slip on such a term goes in your record, but a right answer never counts as clean, since you may have seen it. That goes for a link from a teacher too.
 
-A name is one letter from a to z in either case, and then any digits or primes, so `xy` is `x` applied to `y`, and `λxy. x` has two binders. A typed term can have 200 characters. One of your own can have nine binders, and its parts and its result have to fit that length once they're spaced out.
+A name is one letter from a to z in either case, and then any digits or primes, so `xy` is `x` applied to `y`, and `λxy. x` has two binders. `let` and `in` are keywords unless such a letter, a digit or a prime touches them, so `fin` is `f i n`. Their on-screen keys add the spaces that they need. A typed term can have 200 characters. One of your own can have nine binders, and its parts and its result have to fit that length once they're spaced out.
 
 ## The rules that it keeps
 
