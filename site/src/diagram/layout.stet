@@ -60,7 +60,9 @@ fn row_width(line: Line) -> F64 { line.tokens.sum(token => width_of(token)) }
 
 fn width_of(token: Token) -> F64 {
   match token {
-    :binder(name) => name_width(name) + 0.65
+    :binder(:lambda, name) => name_width(name) + 0.65
+    :binder(:let, name) => name_width(name) + 1.75
+    :word_in => 1.15
     :use(name) => name_width(name)
     :open | :close => 0.4
     :gap => 0.1

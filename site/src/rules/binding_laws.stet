@@ -44,7 +44,7 @@ pub proof fn arrows_agree_with_shapes(term: Term, use: Int) {
 // Only a part of a shape can have a use that points outside it.
 spec type Target = free(Name) | binder(Int) | outside(Depth)
 
-// Follows a use's depth outward, one λ at a time, without looking at any bound name.
+// Follows a use's depth outward, one binder at a time, without looking at any bound name.
 spec fn target_of(shape: Shape, use: Int) -> Target {
   match shape {
     :free(name) => :free(name)
@@ -60,6 +60,16 @@ spec fn target_of(shape: Shape, use: Int) -> Target {
       :binder(inner) => :binder(inner + binders_in(function))
       other => other
     }
+    :let(definition, _) if use < uses_in(definition) => match target_of(definition, use) {
+      :binder(inner) => :binder(inner + 1)
+      other => other
+    }
+    :let(definition, body) => match target_of(body, use - uses_in(definition)) {
+      :free(name) => :free(name)
+      :binder(inner) => :binder(inner + 1 + binders_in(definition))
+      :outside(:nearest) => :binder(0)
+      :outside(:beyond(depth)) => :outside(depth)
+    }
   }
 }
 
@@ -68,6 +78,7 @@ spec fn uses_in(shape: Shape) -> Int {
     :free(_) | :bound(_) => 1
     :lambda(body) => uses_in(body)
     :apply(function, argument) => uses_in(function) + uses_in(argument)
+    :let(definition, body) => uses_in(definition) + uses_in(body)
   }
 }
 
@@ -76,6 +87,7 @@ spec fn binders_in(shape: Shape) -> Int {
     :free(_) | :bound(_) => 0
     :lambda(body) => binders_in(body) + 1
     :apply(function, argument) => binders_in(function) + binders_in(argument)
+    :let(definition, body) => 1 + binders_in(definition) + binders_in(body)
   }
 }
 
@@ -97,6 +109,11 @@ pub proof fn shapes_follow_the_tree(term: Term, use: Int) {
       shapes_follow_the_tree(function, use)
       shapes_follow_the_tree(argument, use - use_count(function))
     }
+    :let(binder, definition, body) => {
+      shapes_follow_the_tree(definition, use)
+      shapes_follow_the_tree(body, use - use_count(definition))
+      binding_takes_free_uses(shape_of(body), binder, :nearest, use - use_count(definition))
+    }
   }
 }
 
@@ -112,6 +129,10 @@ proof fn binding_takes_free_uses(shape: Shape, name: Name, depth: Depth, use: In
     :apply(function, argument) => {
       binding_takes_free_uses(function, name, depth, use)
       binding_takes_free_uses(argument, name, depth, use - uses_in(function))
+    }
+    :let(definition, body) => {
+      binding_takes_free_uses(definition, name, depth, use)
+      binding_takes_free_uses(body, name, :beyond(depth), use - uses_in(definition))
     }
   }
 }

@@ -5,7 +5,8 @@ import ./slip { Finding, Slip }
 import ./substitution { Substitution }
 import ./term { Name, Term }
 
-// One λ, with its name in the question and its name in the answer.
+// One binder, with its name in the question and its name in the answer. `uses_before` counts up to
+// its dot, which for a let is its `in`.
 data Pair { number: Int, was: Name, now: Name, uses_before: Int }
 
 // A bound use of the name that's being substituted for, which she rightly left to its binder.
@@ -30,7 +31,7 @@ pub fn compare_uses(task: Substitution, answer: Term) -> List<Finding>? {
   comparison.findings
 }
 
-// Inside a copy of the replacement, `floor` is the number of λs around that copy. None of those
+// Inside a copy of the replacement, `floor` is the number of scopes around that copy. None of those
 // may own its uses.
 fn Comparison.walk(
   edit self,
@@ -46,17 +47,38 @@ fn Comparison.walk(
       true
     }
     (:lambda(was, body), :lambda(now, written_body)) => {
-      @scope.push(Pair { number: @binders_passed, was, now, uses_before: @uses_passed })
-      @binders_passed += 1
-      fits = @walk(task, body, written_body, floor)
-      _ = @scope.pop()
-      fits
+      binder = @pass_binder(was, now)
+      @walk_body(task, binder, body, written_body, floor)
+    }
+    (:let(was, definition, body), :let(now, written_definition, written_body)) => {
+      binder = @pass_binder(was, now)
+      @walk(task, definition, written_definition, floor)
+        and @walk_body(task, binder, body, written_body, floor)
     }
     (:apply(function, argument), :apply(written_function, written_argument)) => @walk(
       task, function, written_function, floor,
     ) and @walk(task, argument, written_argument, floor)
     else => false
   }
+}
+
+fn Comparison.pass_binder(edit self, was: Name, now: Name) -> Pair {
+  @binders_passed += 1
+  Pair { number: @binders_passed - 1, was, now, uses_before: @uses_passed }
+}
+
+fn Comparison.walk_body(
+  edit self,
+  task: Substitution,
+  binder: Pair,
+  source: Term,
+  written: Term,
+  floor: Int?,
+) -> Bool {
+  @scope.push(Pair { ..binder, uses_before: @uses_passed })
+  fits = @walk(task, source, written, floor)
+  _ = @scope.pop()
+  fits
 }
 
 // Handles a use of the name that's being substituted for, which may be free or bound.

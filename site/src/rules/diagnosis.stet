@@ -1,6 +1,6 @@
 // Marks a typed substitution, and works out what went wrong with it.
 import ./comparison { compare_uses }
-import ./line { Binder, Line }
+import ./line { Binder, Line, Token }
 import ./shape { are_equivalent }
 import ./slip { Finding, Slip }
 import ./substitution { Substitution }
@@ -46,7 +46,8 @@ fn replaces_what_it_freed(task: Substitution, written: Line) -> Bool {
   true
 }
 
-// The term as someone sees it who takes λx. a b to mean (λx. a) b, for the given name.
+// The term as someone sees it who takes λx. a b to mean (λx. a) b, for the given name. She ends
+// the body of a let in the same way.
 fn with_short_scopes(term: Term, name: Name) -> Term {
   match term {
     :use(_) => term
@@ -57,13 +58,23 @@ fn with_short_scopes(term: Term, name: Name) -> Term {
     :lambda(binder, body) => :lambda(binder, with_short_scopes(body, name))
     :apply(function, argument) =>
       :apply(with_short_scopes(function, name), with_short_scopes(argument, name))
+    :let(binder, definition, :apply(function, argument)) if binder == name => :apply(
+      with_short_scopes(:let(binder, copy definition, copy function), name),
+      with_short_scopes(argument, name),
+    )
+    :let(binder, definition, body) =>
+      :let(binder, with_short_scopes(definition, name), with_short_scopes(body, name))
   }
 }
 
-// The order of a line's binders and uses, as the number of uses that come before each binder and
-// before the end. Two lines with the same outline differ only in names and parentheses.
-fn outline(line: Line) -> List<Int> {
-  line.binders.map(binder => Int(line.uses.count(use => use.at < binder.at))) + [line.uses.size]
+// Two lines with the same outline differ only in names and parentheses.
+fn outline(line: Line) -> List<Token> {
+  line.tokens.filter_map(token => match token {
+    :binder(kind, _) => Token.binder(kind, "")
+    :use(_) => Token.use("")
+    :word_in => Token.word_in
+    :open | :close | :gap => none
+  })
 }
 
 fn reach(line: Line, binder: Binder) -> Int { line.uses.count(use => binder.covers(use)) }

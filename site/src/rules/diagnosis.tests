@@ -84,7 +84,10 @@ test "on any small term, a habit is only taken for another that gives the same a
 // The term with a new name for each λ, and each use named for the λ that its arrow goes to.
 fn renamed_by(line: Line, arrows: [Owner]) -> Term {
   var words = line.tokens.map(token => token.text())
-  for index, binder in line.binders { words[binder.at] = "λb{index}." }
+  for index, binder in line.binders {
+    words[binder.at] = Token.binder(binder.kind, "b{index}").text()
+  }
+
   for index, use in line.uses {
     if arrows[index] is :binder(owner) { words[use.at] = "b{owner}" }
   }
@@ -110,6 +113,28 @@ test "misjudging a bound use is the same slip in a renaming as it is in an arrow
       }
     }
   }
+}
+
+test "a let is judged as a λ is, with its in for a dot" {
+  for answer in ["let x = y in x z", "let y = y in y z"] {
+    expect found("let x = x in x z", "y", answer) == []
+  }
+
+  expect found("let x = x in x z", "y", "let x = y in y z") == [(:replaced_bound("x"), [1])]
+  expect found("x (let x = y in x x)", "z", "z (let x = y in x z)") == [(:replaced_late("x"), [3])]
+  expect found("(λx. x) (let x = y in x)", "z", "(λx. x) (let x = y in z)")
+    == [(:replaced_bound("x"), [2])]
+  expect found("let y = y in x y", "y", "let y = y in y y") == [(:captured("y"), [1])]
+  expect found("let y = y in x y", "y", "let z = y in y y") == [(:left_behind("y", "z"), [2])]
+  expect found("let z = y in z x", "y", "(let z = y in z) y") == [(:closed_early("z"), [])]
+  expect found("let x = y in x x", "f y", "(let x = y in x) (f y)") == [(:closed_early("x"), [])]
+  expect found("x y", "let z = y in z", "let z = y in z y") == [(:ran_on("z"), [])]
+}
+
+test "a let isn't an applied λ, and its in can't move" {
+  expect found("let x = x in x z", "y", "(λx. x z) y") == [(:unrecognized, [])]
+  expect found("let x = x in x z", "y", "let x = y x in z") == [(:unrecognized, [])]
+  expect found("(λz. z z) x", "y", "let z = y in z z") == [(:unrecognized, [])]
 }
 
 test "other mistakes aren't blamed on the three traps" {

@@ -11,7 +11,7 @@ pub spec fn result_ignoring_binders(task: Substitution) -> Term {
   misread(task.body, task.name, task.replacement, false, false)
 }
 
-// She takes a λ to protect only the first use after its dot.
+// She takes a binder to protect only the first use after its dot, or its `in`.
 pub spec fn result_with_short_scopes(task: Substitution) -> Term {
   misread(task.body, task.name, task.replacement, true, false)
 }
@@ -32,6 +32,11 @@ spec fn misread(
     :apply(function, argument) => :apply(
       misread(function, name, filler, heeds_binders, is_spared),
       misread(argument, name, filler, heeds_binders, false),
+    )
+    :let(binder, definition, body) => :let(
+      binder,
+      misread(definition, name, filler, heeds_binders, is_spared),
+      misread(body, name, filler, heeds_binders, heeds_binders and binder == name),
     )
   }
 }
@@ -136,6 +141,18 @@ proof fn bound_use_shows(
         use - passed,
       )
     }
+    :let(_, definition, _) if use < use_count(definition) =>
+      bound_use_shows(definition, name, filler, heeds_binders, is_spared, pairs, earlier, use)
+    :let(binder, definition, body) => {
+      spares_first = heeds_binders and binder == name
+      inside = Pairs.pair(binder, binder, pairs)
+      (first, second) = (earlier - use_count(definition), use - use_count(definition))
+      if binder_of(body, second) is none {
+        free_use_shows(body, name, filler, heeds_binders, spares_first, inside, second)
+      } else {
+        bound_use_shows(body, name, filler, heeds_binders, spares_first, inside, first, second)
+      }
+    }
   }
 }
 
@@ -169,6 +186,12 @@ proof fn free_use_shows(
       free_use_shows(function, name, filler, heeds_binders, is_spared, pairs, use)
     :apply(function, argument) =>
       free_use_shows(argument, name, filler, heeds_binders, false, pairs, use - use_count(function))
+    :let(_, definition, _) if use < use_count(definition) =>
+      free_use_shows(definition, name, filler, heeds_binders, is_spared, pairs, use)
+    :let(binder, definition, body) => {
+      inside = Pairs.pair(binder, binder, pairs)
+      free_use_shows(body, name, filler, heeds_binders, false, inside, use - use_count(definition))
+    }
   }
 }
 

@@ -1,18 +1,20 @@
 // A term written out as a line of tokens, with the place of each binder and each use.
 import ./binding { binder_count, binder_name, encloses, follows_dot, use_count, use_name }
-import ./term { Name, Term }
+import ./term { Kind, Name, Term }
 
-pub type Token = binder(Name) | use(Name) | open | close | gap
+pub type Token = binder(Kind, Name) | use(Name) | open | close | gap | word_in
 
-// A binder's scope is the tokens after `at` and before `end`.
-pub data Binder { name: Name, at: Int, end: Int }
+// A binder's scope is the tokens after `dot` and before `end`. A λ's dot is part of its own token.
+// A let has its `in` for a dot, so its definition lies between `at` and `dot`.
+pub data Binder { kind: Kind, name: Name, at: Int, dot: Int, end: Int }
 pub data Use { name: Name, at: Int }
 
 // The binders and the uses are each in order from left to right. The rest of the program refers
 // to one by its index in these lists.
 pub data Line { tokens: List<Token> = [], binders: List<Binder> = [], uses: List<Use> = [] }
 
-// Whether the line has just the term's binders and uses, and each scope holds just its λ's body.
+// Whether the line has just the term's binders and uses, and each scope holds just its binder's
+// body.
 pub spec fn lays_out(line: Line, term: Term) -> Bool { ends_with(line, term, 0, 0) }
 
 // The same, for the part of a line that comes after so many binders and uses.
@@ -25,9 +27,9 @@ spec fn ends_with(line: Line, term: Term, binders: Int, uses: Int) -> Bool {
     and every u in uses..line.uses.size { line.uses[u].name == use_name(term, u - uses) }
     and every b in binders..line.binders.size {
       every u in uses..line.uses.size {
-        (line.binders[b].at < line.uses[u].at < line.binders[b].end)
+        (line.binders[b].dot < line.uses[u].at < line.binders[b].end)
             == encloses(term, b - binders, u - uses)
-          and (line.uses[u].at == line.binders[b].at + 1)
+          and (line.uses[u].at == line.binders[b].dot + 1)
             == follows_dot(term, b - binders, u - uses)
       }
     }
@@ -41,7 +43,8 @@ spec fn continues(line: Line, before: Line) -> Bool {
     and every b in 0..before.binders.size { line.binders[b] == before.binders[b] }
     and every u in 0..before.uses.size { line.uses[u] == before.uses[u] }
     and every b in before.binders.size..line.binders.size {
-      before.tokens.size <= line.binders[b].at < line.binders[b].end - 1 < line.tokens.size
+      binder = line.binders[b]
+      before.tokens.size <= binder.at <= binder.dot < binder.end - 1 < line.tokens.size
     }
     and every u in before.uses.size..line.uses.size {
       before.tokens.size <= line.uses[u].at < line.tokens.size
@@ -62,7 +65,9 @@ pub fn Line.text(self) -> Text { @tokens.map(token => token.text()).join("") }
 
 pub fn Token.text(self) -> Text {
   match self {
-    :binder(name) => "λ{name}. "
+    :binder(:lambda, name) => "λ{name}. "
+    :binder(:let, name) => "let {name} = "
+    :word_in => " in "
     :use(name) => name
     :open => "("
     :close => ")"
@@ -70,8 +75,9 @@ pub fn Token.text(self) -> Text {
   }
 }
 
-// Application groups to the left and a λ's body runs as far right as it can, so those need no
-// parentheses. A λ that's an argument always gets them, as it does in most books.
+// Application groups to the left, a body runs as far right as it can, and a definition ends at its
+// `in`, so those need no parentheses. A binder that's an argument always gets them, as in most
+// books.
 fn Line.write(edit self, term: Term) {
   claim continues(self, old self)
   claim ends_with(self, term, old @binders.size, old @uses.size)
@@ -85,14 +91,24 @@ fn Line.write(edit self, term: Term) {
       @tokens.push(:use(name))
     }
     :lambda(name, body) => {
-      index = @binders.size
-      @binders.push(Binder { name, at: @tokens.size, end: @tokens.size })
-      @tokens.push(:binder(name))
+      (index, at) = (@binders.size, @tokens.size)
+      @binders.push(Binder { kind: :lambda, name, at, dot: at, end: at })
+      @tokens.push(:binder(:lambda, name))
       @write(body)
       @binders[index].end = @tokens.size
     }
+    :let(name, definition, body) => {
+      (index, at) = (@binders.size, @tokens.size)
+      @binders.push(Binder { kind: :let, name, at, dot: at, end: at })
+      @tokens.push(:binder(:let, name))
+      @write(definition)
+      dot = @tokens.size
+      @tokens.push(:word_in)
+      @write(body)
+      @binders[index] = Binder { kind: :let, name, at, dot, end: @tokens.size }
+    }
     :apply(function, argument) => {
-      @write_part(function, is_enclosed: function is :lambda(_, _))
+      @write_part(function, is_enclosed: function is :lambda(_, _) | :let(_, _, _))
       @tokens.push(:gap)
       @write_part(argument, is_enclosed: argument is not :use(_))
     }
@@ -112,7 +128,7 @@ fn Line.write_part(edit self, term: Term, is_enclosed: Bool = false) {
   if is_enclosed { @tokens.push(:close) }
 }
 
-pub fn Binder.covers(self, use: Use) -> Bool { @at < use.at < @end }
+pub fn Binder.covers(self, use: Use) -> Bool { @dot < use.at < @end }
 
 // It does own the use, unless a binder further in could too.
 pub fn Binder.could_own(self, use: Use) -> Bool { @name == use.name and @covers(use) }

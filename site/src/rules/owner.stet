@@ -12,7 +12,7 @@ spec fn owns(line: Line, index: Int, use: Use) -> Bool {
 }
 
 spec fn is_in_reach(binder: Binder, use: Use) -> Bool {
-  binder.name == use.name and binder.at < use.at < binder.end
+  binder.name == use.name and binder.dot < use.at < binder.end
 }
 
 pub fn owner_of(line: Line, use: Use) -> Owner {

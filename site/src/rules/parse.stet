@@ -15,6 +15,12 @@ pub type Unreadable =
   | no_binder_name
   | no_dot
   | no_body(binder: Name)
+  | no_let_name
+  | no_equals
+  | no_definition(binder: Name)
+  | no_in(binder: Name)
+  | no_let_body(binder: Name)
+  | stray_in
   | not_a_name
 
 pub fn Unreadable.message(self) -> Text {
@@ -28,6 +34,12 @@ pub fn Unreadable.message(self) -> Text {
     :no_binder_name => "A λ needs a name after it, as in λx. x"
     :no_dot => "A λ needs a dot after its name, as in λx. x"
     :no_body(binder) => "λ{binder} needs a body after its dot."
+    :no_let_name => "A let needs a name after it, as in let x = y in x"
+    :no_equals => "A let needs “=” after its one name, as in let x = y in x"
+    :no_definition(binder) => "let {binder} needs a definition after its “=”."
+    :no_in(binder) => "let {binder} needs “in” after its definition."
+    :no_let_body(binder) => "let {binder} needs a body after its “in”."
+    :stray_in => "An “in” has no “let” to match, or parentheses come between them."
     :not_a_name => "That has to be one name, such as x, y1 or z′."
   }
 }
@@ -40,6 +52,7 @@ pub fn parse(text: Str) -> Term fails Unreadable {
 
   var input = scan.new(text)
   term = read_term(edit input)
+  if is_at_keyword(input, "in") { fail Unreadable.stray_in }
   if not input.is_at_end() { fail Unreadable.unopened }
   term else fail Unreadable.blank
 }
@@ -65,7 +78,7 @@ pub fn parse_name(text: Str) -> Name fails Unreadable {
   name
 }
 
-// Reads up to a closing parenthesis or the end. Returns none if there's nothing before that.
+// Reads up to a closing parenthesis, an `in` or the end. Returns none if there's nothing before it.
 fn read_term(edit input: scan.Scanner) -> Term? fails Unreadable {
   var term: Term? = none
   while read_part(edit input) is some(part) {
@@ -78,8 +91,11 @@ fn read_term(edit input: scan.Scanner) -> Term? fails Unreadable {
 fn read_part(edit input: scan.Scanner) -> Term? fails Unreadable {
   if read_name(edit input) is some(name) { return Term.use(name) }
   if input.eat("λ") or input.eat("\\") { return read_lambda(edit input) }
+  if eat_keyword(edit input, "let") { return read_let(edit input) }
+  if is_at_keyword(input, "in") { return none }
   if input.eat("(") {
     inner = read_term(edit input)
+    if is_at_keyword(input, "in") { fail Unreadable.stray_in }
     if not input.eat(")") { fail Unreadable.unclosed }
     return inner else fail Unreadable.empty_parentheses
   }
@@ -100,15 +116,46 @@ fn read_lambda(edit input: scan.Scanner) -> Term fails Unreadable {
   term
 }
 
+fn read_let(edit input: scan.Scanner) -> Term fails Unreadable {
+  binder = read_name(edit input) else fail Unreadable.no_let_name
+  skip_spaces(edit input)
+  if not input.eat("=") { fail Unreadable.no_equals }
+
+  definition = read_term(edit input) else fail Unreadable.no_definition(binder)
+  if not eat_keyword(edit input, "in") { fail Unreadable.no_in(binder) }
+
+  body = read_term(edit input) else fail Unreadable.no_let_body(binder)
+  :let(binder, definition, body)
+}
+
 // Skips any spaces, whether or not a name follows them.
 fn read_name(edit input: scan.Scanner) -> Name? {
-  _ = input.eat_chars_while(c => c.is_space() or c == '\u{a0}')
+  skip_spaces(edit input)
   if not letters.has(try input.peek_byte()) { return none }
+  if is_at_keyword(input, "let") or is_at_keyword(input, "in") { return none }
 
   start = input.offset()
   _ = input.next()
-
-  // A phone's keyboard turns ' into a curly quote, so that's a prime too.
-  _ = input.eat_chars_while(c => c.is_digit() or c is '\'' | '’' | '‘' | '′')
+  _ = input.eat_chars_while(is_digit_or_prime)
   input.text_since(start).replace("'", "′").replace("’", "′").replace("‘", "′")
 }
+
+fn skip_spaces(edit input: scan.Scanner) {
+  _ = input.eat_chars_while(c => c.is_space() or c == '\u{a0}')
+}
+
+fn eat_keyword(edit input: scan.Scanner, keyword: Str) -> Bool {
+  is_at_keyword(input, keyword) and input.eat(keyword)
+}
+
+// If part of a name touches it on either side, it's just letters, so "fin" is f i n.
+fn is_at_keyword(input: scan.Scanner, keyword: Str) -> Bool {
+  var ahead = copy input
+  if not ahead.eat(keyword) { return false }
+
+  neighbors = [input.text_since(0).chars.list().last(), ahead.peek()]
+  not neighbors.any(it => it is some(c) and (c is 'a'..='z' | 'A'..='Z' or is_digit_or_prime(c)))
+}
+
+// A phone's keyboard turns ' into a curly quote, so that's a prime too.
+fn is_digit_or_prime(c: Char) -> Bool { c.is_digit() or c is '\'' | '’' | '‘' | '′' }

@@ -31,6 +31,40 @@ test "each typing mistake is named" {
   expect parse_name(" y' ") == "y′"
 }
 
+test "a definition ends at the matching in, and a let's body runs as far right as it can" {
+  expect parse("let x = y in x z") == :let("x", :use("y"), :apply(:use("x"), :use("z")))
+  expect parse("let x = let y = λz. z in y in f x let z = x in z")
+    == parse("let x = (let y = (λz. z) in y) in (f x (let z = x in z))")
+  expect tidied("(let x=(y)in(x))z") == "(let x = y in x) z"
+  expect tidied("λx.let y'=x in λz.y'") == "λx. let y′ = x in λz. y′"
+}
+
+test "let and in are just letters if part of a name touches them" {
+  expect tidied("fin") == "f i n" and tidied("i n") == "i n" and tidied("inlet") == "i n l e t"
+  expect tidied("Xin inX lets") == "X i n i n X l e t s"
+  expect tidied("x1in in1 let2") == "x1 i n i n1 l e t2"
+  for prime in ["'", "’", "‘", "′"] { expect tidied("x{prime}let in{prime}") == "x′ l e t i n′" }
+
+  expect tidied("let i = n in l e t") == "let i = n in l e t"
+}
+
+test "each missing part of a let is named, and so is a stray in" {
+  expect parse("let x = y") fails Unreadable.no_in("x")
+  expect parse("(let x = y) in x") fails Unreadable.no_in("x")
+  expect parse("let x in y") fails Unreadable.no_equals
+  expect parse("let xy = z in x") fails Unreadable.no_equals
+  expect parse("let = y in z") fails Unreadable.no_let_name
+  expect parse("let in = y in z") fails Unreadable.no_let_name
+  expect parse("let x = in y") fails Unreadable.no_definition("x")
+  expect parse("let x = y in") fails Unreadable.no_let_body("x")
+  expect parse("x in y") fails Unreadable.stray_in
+  expect parse("let x = (y in x)") fails Unreadable.stray_in
+  expect parse("let x = y in x in z") fails Unreadable.stray_in
+  expect parse("λin. x") fails Unreadable.no_binder_name
+  expect parse("x = y") fails Unreadable.stray('=')
+  expect parse_name("in") fails Unreadable.not_a_name
+}
+
 test "the longest and the deepest terms are read, and a longer one is refused" {
   expect tidied("x".repeat(200)) == "x" + " x".repeat(199)
   expect tidied("λ{"x".repeat(197)}.x") == "λx. ".repeat(197) + "x"

@@ -69,7 +69,7 @@ fn has_long_scope(line: Line, term: Term, name: Name) -> Bool {
   for index, binder in line.binders {
     invariant every earlier in 0..index { not can_be_cut(term, earlier, name) }
 
-    starts_with_use = line.uses.any(use => use.at == binder.at + 1 and use.name == name)
+    starts_with_use = line.uses.any(use => use.at == binder.dot + 1 and use.name == name)
     proof trap_laws.counting_owners(term, owners, index)
     if binder.name == name and starts_with_use and owners.count(it => it == :binder(index)) > 1 {
       return true

@@ -12,6 +12,11 @@ expect traps("x (λx. x z x)", "y") == [:scope]
 expect traps("x (λx. z x x)", "y") == []
 expect traps("λy. x y", "y") == [:capture]
 expect traps("λy. x y", "λy. y") == []
+expect traps("let y = x in y", "y") == []
+expect traps("let y = z in x y", "y") == [:capture]
+expect traps("x (let x = y in x x)", "y") == [:scope]
+expect traps("λx. let x = y in x", "y") == [:shadowing]
+expect traps("let x = λx. x in x", "y") == []
 expect traps("λy. x (λx. x (λy. y x))", "y") == [:shadowing, :scope, :capture]
 
 // The traps that can be fallen into while renaming a λ of body[x := y].
@@ -34,8 +39,15 @@ test "a problem of one's own has to be readable, and small enough to answer" {
   expect Problem.read("(x", "x", "y") is none and Problem.read("x", "x y", "y") is none
   expect Problem.read("λabcdefghi. x", "x", "y") is not none
   expect Problem.read("λabcdefghij. x", "x", "y") is none
+  expect Problem.read("λabcdefgh. let i = x in x", "x", "y") is not none
+  expect Problem.read("λabcdefghi. let j = x in x", "x", "y") is none
   expect Problem.read("x".repeat(20), "x", "y".repeat(20)) is none
   expect Problem.read("z", "x", "y".repeat(150)) is none
+}
+
+// The text with just those spaces that its keywords need.
+fn squeezed(text: Str) -> Text {
+  text.replace(" ", "").replace("let", " let ").replace("in", " in ")
 }
 
 test "a problem of one's own comes back from its address, and its answer can be typed" (
@@ -44,7 +56,7 @@ test "a problem of one's own comes back from its address, and its answer can be 
 ) {
   // Without its spaces a term can be short enough to type, and yet too long once it's tidied.
   (typed, typed_filler) = (text_of(body.term()), text_of(filler.term()))
-  problem = Problem.read(typed.replace(" ", ""), "x", typed_filler.replace(" ", "")) else return
+  problem = Problem.read(squeezed(typed), "x", squeezed(typed_filler)) else return
   expect problem.task == Substitution { body: body.term(), name: "x", replacement: filler.term() }
   expect Problem.read(typed, "x", typed_filler) == some(problem)
   expect parse(text_of(problem.answer)) == problem.answer

@@ -2,16 +2,18 @@
 import ./shape { Depth, Shape, are_equivalent, shape_of }
 import ./term { Name, Term }
 
-// The λs that have been entered in two terms at once, starting with the innermost.
+// The scopes that have been entered in two terms at once, starting with the innermost.
 pub type Pairs = outside | pair(first: Name, second: Name, outer: Pairs)
 
 // The textbook's α-equivalence. The terms are built alike, and wherever they have a use, the two
-// belong to matching λs or are the same free name.
+// belong to matching binders or are the same free name.
 pub spec fn is_renaming(first: Term, second: Term, pairs: Pairs) -> Bool {
   match (first, second) {
     (:use(a), :use(b)) => uses_match(a, b, pairs)
     (:lambda(a, left), :lambda(b, right)) => is_renaming(left, right, :pair(a, b, pairs))
     (:apply(f, a), :apply(g, b)) => is_renaming(f, g, pairs) and is_renaming(a, b, pairs)
+    (:let(a, m, left), :let(b, n, right)) =>
+      is_renaming(m, n, pairs) and is_renaming(left, right, :pair(a, b, pairs))
     else => false
   }
 }
@@ -58,6 +60,10 @@ proof fn shapes_agree_under_binders(first: Term, second: Term, pairs: Pairs) {
       shapes_agree_under_binders(f, g, pairs)
       shapes_agree_under_binders(a, b, pairs)
     }
+    (:let(a, m, left), :let(b, n, right)) => {
+      shapes_agree_under_binders(m, n, pairs)
+      shapes_agree_under_binders(left, right, :pair(a, b, pairs))
+    }
     else => {}
   }
 }
@@ -88,6 +94,8 @@ proof fn enclosing_goes_inside(shape: Shape, pairs: Pairs, side: Side, depth: De
     :lambda(body) => whole == :lambda(enclosed(body, pairs, side, :beyond(depth)))
     :apply(function, argument) => whole
       == :apply(enclosed(function, pairs, side, depth), enclosed(argument, pairs, side, depth))
+    :let(definition, body) => whole
+      == :let(enclosed(definition, pairs, side, depth), enclosed(body, pairs, side, :beyond(depth)))
   }
 
   if pairs is :pair(first, second, outer) {

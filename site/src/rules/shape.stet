@@ -1,9 +1,9 @@
 // A term's shape is what's left once its bound names are erased. Free uses keep their names, and
-// a bound use says only how many other λs lie between it and its own. Textbooks call this the
-// locally nameless form.
+// a bound use says only how many other scopes lie between it and its own binder. Textbooks call
+// this the locally nameless form.
 import ./term { Name, Term }
 
-pub type Shape = free(Name) | bound(Depth) | lambda(Shape) | apply(Shape, Shape)
+pub type Shape = free(Name) | bound(Depth) | lambda(Shape) | apply(Shape, Shape) | let(Shape, Shape)
 
 // This counts in unary, so that there's no number to overflow, and no exception in the proofs.
 pub type Depth = nearest | beyond(Depth)
@@ -16,16 +16,20 @@ pub fn shape_of(term: Term) -> Shape {
     :use(name) => :free(name)
     :lambda(binder, body) => :lambda(shape_of(body).bind(binder, :nearest))
     :apply(function, argument) => :apply(shape_of(function), shape_of(argument))
+    :let(binder, definition, body) =>
+      :let(shape_of(definition), shape_of(body).bind(binder, :nearest))
   }
 }
 
-// Hands the free uses of a name to a λ, which has `depth` others between it and this shape.
+// Hands the free uses of a name to a binder, which has `depth` others between it and this shape.
 pub fn Shape.bind(self, name: Name, depth: Depth) -> Shape {
   match self {
     :free(used) if used == name => :bound(copy depth)
     :free(_) | :bound(_) => self
     :lambda(body) => :lambda(body.bind(name, :beyond(copy depth)))
     :apply(function, argument) => :apply(function.bind(name, depth), argument.bind(name, depth))
+    :let(definition, body) =>
+      :let(definition.bind(name, depth), body.bind(name, :beyond(copy depth)))
   }
 }
 
@@ -35,6 +39,7 @@ pub spec fn has_free(shape: Shape, name: Name) -> Bool {
     :bound(_) => false
     :lambda(body) => has_free(body, name)
     :apply(function, argument) => has_free(function, name) or has_free(argument, name)
+    :let(definition, body) => has_free(definition, name) or has_free(body, name)
   }
 }
 
@@ -62,6 +67,11 @@ pub proof fn shape_keeps_free_names(term: Term, name: Name) {
       shape_keeps_free_names(function, name)
       shape_keeps_free_names(argument, name)
     }
+    :let(binder, definition, body) => {
+      shape_keeps_free_names(definition, name)
+      shape_keeps_free_names(body, name)
+      binding_takes_one_name(shape_of(body), binder, :nearest, name)
+    }
   }
 }
 
@@ -74,6 +84,10 @@ pub proof fn binding_takes_one_name(shape: Shape, binder: Name, depth: Depth, na
     :apply(function, argument) => {
       binding_takes_one_name(function, binder, depth, name)
       binding_takes_one_name(argument, binder, depth, name)
+    }
+    :let(definition, body) => {
+      binding_takes_one_name(definition, binder, depth, name)
+      binding_takes_one_name(body, binder, :beyond(depth), name)
     }
   }
 }

@@ -9,6 +9,8 @@ fn correspond(first: Term, second: Term, pairs: [(Name, Name)]) -> Bool {
     }
     (:lambda(a, left), :lambda(b, right)) => correspond(left, right, pairs + [(a, b)])
     (:apply(f, a), :apply(g, b)) => correspond(f, g, pairs) and correspond(a, b, pairs)
+    (:let(a, m, left), :let(b, n, right)) =>
+      correspond(m, n, pairs) and correspond(left, right, pairs + [(a, b)])
     else => false
   }
 }
@@ -19,6 +21,8 @@ fn renamed(term: Term, scope: [Name]) -> Term {
     :use(name) => :use(scope.find_last_where(it => it == name).map(at => "v{at}") else name)
     :lambda(binder, body) => :lambda("v{scope.size}", renamed(body, scope + [binder]))
     :apply(function, argument) => :apply(renamed(function, scope), renamed(argument, scope))
+    :let(binder, definition, body) =>
+      :let("v{scope.size}", renamed(definition, scope), renamed(body, scope + [binder]))
   }
 }
 

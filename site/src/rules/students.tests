@@ -1,5 +1,5 @@
 // Students who each have one bad habit, and do everything else properly.
-import ./line { Line }
+import ./line { Line, Token }
 import ./owner { Owner }
 import ./parse { parse }
 import ./substitution { Substitution, replace_free }
@@ -59,6 +59,13 @@ fn Habit.follow(
       left = @follow(function, scope, edit binders_seen, is_body: is_body)
       left + @follow(argument, scope[..reaching], edit binders_seen)
     }
+    :let(name, definition, body) => {
+      reaching = if self is :stops_after_first_use { 0 } else { scope.size }
+      inside = scope[..reaching] + [(name, binders_seen)]
+      binders_seen += 1
+      left = @follow(definition, scope, edit binders_seen)
+      left + @follow(body, inside, edit binders_seen, is_body: true)
+    }
   }
 }
 
@@ -83,20 +90,30 @@ fn replacing(term: Term, task: Substitution, edit verdicts: List<Bool>) -> Term 
       left = replacing(function, task, edit verdicts)
       :apply(left, replacing(argument, task, edit verdicts))
     }
+    :let(binder, definition, body) => {
+      left = replacing(definition, task, edit verdicts)
+      :let(binder, left, replacing(body, task, edit verdicts))
+    }
   }
 }
 
-// The term as she brackets it if she takes λa. b c to mean (λa. b) c, for the λs of these names.
+// The term as she brackets it if she takes λa. b c to mean (λa. b) c, for binders of these names.
 pub fn closing_early(term: Term, names: [Name]) -> Term {
   match term {
     :use(_) => term
-    :lambda(binder, body) => {
+    :lambda(binder, body) | :let(binder, _, body) => {
       var items: List<Term> = [copy body]
       while names.has(binder) and items[0] is :apply(function, argument) {
         items = [function, argument] + items[1..]
       }
 
-      var closed = Term.lambda(binder, closing_early(items[0], names))
+      first = closing_early(items[0], names)
+      var closed: Term = if term is :let(_, definition, _) {
+        :let(binder, closing_early(definition, names), first)
+      } else {
+        :lambda(binder, first)
+      }
+
       for item in items[1..] { closed = :apply(closed, closing_early(item, names)) }
       closed
     }
@@ -128,7 +145,7 @@ pub fn RenamingHabit.answer(self, task: Substitution) -> Term {
       :renames_past_inner => in_reach[..]
     }
 
-    words[binder.at] = "λw{index}."
+    words[binder.at] = Token.binder(binder.kind, "w{index}").text()
     for use in renamed { words[use.at] = "w{index}" }
   }
 

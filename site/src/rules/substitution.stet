@@ -23,6 +23,11 @@ pub fn replace_free(term: Term, name: Name, replacement: Term) -> Term {
     :lambda(binder, body) => :lambda(binder, replace_free(body, name, replacement))
     :apply(function, argument) =>
       :apply(replace_free(function, name, replacement), replace_free(argument, name, replacement))
+    :let(binder, definition, body) => :let(
+      binder,
+      replace_free(definition, name, replacement),
+      if binder == name { copy body } else { replace_free(body, name, replacement) },
+    )
   }
 }
 
@@ -37,6 +42,10 @@ pub fn captured_name(term: Term, name: Name, replacement: Term) -> Name? {
     :lambda(_, body) => captured_name(body, name, replacement)
     :apply(function, argument) =>
       captured_name(function, name, replacement) else captured_name(argument, name, replacement)
+    :let(binder, definition, _) if binder == name => captured_name(definition, name, replacement)
+    :let(binder, _, body) if replacement.has_free(binder) and body.has_free(name) => binder
+    :let(_, definition, body) =>
+      captured_name(definition, name, replacement) else captured_name(body, name, replacement)
   }
 }
 
@@ -56,6 +65,19 @@ pub fn rename_apart(term: Term, name: Name, replacement: Term) -> Term {
     }
     :apply(function, argument) =>
       :apply(rename_apart(function, name, replacement), rename_apart(argument, name, replacement))
+    :let(binder, definition, body) if binder == name =>
+      :let(binder, rename_apart(definition, name, replacement), copy body)
+    :let(binder, definition, body) => {
+      safe_definition = rename_apart(definition, name, replacement)
+      safe_body = rename_apart(body, name, replacement)
+      if replacement.has_free(binder) and body.has_free(name) {
+        // A name from the definition would be right too, but would make the let look recursive.
+        fresh = fresh_name(binder, :let(binder, safe_definition, safe_body), replacement)
+        :let(fresh, safe_definition, replace_free(safe_body, binder, :use(fresh)))
+      } else {
+        :let(binder, safe_definition, safe_body)
+      }
+    }
   }
 }
 

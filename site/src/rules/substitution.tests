@@ -35,3 +35,17 @@ test "careless substitution captures" {
   expect risky.risks_capture() and text_of(risky.careless_result()) == "λy. y y"
   expect not task("λy. λx. x y", "x", "y").risks_capture()
 }
+
+test "substitution always enters a definition, and enters the body unless the let binds the name" {
+  expect answer("let x = x in x z", "x", "y") == "let x = y in x z"
+  expect answer("let z = x in x z", "x", "y") == "let z = y in y z"
+  expect answer("let x = λy. x y in x", "x", "y") == "let x = λy′. y y′ in x"
+}
+
+test "a let is renamed only if its body would capture, and its definition is left alone" {
+  expect answer("let y = x in y", "x", "y") == "let y = y in y"
+  expect answer("let y = y in x y", "x", "y") == "let y′ = y in y y′"
+  expect answer("let y = y′ in x y", "x", "y") == "let y′′ = y′ in y y′′"
+  expect answer("λx. let x = x y in x", "y", "x") == "λx′. let x = x′ x in x"
+  expect answer("λy. x y", "x", "let y = y in y") == "λy′. (let y = y in y) y′"
+}

@@ -13,6 +13,8 @@ spec fn plug(shape: Shape, name: Name, replacement: Shape) -> Shape {
     :lambda(body) => :lambda(plug(body, name, replacement))
     :apply(function, argument) =>
       :apply(plug(function, name, replacement), plug(argument, name, replacement))
+    :let(definition, body) =>
+      :let(plug(definition, name, replacement), plug(body, name, replacement))
   }
 }
 
@@ -89,6 +91,16 @@ proof fn replacing_is_right_without_capture(term: Term, name: Name, replacement:
       replacing_is_right_without_capture(function, name, replacement)
       replacing_is_right_without_capture(argument, name, replacement)
     }
+    :let(binder, definition, body) => {
+      replacing_is_right_without_capture(definition, name, replacement)
+      if binder == name {
+        shape.binding_takes_one_name(shape_of(body), binder, :nearest, name)
+        plugging_nothing(shape_of(body).bind(binder, :nearest), name, shape_of(replacement))
+      } else {
+        replacing_is_right_without_capture(body, name, replacement)
+        plugging_passes_a_binder(shape_of(body), name, shape_of(replacement), binder, :nearest)
+      }
+    }
   }
 }
 
@@ -114,6 +126,19 @@ pub proof fn renaming_apart_works(term: Term, name: Name, replacement: Term) {
       renaming_apart_works(function, name, replacement)
       renaming_apart_works(argument, name, replacement)
     }
+    :let(binder, definition, body) => {
+      renaming_apart_works(definition, name, replacement)
+      renaming_apart_works(body, name, replacement)
+      safe_definition = rename_apart(definition, name, replacement)
+      safe_body = rename_apart(body, name, replacement)
+      shape.equivalent_terms_share_free_names(safe_body, body, name)
+      if binder != name and replacement.has_free(binder) and body.has_free(name) {
+        fresh = fresh_name(binder, :let(binder, safe_definition, safe_body), replacement)
+        a_new_name_is_never_captured(safe_body, binder, fresh)
+        renaming_is_harmless(binder, safe_body, fresh)
+        renaming_adds_no_capture(safe_body, binder, fresh, name, replacement)
+      }
+    }
   }
 }
 
@@ -127,6 +152,10 @@ proof fn a_new_name_is_never_captured(term: Term, binder: Name, fresh: Name) {
     :apply(function, argument) => {
       a_new_name_is_never_captured(function, binder, fresh)
       a_new_name_is_never_captured(argument, binder, fresh)
+    }
+    :let(_, definition, body) => {
+      a_new_name_is_never_captured(definition, binder, fresh)
+      a_new_name_is_never_captured(body, binder, fresh)
     }
   }
 }
@@ -144,6 +173,10 @@ proof fn renaming_adds_no_capture(term: Term, from: Name, to: Name, name: Name, 
     :apply(function, argument) => {
       renaming_adds_no_capture(function, from, to, name, replacement)
       renaming_adds_no_capture(argument, from, to, name, replacement)
+    }
+    :let(_, definition, body) => {
+      renaming_adds_no_capture(definition, from, to, name, replacement)
+      renaming_adds_no_capture(body, from, to, name, replacement)
     }
   }
 }
@@ -171,6 +204,22 @@ proof fn capture_loses_a_use(term: Term, name: Name, replacement: Term, counted:
       capture_loses_a_use(function, name, replacement, counted)
       capture_loses_a_use(argument, name, replacement, counted)
     }
+    :let(binder, definition, body) => {
+      capture_loses_a_use(definition, name, replacement, counted)
+      if binder == name {
+        shape.binding_takes_one_name(shape_of(body), binder, :nearest, name)
+        plugging_nothing(shape_of(body).bind(binder, :nearest), name, shape_of(replacement))
+      } else {
+        capture_loses_a_use(body, name, replacement, counted)
+        uses_after_binding(
+          shape_of(replace_free(body, name, replacement)),
+          binder,
+          :nearest,
+          counted,
+        )
+        uses_after_plugging(shape_of(body), name, shape_of(replacement), binder, :nearest, counted)
+      }
+    }
   }
 }
 
@@ -182,6 +231,7 @@ spec fn free_uses(shape: Shape, name: Name) -> Int {
     :bound(_) => 0
     :lambda(body) => free_uses(body, name)
     :apply(function, argument) => free_uses(function, name) + free_uses(argument, name)
+    :let(definition, body) => free_uses(definition, name) + free_uses(body, name)
   }
 }
 
@@ -195,6 +245,10 @@ proof fn uses_after_binding(shape: Shape, binder: Name, depth: Depth, counted: N
     :apply(function, argument) => {
       uses_after_binding(function, binder, depth, counted)
       uses_after_binding(argument, binder, depth, counted)
+    }
+    :let(definition, body) => {
+      uses_after_binding(definition, binder, depth, counted)
+      uses_after_binding(body, binder, :beyond(depth), counted)
     }
   }
 }
@@ -220,6 +274,10 @@ proof fn uses_after_plugging(
       uses_after_plugging(function, name, filler, binder, depth, counted)
       uses_after_plugging(argument, name, filler, binder, depth, counted)
     }
+    :let(definition, body) => {
+      uses_after_plugging(definition, name, filler, binder, depth, counted)
+      uses_after_plugging(body, name, filler, binder, :beyond(depth), counted)
+    }
   }
 }
 
@@ -242,6 +300,10 @@ proof fn plugging_passes_a_binder(
       plugging_passes_a_binder(function, name, filler, binder, depth)
       plugging_passes_a_binder(argument, name, filler, binder, depth)
     }
+    :let(definition, body) => {
+      plugging_passes_a_binder(definition, name, filler, binder, depth)
+      plugging_passes_a_binder(body, name, filler, binder, :beyond(depth))
+    }
   }
 }
 
@@ -255,6 +317,10 @@ proof fn binding_forgets_the_name(shape: Shape, from: Name, to: Name, depth: Dep
     :apply(function, argument) => {
       binding_forgets_the_name(function, from, to, depth)
       binding_forgets_the_name(argument, from, to, depth)
+    }
+    :let(definition, body) => {
+      binding_forgets_the_name(definition, from, to, depth)
+      binding_forgets_the_name(body, from, to, :beyond(depth))
     }
   }
 }
@@ -270,6 +336,10 @@ proof fn plugging_nothing(shape: Shape, name: Name, filler: Shape) {
       plugging_nothing(function, name, filler)
       plugging_nothing(argument, name, filler)
     }
+    :let(definition, body) => {
+      plugging_nothing(definition, name, filler)
+      plugging_nothing(body, name, filler)
+    }
   }
 }
 
@@ -283,6 +353,10 @@ proof fn binding_nothing(shape: Shape, name: Name, depth: Depth) {
     :apply(function, argument) => {
       binding_nothing(function, name, depth)
       binding_nothing(argument, name, depth)
+    }
+    :let(definition, body) => {
+      binding_nothing(definition, name, depth)
+      binding_nothing(body, name, :beyond(depth))
     }
   }
 }

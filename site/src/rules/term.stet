@@ -3,14 +3,23 @@
 // A letter, and then any digits and primes, as in x, y1 or z′.
 pub type Name = Text
 
-pub type Term = use(Name) | lambda(Name, Term) | apply(Term, Term)
+pub type Term =
+  | use(Name)
+  | lambda(Name, Term)
+  | apply(Term, Term)
+  | let(name: Name, definition: Term, body: Term)  // Its scope is just its body.
 
-// Whether some use of the name is outside every λ that introduces it.
+// The two ways to bind a name.
+pub type Kind = lambda | let
+
+// Whether some use of the name is outside the body of every binder that introduces it.
 pub fn Term.has_free(self, name: Name) -> Bool {
   match self {
     :use(used) => used == name
     :lambda(binder, body) => binder != name and body.has_free(name)
     :apply(function, argument) => function.has_free(name) or argument.has_free(name)
+    :let(binder, definition, body) =>
+      definition.has_free(name) or (binder != name and body.has_free(name))
   }
 }
 
@@ -23,6 +32,8 @@ pub fn Term.mentions(self, name: Name) -> Bool {
     :use(used) => used == name
     :lambda(binder, body) => binder == name or body.mentions(name)
     :apply(function, argument) => function.mentions(name) or argument.mentions(name)
+    :let(binder, definition, body) =>
+      binder == name or definition.mentions(name) or body.mentions(name)
   }
 }
 
@@ -31,5 +42,7 @@ pub spec fn longest_name(term: Term) -> Int {
     :use(used) => used.size
     :lambda(binder, body) => max(binder.size, longest_name(body))
     :apply(function, argument) => max(longest_name(function), longest_name(argument))
+    :let(binder, definition, body) =>
+      max(binder.size, max(longest_name(definition), longest_name(body)))
   }
 }
