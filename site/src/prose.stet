@@ -9,9 +9,20 @@ pub view Prose(text: Str) {
 
 // Names are in italics, and everything else is upright.
 pub view Math(text: Str) {
+  characters = text.chars.list()
+
   <span class="math">
-    for index, character in text.chars.list() key index {
-      if character is 'a'..='z' | 'A'..='Z' { <var>"{character}"</var> } else { "{character}" }
+    for index, character in characters key index {
+      if is_name(characters, index) { <var>"{character}"</var> } else { "{character}" }
     }
   </span>
 }
+
+// The page spaces its names out, so letters that touch are a keyword.
+fn is_name(characters: [Char], index: Int) -> Bool {
+  is_letter(characters.get(index))
+    and not is_letter(characters.get(index - 1))
+    and not is_letter(characters.get(index + 1))
+}
+
+fn is_letter(character: Char?) -> Bool { character is some('a'..='z' | 'A'..='Z') }

@@ -1,5 +1,5 @@
 // A term's picture, and the pieces that the drawing board shares with it.
-import ../rules/line { Line }
+import ../rules/line { Binder, Line }
 import ../rules/owner { Owner, owners_in }
 import ../rules/term { Term }
 import ../wording/names { describe_owners }
@@ -41,10 +41,10 @@ pub view Picture(
     if has_rail {
       <div class="rail-label" style.top="{layout.rail}em"><span>"free"</span></div>
     }
-    <Parentheses layout={layout}/>
+    <Punctuation layout={layout}/>
     for index, binder in line.binders key index {
       <Cell box={layout.binder_box(index)} data-hue={hue_of(some(:binder(index)))}>
-        <BinderText name={binder.name}/>
+        <BinderText binder={binder}/>
       </Cell>
     }
     for index, use in line.uses key index {
@@ -100,11 +100,26 @@ pub view Cell(box: Box, children: view(), ...span) {
   </span>
 }
 
-pub view BinderText(name: Str) {
-  <span>"λ" <var>{name}</var> "."</span>
+pub view BinderText(binder: Binder) {
+  match binder.kind {
+    :lambda => <span>"λ" <var>{binder.name}</var> "."</span>
+    :let => <span>"let " <var>{binder.name}</var> " ="</span>
+  }
 }
 
-pub view Parentheses(layout: Layout) {
+// The parentheses, and each `in`, which has the color of its let.
+pub view Punctuation(layout: Layout) {
+  for index, binder in layout.line.binders key index {
+    if binder.kind is :let {
+      <Cell
+        box={layout.cells[binder.dot]}
+        data-hue={hue_of(some(:binder(index)))}
+        aria-hidden="true"
+      >
+        "in"
+      </Cell>
+    }
+  }
   for at, token in layout.line.tokens key at {
     if token is :open | :close {
       <Cell box={layout.cells[at]} data-hue="faint" aria-hidden="true">{token.text()}</Cell>

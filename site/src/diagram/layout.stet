@@ -83,12 +83,13 @@ pub fn Layout.binder_top(self, binder: Int) -> Point {
   Point { x: @binder_box(binder).center(), y: @row_top }
 }
 
-// A box round a binder and its scope. Each is drawn a little inside the one that holds it.
+// A box round a binder's scope, from its dot on, so a let's definition is left out. Each is drawn a
+// little inside the one that holds it.
 pub fn Layout.scope_box(self, binder: Binder) -> Box {
-  depth = @line.binders.count(outer => outer.at < binder.at < outer.end)
+  depth = @line.binders.count(outer => outer.dot < binder.at < outer.end)
   sharing_its_end = @line.binders.count(inner => inner.at > binder.at and inner.end == binder.end)
   inset = 0.08 * F64(min(depth, 4)) - 0.06
-  (first, last) = (@cells[binder.at], @cells[binder.end - 1])
+  (first, last) = (@cells[binder.dot], @cells[binder.end - 1])
   right = last.x + last.width + 0.05 * F64(min(sharing_its_end, 4))
   Box { x: first.x, y: @row_top + inset, width: right - first.x, height: row_height - 2.0 * inset }
 }

@@ -1,3 +1,4 @@
+import ../rules/binding { encloses }
 import ../rules/samples { Sample }
 
 test "a drop between a binder and the rail goes to the binder, and one on the rail is free" (
@@ -23,5 +24,16 @@ test "a drop between a binder and the rail goes to the binder, and one on the ra
     box = layout.use_box(index)
     expect layout.target_at(Point { x: box.center(), y: rail.y - 0.3 }) == some(Owner.free)
     expect layout.target_at(Point { x: box.center(), y: box.y + box.height }) is none
+  }
+}
+
+test "a scope is shaded over the uses in its body, and none in a definition" (sample: Sample) {
+  layout = Layout.snug(Line.of(sample.term()))
+  for index, binder in layout.line.binders {
+    box = layout.scope_box(binder)
+    for use, _ in layout.line.uses {
+      is_shaded = box.spans(layout.use_box(use).center())
+      claim is_shaded == encloses(sample.term(), index, use)
+    }
   }
 }

@@ -1,5 +1,5 @@
 // The term that arrows are drawn on, by dragging or by pressing a use and then its owner.
-import ../diagram/diagram { BinderText, Canvas, Cell, Parentheses, Sheet, Wire, hue_of }
+import ../diagram/diagram { BinderText, Canvas, Cell, Punctuation, Sheet, Wire, hue_of }
 import ../diagram/layout { Layout, Point, arc }
 import ../rules/owner { Owner }
 import ../wording/names { binder_phrase, link_phrase, plain, use_phrase }
@@ -62,7 +62,7 @@ pub view Board(layout: Layout, links: [Owner?]) {
         <span>"free"</span>
       </button>
     </Cell>
-    <Parentheses layout={layout}/>
+    <Punctuation layout={layout}/>
     for index, binder in layout.line.binders key index {
       <Cell box={layout.binder_box(index)} data-hue={hue_of(some(:binder(index)))}>
         <button
@@ -71,7 +71,7 @@ pub view Board(layout: Layout, links: [Owner?]) {
           aria-label={plain(binder_phrase(layout.line, index))}
           on.click={session.link_selected(:binder(index))}
         >
-          <BinderText name={binder.name}/>
+          <BinderText binder={binder}/>
           <span class="key">{index + 1}</span>
         </button>
       </Cell>

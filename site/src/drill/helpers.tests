@@ -3,8 +3,8 @@ import ../rules/line { text_of }
 import ../rules/problem { Problem }
 import ../rules/trap { Trap }
 
-pub fn address_of(term: Str, replacement: Str) -> Text {
-  "/?term={term}&name=x&with={replacement}".replace(" ", "%20").replace("λ", "%CE%BB")
+pub fn address_of(term: Str, replacement: Str, name: Str = "x") -> Text {
+  "/?term={term}&name={name}&with={replacement}".replace(" ", "%20").replace("λ", "%CE%BB")
 }
 
 // Opens the drill on term[x := replacement].

@@ -5,7 +5,7 @@ import ../diagram/layout { Layout }
 import ../prose { Prose }
 import ../rules/round { Round }
 import ../wording/links as wording
-import ../wording/names { use_phrase }
+import ../wording/names { binder_noun, use_phrase }
 import ./board { Board }
 import ./keys { digit_for }
 import ./notes { Note }
@@ -27,7 +27,8 @@ pub view Linking(round: Round) {
       if session.selected is none {
         "Check them, or press any use to link it again."
       } else {
-        "Drag it to its λ, or just press the λ. If nothing owns it, it’s free."
+        noun = binder_noun(round.line)
+        "Drag it to its {noun}, or just press the {noun}. If nothing owns it, it’s free."
       }
     </p>
   </hgroup>

@@ -61,6 +61,8 @@ pub fn Line.of(term: Term) -> Line {
 
 pub fn text_of(term: Term) -> Text { Line.of(term).text() }
 
+pub fn Line.has(self, kind: Kind) -> Bool { @binders.any(binder => binder.kind == kind) }
+
 pub fn Line.text(self) -> Text { @tokens.map(token => token.text()).join("") }
 
 pub fn Token.text(self) -> Text {

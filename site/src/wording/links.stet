@@ -11,6 +11,7 @@ pub fn title(slip: LinkSlip) -> Text {
 pub fn explain(line: Line, wrong: WrongLink) -> Text {
   use = use_phrase(line, wrong.use)
   name = line.uses[wrong.use].name
+  namesake = if line.has(:let) { "binder of ${name}$" } else { "$λ{name}$" }
   match wrong.slip {
     :shadowed(chosen, owner) =>
       "You linked {use} to {binder_phrase(line, chosen)}, but {binder_phrase(line, owner)} is "
@@ -20,19 +21,19 @@ pub fn explain(line: Line, wrong: WrongLink) -> Text {
         + "scope runs on {scope_end(line, owner)}."
     :captured(chosen) =>
       "You linked {use} to {binder_phrase(line, chosen)}, but it’s outside that binder’s scope. "
-        + "No $λ{name}$ encloses it, so it’s free."
+        + "No {namesake} encloses it, so it’s free."
     :out_of_scope(chosen, owner) =>
       "You linked {use} to {binder_phrase(line, chosen)}, but it’s outside that binder’s scope. "
         + "It belongs to {binder_phrase(line, owner)}."
     :other_name(chosen) =>
-      "You linked {use} to {binder_phrase(line, chosen)}, but only a $λ{name}$ can own it."
+      "You linked {use} to {binder_phrase(line, chosen)}, but only a {namesake} can own it."
   }
 }
 
 fn scope_end(line: Line, binder: Int) -> Text {
-  if line.binders[binder].end == line.tokens.size {
-    "to the end of the term"
-  } else {
-    "until the parentheses around it close"
+  match line.tokens.get(line.binders[binder].end) {
+    none => "to the end of the term"
+    some(:word_in) => "to the end of the definition that it’s in"
+    else => "until the parentheses around it close"
   }
 }

@@ -1,6 +1,7 @@
 // How sentences refer to the parts of a term. What's between dollar signs is set as mathematics.
 import ../rules/line { Line }
 import ../rules/owner { Owner, owners_in }
+import ../rules/term { Kind }
 
 // As in "the second $x$", or "the $x$" if there's only one.
 pub fn use_phrase(line: Line, index: Int) -> Text {
@@ -8,16 +9,28 @@ pub fn use_phrase(line: Line, index: Int) -> Text {
   "the {position(names, index)}${names[index]}$"
 }
 
+pub table label(kind: Kind, name: Str) -> Text {
+  :lambda | _ => "$λ{name}$"
+  :let    | _ => "$let {name}$"
+}
+
+// A λx and a let x are told apart by their labels, so each is counted among its own kind.
 pub fn binder_phrase(line: Line, index: Int) -> Text {
-  names = line.binders.map(binder => binder.name)
-  "the {position(names, index)}$λ{names[index]}$"
+  labels = line.binders.map(binder => label(binder.kind, binder.name))
+  "the {position(labels, index)}{labels[index]}"
 }
 
 // To start a sentence, as in "The second $λx$", or just "$λx$" if there's only one.
 pub fn binder_subject(line: Line, index: Int) -> Text {
-  names = line.binders.map(binder => binder.name)
-  which = position(names, index)
-  if which.is_empty() { "$λ{names[index]}$" } else { "The {which}$λ{names[index]}$" }
+  labels = line.binders.map(binder => label(binder.kind, binder.name))
+  which = position(labels, index)
+  if which.is_empty() { labels[index] } else { "The {which}{labels[index]}" }
+}
+
+// A word that fits each of the line's binders.
+pub fn binder_noun(line: Line) -> Str {
+  if not line.has(:let) { return "λ" }
+  if line.has(:lambda) { "binder" } else { "let" }
 }
 
 fn position(names: [Text], index: Int) -> Text {

@@ -2,7 +2,7 @@
 import ../rules/line { Line, text_of }
 import ../rules/substitution { Substitution }
 import ../rules/working
-import ./names { binder_subject }
+import ./names { binder_subject, label }
 
 pub fn about_targets(task: Substitution) -> Text {
   free = working.targets(task).size
@@ -29,7 +29,7 @@ pub fn about_renaming(task: Substitution) -> Text {
   working.renamings(task)
     .map(
       it => "{binder_subject(line, it.binder)} would capture the incoming ${it.from}$, so it "
-        + "becomes $λ{it.to}$."
+        + "becomes {label(line.binders[it.binder].kind, it.to)}."
     )
     .join(" ")
 }

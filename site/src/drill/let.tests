@@ -1,0 +1,109 @@
+// Terms with a let, as the page draws and marks them.
+import test_tabs { BrowserTab, css, open_blank_tab, open_tab }
+import ./helpers { address_of, answer, heading, link_by_keys, open_on }
+
+with test_tabs
+
+const first_address = address_of("λx. let x = x y in x", "x", name: "y")
+
+fn notes(tab: BrowserTab) -> List<Text> { tab.texts(css(".note p")) }
+
+test "a let is numbered with the λs, and its scope is shaded without its definition" {
+  tab = open_tab(first_address)
+  link_by_keys(tab, "1f2")
+  tab.click("Check arrows")
+  expect heading(tab) == "Every arrow is right"
+  [outer, inner] = tab.bounding_boxes(css("#round .scope")) else panic("there are two binders")
+  uses = ["0", "free", "1"].map(
+    hue => tab.bounding_boxes(css("#round .cell[data-hue='{hue}']")).last()
+      else panic("it has a use")
+  )
+  expect uses.map(use => outer.overlaps(use)) == [true, true, true]
+  expect uses.map(use => inner.overlaps(use)) == [false, false, true]
+
+  tab.click("Now substitute")
+  answer(tab, "λz. let x = z x in x")
+  expect heading(tab) == "Right, with no slips"
+  expect tab.texts(css("figcaption p"))[1] == "λx would capture the incoming x, so it becomes λx′."
+}
+
+test "a let can be linked to by touch on a phone" {
+  tab = open_blank_tab()
+  tab.add_touch_screen()
+  tab.resize(390, 800)
+  tab.visit(first_address)
+  expect not tab.overflows_horizontally(css("html"))
+  expect not tab.overflows_horizontally(css("#round .frame"))
+  for target in ["the λx", "Free"] { tab.tap(target) }
+  tab.finger_down("the second x", 10.0, 10.0)
+  tab.finger_move("the let x", 20.0, 20.0)
+  tab.finger_up()
+  tab.tap("Check arrows")
+  expect heading(tab) == "Every arrow is right"
+}
+
+test "the prompt and the notes on arrows call a let a let" {
+  tab = open_on("let z = (let y = x in y) in (let y = z in y) y", "w")
+  expect tab.is_visible("Drag it to its let, or just press the let. If nothing owns it, it’s free.")
+  link_by_keys(tab, "1f123")
+  tab.click("Check arrows")
+  expect notes(tab) == [
+    "You linked the x to the let z, but only a binder of x can own it.",
+    "You marked the first y free, but the first let y still owns it. That binder’s scope runs on to the end of the definition that it’s in.",
+    "You linked the second y to the first let y, but it’s outside that binder’s scope. It belongs to the second let y.",
+    "You linked the third y to the second let y, but it’s outside that binder’s scope. No binder of y encloses it, so it’s free.",
+  ]
+}
+
+test "the worked steps rename a let only if its body would capture" {
+  (term, result, captions): (Str, Str, List<Text>) = each(
+    ("let y = x in y", "let y = y in y", ["No binder is in the way, so y goes straight in."]),
+    (
+      "let y = y in x y",
+      "let y′ = y in y y′",
+      [
+        "let y would capture the incoming y, so it becomes let y′.",
+        "Now y can go in, and what’s free in it stays free.",
+        "A name that was free is captured, and this is a different term.",
+      ],
+    ),
+  )
+  tab = open_on(term, "y")
+  tab.click("Arrows first")
+  tab.click("Show me")
+  expect tab.texts(css(".question")) == ["({term})[x := y] = {result}"]
+  expect tab.texts(css("figcaption p"))[1..] == captions
+  expect tab.texts(css(".question var")).all(name => name is "x" | "y")
+}
+
+test "the address of her own term opens the same lets" {
+  tab = open_tab("/")
+  tab.click("Your own term")
+  tab.type("In the term", "let x = let y = λz. z in y in f x let z = x in z")
+  tab.type("with", "let i = n in i")
+  tab.click("Drill this term")
+  tab.click("Arrows first")
+  tab.reload()
+  expect tab.texts(css(".question"))
+    == ["(let x = let y = λz. z in y in f x (let z = x in z))[x := let i = n in i]"]
+}
+
+test "a let with a part missing is a typing mistake, and isn't held against her" {
+  tab = open_on("let x = x in x z", "y")
+  tab.click("Arrows first")
+  for (text, fault) in [
+    ("let x = y", "let x needs “in” after its definition."),
+    ("let x in y", "A let needs “=” after its one name, as in let x = y in x"),
+    ("let = y in z", "A let needs a name after it, as in let x = y in x"),
+    ("let x = in y", "let x needs a definition after its “=”."),
+    ("let x = y in", "let x needs a body after its “in”."),
+    ("x in y", "An “in” has no “let” to match, or parentheses come between them."),
+    ("let x = (y in x)", "An “in” has no “let” to match, or parentheses come between them."),
+  ] {
+    answer(tab, text)
+    expect tab.texts(css(".fault")) == [fault]
+  }
+
+  answer(tab, "let x = y in x z")
+  expect heading(tab) == "Right, with no slips" and tab.stored(:local, "progress") is none
+}
