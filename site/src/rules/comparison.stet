@@ -3,11 +3,11 @@ import ./line { Line }
 import ./shape { are_equivalent }
 import ./slip { Finding, Slip }
 import ./substitution { Substitution }
-import ./term { Name, Term }
+import ./term { Kind, Name, Term }
 
 // One binder, with its name in the question and its name in the answer. `uses_before` counts up to
 // its dot, which for a let is its `in`.
-data Pair { number: Int, was: Name, now: Name, uses_before: Int }
+data Pair { number: Int, kind: Kind, was: Name, now: Name, uses_before: Int }
 
 // A bound use of the name that's being substituted for, which she rightly left to its binder.
 data Spared { binder: Int, use: Int }
@@ -47,11 +47,11 @@ fn Comparison.walk(
       true
     }
     (:lambda(was, body), :lambda(now, written_body)) => {
-      binder = @pass_binder(was, now)
+      binder = @pass_binder(:lambda, was, now)
       @walk_body(task, binder, body, written_body, floor)
     }
     (:let(was, definition, body), :let(now, written_definition, written_body)) => {
-      binder = @pass_binder(was, now)
+      binder = @pass_binder(:let, was, now)
       @walk(task, definition, written_definition, floor)
         and @walk_body(task, binder, body, written_body, floor)
     }
@@ -62,9 +62,9 @@ fn Comparison.walk(
   }
 }
 
-fn Comparison.pass_binder(edit self, was: Name, now: Name) -> Pair {
+fn Comparison.pass_binder(edit self, kind: Kind, was: Name, now: Name) -> Pair {
   @binders_passed += 1
-  Pair { number: @binders_passed - 1, was, now, uses_before: @uses_passed }
+  Pair { number: @binders_passed - 1, kind, was, now, uses_before: @uses_passed }
 }
 
 fn Comparison.walk_body(
@@ -96,8 +96,8 @@ fn Comparison.walk_target(edit self, task: Substitution, written: Term) -> Bool 
   }
 
   if is_replaced and written != :use(@scope[owner].now) {
-    is_late = @seems_over(@scope[owner])
-    slip: Slip = if is_late { :replaced_late(name) } else { :replaced_bound(name) }
+    (kind, is_late) = (@scope[owner].kind, @seems_over(@scope[owner]))
+    slip: Slip = if is_late { :replaced_late(kind, name) } else { :replaced_bound(kind, name) }
     @note(slip, Line.of(written).uses.size)
     return true
   }
@@ -126,15 +126,16 @@ fn Comparison.compare_use(edit self, name: Name, now: Name, floor: Int) {
 }
 
 fn Comparison.slip_at_use(self, name: Name, now: Name, owner: Int?) -> Slip? {
-  match (owner, @owner_in_answer(now)) {
+  match (owner.map(index => @scope[index]), @owner_in_answer(now).map(index => @scope[index])) {
     (none, none) => if now == name { none } else { :renamed_free(name, now) }
-    (none, some(taker)) if @scope[taker].was == name => :captured(now)
-    (none, some(taker)) if now == name => :captured_by_new_name(name, @scope[taker].was)
-    (some(index), some(taker)) if index == taker => none
-    (some(index), _) if @scope[index].now == now => :hidden_by_new_name(now)
-    (some(index), _) if now == name => :left_behind(name, @scope[index].now)
-    (some(_), some(taker)) if @scope[taker].was == name => :renamed_for_outer(name, now)
-    (some(index), _) => :wrong_name(@scope[index].now, now)
+    (none, some(taker)) if taker.was == name => :captured(taker.kind, now)
+    (none, some(taker)) if now == name => :captured_by_new_name(taker.kind, name, taker.was)
+    (some(own), some(taker)) if own == taker => none
+    (some(own), some(taker)) if own.now == now => :hidden_by_new_name(own.kind, taker.kind, now)
+    (some(own), _) if now == name => :left_behind(own.kind, name, own.now)
+    (some(own), some(taker)) if taker.was == name =>
+      :renamed_for_outer(taker.kind, own.kind, name, now)
+    (some(own), _) => :wrong_name(own.now, now)
     (none, some(_)) => :wrong_name(name, now)
   }
 }

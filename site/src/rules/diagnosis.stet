@@ -18,17 +18,21 @@ pub fn diagnose(task: Substitution, answer: Term) -> List<Finding> {
 fn slip_in_grouping(task: Substitution, answer: Term) -> Slip {
   (written, right) = (Line.of(answer), Line.of(task.result()))
   if outline(written) != outline(right) {
-    return if replaces_what_it_freed(task, written) {
-      :closed_early(task.name)
-    } else {
-      :unrecognized
-    }
+    if not replaces_what_it_freed(task, written) { return :unrecognized }
+
+    // The question's own line says which kind of binder that was.
+    return slip_in_scopes(Line.of(with_short_scopes(task.body, task.name)), Line.of(task.body))
   }
 
+  slip_in_scopes(written, right)
+}
+
+// The two lines have the same outline.
+fn slip_in_scopes(written: Line, right: Line) -> Slip {
   for index, binder in written.binders {
     extra = reach(written, binder) - reach(right, right.binders[index])
-    if extra < 0 { return :closed_early(binder.name) }
-    if extra > 0 { return :ran_on(binder.name) }
+    if extra < 0 { return :closed_early(binder.kind, binder.name) }
+    if extra > 0 { return :ran_on(binder.kind, binder.name) }
   }
 
   :regrouped

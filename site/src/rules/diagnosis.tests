@@ -18,43 +18,45 @@ test "any choice of bound names is right" {
 }
 
 test "a capture is found, whatever the binder is then called" {
-  expect found("λy. x y", "y", "λy. y y") == [(:captured("y"), [0])]
-  expect found("λy. x y", "y", "λz. z z") == [(:captured("z"), [0])]
-  expect found("λy. x y x", "f y", "λy. f y y (f y)") == [(:captured("y"), [1, 4])]
-  expect found("λy. x y z", "y", "λz. y z z") == [(:captured_by_new_name("z", "y"), [2])]
+  expect found("λy. x y", "y", "λy. y y") == [(:captured(:lambda, "y"), [0])]
+  expect found("λy. x y", "y", "λz. z z") == [(:captured(:lambda, "z"), [0])]
+  expect found("λy. x y x", "f y", "λy. f y y (f y)") == [(:captured(:lambda, "y"), [1, 4])]
+  expect found("λy. x y z", "y", "λz. y z z") == [(:captured_by_new_name(:lambda, "z", "y"), [2])]
 }
 
 test "overlooked shadowing is found" {
   expect found("x (λx. x x)", "f y", "f y (λx. f y (f y))")
-    == [(:replaced_bound("x"), [2, 3, 4, 5])]
-  expect found("λx. x (λx. x)", "y", "λx. x (λx. y)") == [(:replaced_bound("x"), [1])]
-  expect found("λz. λy. x z y", "y", "λz. λz. y z z") == [(:hidden_by_new_name("z"), [1])]
+    == [(:replaced_bound(:lambda, "x"), [2, 3, 4, 5])]
+  expect found("λx. x (λx. x)", "y", "λx. x (λx. y)") == [(:replaced_bound(:lambda, "x"), [1])]
+  expect found("λz. λy. x z y", "y", "λz. λz. y z z")
+    == [(:hidden_by_new_name(:lambda, :lambda, "z"), [1])]
 }
 
 test "a scope that's ended too soon is found" {
-  expect found("x (λx. x z x)", "y", "y (λx. x z y)") == [(:replaced_late("x"), [3])]
-  expect found("x (λx. x x)", "f y", "f y ((λx. x) (f y))") == [(:closed_early("x"), [])]
-  expect found("λz. z x", "y", "(λz. z) y") == [(:closed_early("z"), [])]
-  expect found("λy. y x y", "y", "λz. z y y") == [(:left_behind("y", "z"), [2])]
+  expect found("x (λx. x z x)", "y", "y (λx. x z y)") == [(:replaced_late(:lambda, "x"), [3])]
+  expect found("x (λx. x x)", "f y", "f y ((λx. x) (f y))") == [(:closed_early(:lambda, "x"), [])]
+  expect found("λz. z x", "y", "(λz. z) y") == [(:closed_early(:lambda, "z"), [])]
+  expect found("λy. y x y", "y", "λz. z y y") == [(:left_behind(:lambda, "y", "z"), [2])]
 }
 
 test "closing every λ after its first item is a scope that's ended too soon" {
   expect found("(λx. x x) (λy. y y) x", "z y", "(λx. x) (z y) ((λy. y) y) (z y)")
-    == [(:closed_early("x"), [])]
+    == [(:closed_early(:lambda, "x"), [])]
 }
 
 test "once she has spared a bound use, replacing a later one is a scope that ended too soon" {
-  expect found("(λx. (λx. x) x) x", "y", "(λx. (λx. x) y) y") == [(:replaced_late("x"), [1])]
-  expect found("λx. x (λx. z x)", "y", "λx. x (λx. z y)") == [(:replaced_late("x"), [2])]
-  expect found("λx. x (λx. z x)", "y", "λa. a (λb. z y)") == [(:replaced_late("x"), [2])]
+  expect found("(λx. (λx. x) x) x", "y", "(λx. (λx. x) y) y")
+    == [(:replaced_late(:lambda, "x"), [1])]
+  expect found("λx. x (λx. z x)", "y", "λx. x (λx. z y)") == [(:replaced_late(:lambda, "x"), [2])]
+  expect found("λx. x (λx. z x)", "y", "λa. a (λb. z y)") == [(:replaced_late(:lambda, "x"), [2])]
 
   // Sparing some other name shows nothing, and nor does sparing a later x of the same binder.
-  expect found("λz. z (λx. z x)", "y", "λz. z (λx. z y)") == [(:replaced_bound("x"), [2])]
-  expect found("λx. z x x", "y", "λx. z y x") == [(:replaced_bound("x"), [1])]
+  expect found("λz. z (λx. z x)", "y", "λz. z (λx. z y)") == [(:replaced_bound(:lambda, "x"), [2])]
+  expect found("λx. z x x", "y", "λx. z y x") == [(:replaced_bound(:lambda, "x"), [1])]
 }
 
 test "sparing the use of a later λx also shows that she heeds such binders" {
-  expect found("λx. y x (λx. x)", "z", "λx. y z (λx. x)") == [(:replaced_late("x"), [1])]
+  expect found("λx. y x (λx. x)", "z", "λx. y z (λx. x)") == [(:replaced_late(:lambda, "x"), [1])]
 }
 
 test "where two habits give one answer, it's put down to shadowing" {
@@ -62,7 +64,7 @@ test "where two habits give one answer, it's put down to shadowing" {
   answer = parse("(λn. (λn. s s s) s) s")
   expect Habit.ignores_shadows.answer(task) == answer
   expect Habit.stops_after_first_use.answer(task) == answer
-  expect diagnose(task, answer).map(finding => finding.slip) == [Slip.replaced_bound("n")]
+  expect diagnose(task, answer).map(finding => finding.slip) == [Slip.replaced_bound(:lambda, "n")]
 }
 
 test "on any small term, a habit is only taken for another that gives the same answer" {
@@ -74,7 +76,7 @@ test "on any small term, a habit is only taken for another that gives the same a
     for finding in diagnose(task, habit.answer(task)) {
       is_mistaken = trap_behind(finding.slip) != some(habit.trap)
       if is_mistaken {
-        expect habit.trap == :scope and finding.slip == :replaced_bound("x")
+        expect habit.trap == :scope and finding.slip is :replaced_bound(_, "x")
         expect are_equivalent(habit.answer(task), Habit.ignores_shadows.answer(task))
       }
     }
@@ -120,15 +122,17 @@ test "a let is judged as a λ is, with its in for a dot" {
     expect found("let x = x in x z", "y", answer) == []
   }
 
-  expect found("let x = x in x z", "y", "let x = y in y z") == [(:replaced_bound("x"), [1])]
-  expect found("x (let x = y in x x)", "z", "z (let x = y in x z)") == [(:replaced_late("x"), [3])]
+  expect found("let x = x in x z", "y", "let x = y in y z") == [(:replaced_bound(:let, "x"), [1])]
+  expect found("x (let x = y in x x)", "z", "z (let x = y in x z)")
+    == [(:replaced_late(:let, "x"), [3])]
   expect found("(λx. x) (let x = y in x)", "z", "(λx. x) (let x = y in z)")
-    == [(:replaced_bound("x"), [2])]
-  expect found("let y = y in x y", "y", "let y = y in y y") == [(:captured("y"), [1])]
-  expect found("let y = y in x y", "y", "let z = y in y y") == [(:left_behind("y", "z"), [2])]
-  expect found("let z = y in z x", "y", "(let z = y in z) y") == [(:closed_early("z"), [])]
-  expect found("let x = y in x x", "f y", "(let x = y in x) (f y)") == [(:closed_early("x"), [])]
-  expect found("x y", "let z = y in z", "let z = y in z y") == [(:ran_on("z"), [])]
+    == [(:replaced_bound(:let, "x"), [2])]
+  expect found("let y = y in x y", "y", "let y = y in y y") == [(:captured(:let, "y"), [1])]
+  expect found("let y = y in x y", "y", "let z = y in y y") == [(:left_behind(:let, "y", "z"), [2])]
+  expect found("let z = y in z x", "y", "(let z = y in z) y") == [(:closed_early(:let, "z"), [])]
+  expect found("let x = y in x x", "f y", "(let x = y in x) (f y)")
+    == [(:closed_early(:let, "x"), [])]
+  expect found("x y", "let z = y in z", "let z = y in z y") == [(:ran_on(:let, "z"), [])]
 }
 
 test "a let isn't an applied λ, and its in can't move" {
@@ -143,14 +147,14 @@ test "other mistakes aren't blamed on the three traps" {
   expect found("λy. x y", "z", "λy. z w") == [(:wrong_name("y", "w"), [1])]
   expect found("λy. x y", "z", "λy. y y") == [(:wrong_name("z", "y"), [0])]
   expect found("f x", "y z", "f y z") == [(:regrouped, [])]
-  expect found("x y", "λz. z", "λz. z y") == [(:ran_on("z"), [])]
+  expect found("x y", "λz. z", "λz. z y") == [(:ran_on(:lambda, "z"), [])]
   expect found("λy. x y", "z", "z") == [(:unrecognized, [])]
   expect found("λx. z x", "f y", "λx. z f y") == [(:unrecognized, [])]
 }
 
 test "two mistakes in one answer are both found" {
   expect found("λy. x (λx. x)", "y", "λy. y (λx. y)")
-    == [(:captured("y"), [0]), (:replaced_bound("x"), [1])]
+    == [(:captured(:lambda, "y"), [0]), (:replaced_bound(:lambda, "x"), [1])]
 }
 
 test "a careless answer is blamed on capture and nothing else" (body: Sample, filler: Sample) {

@@ -1,17 +1,18 @@
 // What can be wrong with a typed substitution.
-import ./term { Name }
+import ./term { Kind, Name }
 import ./trap { Trap }
 
+// A Kind is that of the binder that the slip is about.
 pub type Slip =
-  | captured(name: Name)
-  | captured_by_new_name(name: Name, old_name: Name)
-  | replaced_bound(name: Name)
-  | hidden_by_new_name(name: Name)
-  | renamed_for_outer(name: Name, written: Name)
-  | replaced_late(name: Name)  // Another bound use was rightly left alone.
-  | left_behind(name: Name, new_name: Name)
-  | closed_early(binder: Name)
-  | ran_on(binder: Name)
+  | captured(kind: Kind, name: Name)
+  | captured_by_new_name(kind: Kind, name: Name, old_name: Name)
+  | replaced_bound(kind: Kind, name: Name)
+  | hidden_by_new_name(outer: Kind, inner: Kind, name: Name)
+  | renamed_for_outer(outer: Kind, inner: Kind, name: Name, written: Name)
+  | replaced_late(kind: Kind, name: Name)  // Another bound use was rightly left alone.
+  | left_behind(kind: Kind, name: Name, new_name: Name)
+  | closed_early(kind: Kind, binder: Name)
+  | ran_on(kind: Kind, binder: Name)
   | missed(name: Name)
   | renamed_free(name: Name, written: Name)
   | wrong_name(name: Name, written: Name)
@@ -22,14 +23,14 @@ pub type Slip =
 pub data Finding { slip: Slip, uses: List<Int> = [] }
 
 pub table trap_behind(slip: Slip) -> Trap? {
-  :captured(_) or :captured_by_new_name(_, _) => :capture
-  :replaced_bound(_) or :hidden_by_new_name(_) or :renamed_for_outer(_, _) => :shadowing
-  :replaced_late(_) or :left_behind(_, _) or :closed_early(_) => :scope
-  else                                        => none
+  :captured(_, _) or :captured_by_new_name(_, _, _) => :capture
+  :replaced_bound(_, _) or :hidden_by_new_name(_, _, _) or :renamed_for_outer(_, _, _, _) => :shadowing
+  :replaced_late(_, _) or :left_behind(_, _, _) or :closed_early(_, _) => :scope
+  else => none
 }
 
-// Whether she gave a λ a new name, and then it lost a use or took another's. A new name that
+// Whether she gave a binder a new name, and then it lost a use or took another's. A new name that
 // captures a free one is an ordinary capture, since no term can foresee which name she'll choose.
 pub fn is_in_renaming(slip: Slip) -> Bool {
-  slip is :left_behind(_, _) | :renamed_for_outer(_, _) | :hidden_by_new_name(_)
+  slip is :left_behind(_, _, _) | :renamed_for_outer(_, _, _, _) | :hidden_by_new_name(_, _, _)
 }

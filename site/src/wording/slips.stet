@@ -1,7 +1,8 @@
 // What the page says about a wrong substitution.
-import ../rules/line { text_of }
+import ../rules/line { Line, text_of }
 import ../rules/slip { Slip, trap_behind }
 import ../rules/substitution { Substitution }
+import ./names { binder_noun, label }
 
 pub fn title(slip: Slip) -> Text {
   if trap_behind(slip) is some(trap) { return trap.title }
@@ -9,7 +10,7 @@ pub fn title(slip: Slip) -> Text {
     :missed(_) => "A free use was missed"
     :renamed_free(_, _) => "A free name was changed"
     :wrong_name(_, _) => "A different name"
-    :ran_on(_) | :regrouped => "Check the parentheses"
+    :ran_on(_, _) | :regrouped => "Check the parentheses"
     else => "A different term"
   }
 }
@@ -17,30 +18,36 @@ pub fn title(slip: Slip) -> Text {
 pub fn explain(task: Substitution, slip: Slip) -> Text {
   replacement = "${text_of(task.replacement)}$"
   match slip {
-    :captured(name) => "What you put in for ${task.name}$ has landed under $λ{name}$, which now owns a name that was "
-      + "free. Rename that binder and its own uses first, and then substitute."
-    :captured_by_new_name(name, old_name) => "You renamed $λ{old_name}$ to $λ{name}$, but there’s a free ${name}$ in its body, which it now "
-      + "owns. Choose a name that isn’t in use."
-    :replaced_bound(name) =>
-      "You replaced a use of ${name}$ that a $λ{name}$ owns. That binder hides the ${name}$ that’s "
-        + "being substituted for, so its body stays as it is."
-    :hidden_by_new_name(name) =>
-      "Your renaming put one $λ{name}$ inside another, and the inner one has taken a use from the "
-        + "outer. Give them different names."
-    :renamed_for_outer(name, written) =>
-      "You renamed an outer $λ{name}$ to $λ{written}$, and with it a use that an inner $λ{name}$ "
-        + "owns. A renaming stops where another binder of that name hides it."
-    :replaced_late(name) =>
-      "You rightly left one bound ${name}$ alone, but replaced another that a $λ{name}$ still "
-        + "owns. A binder’s scope runs as far right as it can."
-    :left_behind(name, new_name) =>
-      "You renamed $λ{name}$ to $λ{new_name}$, but left behind a use of ${name}$ that it owned. A "
-        + "renaming has to reach the end of the binder’s scope."
-    :closed_early(binder) =>
-      "Your parentheses close $λ{binder}$ before the end of its body. A binder’s scope runs as far "
-        + "right as it can."
-    :ran_on(binder) =>
-      "In your answer $λ{binder}$ swallows what comes after its body. Put parentheses round it."
+    :captured(kind, name) =>
+      "What you put in for ${task.name}$ has landed under {label(kind, name)}, which now owns a "
+        + "name that was free. Rename that binder and its own uses first, and then substitute."
+    :captured_by_new_name(kind, name, old_name) =>
+      "You renamed {label(kind, old_name)} to {label(kind, name)}, but there’s a free ${name}$ in "
+        + "its body, which it now owns. Choose a name that isn’t in use."
+    :replaced_bound(kind, name) =>
+      "You replaced a use of ${name}$ that a {label(kind, name)} owns. That binder hides the "
+        + "${name}$ that’s being substituted for, so its body stays as it is."
+    :hidden_by_new_name(outer, inner, name) => {
+      other = if outer == inner { "another" } else { "a {label(outer, name)}" }
+      "Your renaming put one {label(inner, name)} inside {other}, and the inner one has taken a "
+        + "use from the outer. Give them different names."
+    }
+    :renamed_for_outer(outer, inner, name, written) =>
+      "You renamed an outer {label(outer, name)} to {label(outer, written)}, and with it a use "
+        + "that an inner {label(inner, name)} owns. A renaming stops where another binder of that "
+        + "name hides it."
+    :replaced_late(kind, name) =>
+      "You rightly left one bound ${name}$ alone, but replaced another that a {label(kind, name)} "
+        + "still owns. A binder’s scope runs as far right as it can."
+    :left_behind(kind, name, new_name) =>
+      "You renamed {label(kind, name)} to {label(kind, new_name)}, but left behind a use of "
+        + "${name}$ that it owned. A renaming has to reach the end of the binder’s scope."
+    :closed_early(kind, binder) =>
+      "Your parentheses close {label(kind, binder)} before the end of its body. A binder’s scope "
+        + "runs as far right as it can."
+    :ran_on(kind, binder) =>
+      "In your answer {label(kind, binder)} swallows what comes after its body. Put parentheses "
+        + "round it."
     :missed(name) =>
       "A free ${name}$ is still there. No binder owns it, so it becomes {replacement}."
     :renamed_free(name, written) =>
@@ -50,8 +57,8 @@ pub fn explain(task: Substitution, slip: Slip) -> Text {
       "Your applications are grouped differently. They group to the left, so an argument that’s "
         + "more than one name needs parentheses."
     :unrecognized =>
-      "Your answer isn’t built like the term. Keep every λ and every application, and put "
-        + "{replacement} in place of each free ${task.name}$."
+      "Your answer isn’t built like the term. Keep every {binder_noun(Line.of(task.body))} and "
+        + "every application, and put {replacement} in place of each free ${task.name}$."
   }
 }
 
