@@ -22,6 +22,21 @@ test "every step of a large term fits a small phone" {
   expect fits(tab)
 }
 
+test "every on-screen key is in view on a phone, and is wide enough to press" {
+  tab = open_on("λx. let x = x y in x", "y")
+  tab.resize(390, 800)
+  tab.click("Arrows first")
+  expect tab.texts(css(".keypad button")) == ["λ", ".", "(", ")", "′", "let", "=", "in"]
+  for screen in ["Drill", "Your own term"] {
+    tab.click(screen)
+    expect fits(tab)
+    for key in tab.bounding_boxes(css(".keypad button")) {
+      expect key.x >= 0.0 and key.x + key.width <= 390.0 and key.y + key.height <= 800.0
+      expect key.width >= 32.0
+    }
+  }
+}
+
 test "a link with a broken term says so, and the drill goes on" {
   tab = open_on("(λy. x y", "y")
   expect tab.count(css(".alert")) == 1 and tab.is_visible("Check arrows")

@@ -10,7 +10,7 @@
 
 .keypad {
   display: grid;
-  grid-template-columns: repeat(5, minmax(0, 2.4rem));
+  grid-template-columns: repeat(8, minmax(0, 2.4rem));
   gap: 0.35rem;
 }
 
@@ -19,4 +19,9 @@
   padding: 0;
   font-family: var(--font-math);
   font-size: 1.2rem;
+}
+
+/* On a smaller screen, eight keys in a row would be too narrow to press. */
+@media (max-width: 60rem) {
+  .keypad { grid-template-columns: repeat(4, minmax(0, 2.8rem)); }
 }

@@ -1,7 +1,7 @@
 // A field for typing a term, on keyboards that have no λ.
 import browser
 
-const keys: List<Text> = ["λ", ".", "(", ")", "′"]
+const keys: List<Text> = ["λ", ".", "(", ")", "′", "let", "=", "in"]
 
 // A backslash turns into λ as it's typed.
 pub view TermField(id: HtmlName, text: Str, on.edit: Text, ...input) {
@@ -25,12 +25,20 @@ pub view TermField(id: HtmlName, text: Str, on.edit: Text, ...input) {
   />
 }
 
+// A keyword comes with spaces, since it's only letters if a name touches it.
+fn typed_after(before: Str, symbol: Str) -> Text {
+  if symbol is not "let" | "in" { return before + symbol }
+
+  is_apart = before.is_empty() or before.ends_with(" ") or before.ends_with("(")
+  if is_apart { "{before}{symbol} " } else { "{before} {symbol} " }
+}
+
 // Buttons that type into the field with this id, at its caret.
 pub view Keypad(field: HtmlName, text: Str, on.edit: Text) {
   fn insert(symbol: Str) {
     input = document.get_element_by_id(field)?.as<HTMLInputElement>() else return
     size = text.utf16_size()
-    before = String.slice(text, 0, input.selection_start else size) + symbol
+    before = typed_after(String.slice(text, 0, input.selection_start else size), symbol)
     on.edit(before + String.slice(text, input.selection_end else size, size))
     Window.focus(field)
     Window.place_caret(field, before)

@@ -41,6 +41,22 @@ test "the keypad types at the caret" {
   expect tab.value("In the term") == "x λz.y"
 }
 
+test "the keys for let and in keep them apart from the names on either side" {
+  tab = open_workbench()
+  tab.type("In the term", "fz")
+  tab.press("left")
+  for key in ["let", "x", "=", "(", "let", "y", "=", "g", "in", "y", ")", "in"] {
+    if key is "x" | "y" | "g" {
+      tab.press(key)
+    } else {
+      tab.click(css(".field:first-child button", text: key))
+    }
+  }
+
+  expect tab.value("In the term") == "f let x=(let y=g in y) in z"
+  expect term_pictured(tab, 1) == "f (let x = let y = g in y in z)"
+}
+
 fn work(body: Str, replacement: Str) -> BrowserTab {
   tab = open_workbench()
   tab.type("In the term", body)

@@ -10,7 +10,7 @@ form {
   display: grid;
   gap: 0.8rem;
   width: 100%;
-  max-width: 44rem;
+  max-width: 49rem;
   margin-inline: auto;
 }
 
@@ -28,7 +28,7 @@ form {
   gap: 0.8rem;
 }
 
-/* On a phone, the keypad and the buttons make two tidy rows. */
+/* On a phone, the keypad and the buttons make two tidy columns. */
 @media (max-width: 40rem) {
   form .actions {
     display: grid;
