@@ -61,8 +61,8 @@ fn row_width(line: Line) -> F64 { line.tokens.sum(token => width_of(token)) }
 fn width_of(token: Token) -> F64 {
   match token {
     :binder(:lambda, name) => name_width(name) + 0.65
-    :binder(:let, name) => name_width(name) + 1.75
-    :word_in => 1.15
+    :binder(:let, name) => name_width(name) + 2.05
+    :word_in => 1.25
     :use(name) => name_width(name)
     :open | :close => 0.4
     :gap => 0.1
@@ -79,8 +79,10 @@ pub fn Layout.binder_box(self, binder: Int) -> Box { @cells[@line.binders[binder
 
 pub fn Layout.use_top(self, use: Int) -> Point { Point { x: @use_box(use).center(), y: @row_top } }
 
+// A let's name is a little to the right of its middle.
 pub fn Layout.binder_top(self, binder: Int) -> Point {
-  Point { x: @binder_box(binder).center(), y: @row_top }
+  shift = if @line.binders[binder].kind is :let { 0.2 } else { 0.0 }
+  Point { x: @binder_box(binder).center() + shift, y: @row_top }
 }
 
 // A box round a binder's scope, from its dot on, so a let's definition is left out. Each is drawn a
@@ -90,8 +92,9 @@ pub fn Layout.scope_box(self, binder: Binder) -> Box {
   sharing_its_end = @line.binders.count(inner => inner.at > binder.at and inner.end == binder.end)
   inset = 0.08 * F64(min(depth, 4)) - 0.06
   (first, last) = (@cells[binder.dot], @cells[binder.end - 1])
+  left = first.x + if binder.kind is :let { 0.1 } else { 0.0 }  // It stays clear of the definition.
   right = last.x + last.width + 0.05 * F64(min(sharing_its_end, 4))
-  Box { x: first.x, y: @row_top + inset, width: right - first.x, height: row_height - 2.0 * inset }
+  Box { x: left, y: @row_top + inset, width: right - left, height: row_height - 2.0 * inset }
 }
 
 pub fn Box.center(self) -> F64 { @x + @width / 2.0 }
