@@ -37,6 +37,18 @@ test "every on-screen key is in view on a phone, and is wide enough to press" {
   }
 }
 
+test "the four cards are laid out evenly" {
+  (width, columns) = each((390, 1), (700, 2), (1000, 2), (1200, 2))
+  tab = open_tab("/")
+  tab.resize(width, 800)
+  cards = tab.bounding_boxes(css(".cards article"))
+  expect cards.size == 4 and fits(tab)
+  for card in cards {
+    expect cards.count(other => other.y == card.y) == columns
+    expect (card.width - cards[0].width).abs() < 1.0
+  }
+}
+
 test "a link with a broken term says so, and the drill goes on" {
   tab = open_on("(λy. x y", "y")
   expect tab.count(css(".alert")) == 1 and tab.is_visible("Check arrows")
@@ -56,7 +68,7 @@ test "a saved record that can't be read is started afresh" {
   tab = open_tab("/")
   tab.store(:local, "progress", `{"capture": {"owed": 99}}`)
   tab.reload()
-  expect tab.texts(css(".standing")) == ["Not tried yet", "Not tried yet", "Not tried yet"]
+  expect tab.texts(css(".standing")) == List.filled(4, "Not tried yet")
 }
 
 test "a whole round can be played from the keyboard, and so can the next" {

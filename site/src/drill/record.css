@@ -18,8 +18,12 @@ h2 {
 
 .cards {
   display: grid;
-  grid-template-columns: repeat(auto-fit, minmax(min(100%, 17rem), 1fr));
+  grid-template-columns: repeat(2, minmax(0, 1fr));
   gap: 0.8rem;
+}
+
+@media (max-width: 40rem) {
+  .cards { grid-template-columns: minmax(0, 1fr); }
 }
 
 article.panel {

@@ -12,6 +12,7 @@ table rule(trap: Trap) -> Str {
   :shadowing => "When two binders share a name, the inner one hides the outer from all that’s in its body."
   :scope     => "A binder’s scope runs as far right as it can: to a closing parenthesis, or to the end."
   :capture   => "What’s free must stay free. Before putting $y$ for $x$ here, rename the $λy$."
+  :recursion => "A let’s scope is what follows its $in$. It owns nothing in its own definition."
 }
 
 // A term that shows the rule, and the use in it to look at.
@@ -19,6 +20,7 @@ table example(trap: Trap) -> (Str, Int) {
   :shadowing => ("λx. x (λx. x y)", 1)
   :scope     => ("λx. x y z x", 3)
   :capture   => ("λy. y x", 1)
+  :recursion => ("let x = x y in x", 0)
 }
 
 fn standing(tally: Tally) -> Text {
@@ -42,7 +44,7 @@ pub view Record(progress: Progress) {
   <section class="record" aria-labelledby="traps">
     <header>
       <hgroup>
-        <h2 id="traps">"The three traps"</h2>
+        <h2 id="traps">"The four traps"</h2>
         <p>"Fall into one, and the next terms are built to tempt you in just that way."</p>
       </hgroup>
       if progress != Progress {} {

@@ -45,15 +45,22 @@ fn slip_on_capture() -> BrowserTab {
 
 test "a new student meets each trap twice, and then they're mixed" {
   tab = open_tab("/")
-  expect standings(tab) == ["Not tried yet", "Not tried yet", "Not tried yet"]
+  expect standings(tab) == List.filled(4, "Not tried yet")
   tab.click("Arrows first")
   for pass in ["Going well", "Solid"] {
-    for trap in Trap.all {
-      expect problem_shown(tab).traps == [trap]
+    for trap in [Trap.shadowing, :scope, :capture] {
+      problem = problem_shown(tab)
+      expect problem.traps == [trap] and not Line.of(problem.task.body).has(:let)
       solve(tab)
     }
 
-    expect standings(tab) == [pass, pass, pass]
+    expect standings(tab) == [pass, pass, pass, "Not tried yet"]
+  }
+
+  for pass in ["Going well", "Solid"] {
+    expect problem_shown(tab).traps == [Trap.recursion]
+    solve(tab)
+    expect standings(tab) == ["Solid", "Solid", "Solid", pass]
   }
 
   expect problem_shown(tab).traps.size >= 2 and tab.count(css(".badge")) == 0
@@ -61,7 +68,8 @@ test "a new student meets each trap twice, and then they're mixed" {
 
 test "a capture brings terms that tempt capture, until two are clean" {
   tab = slip_on_capture()
-  expect standings(tab) == ["Not tried yet", "Not tried yet", "2 clean terms to put it right"]
+  expect standings(tab)
+    == ["Not tried yet", "Not tried yet", "2 clean terms to put it right", "Not tried yet"]
   answer(tab, "λz. y z")
   expect tab.is_visible("The next term is set for your slip: Free name captured.")
   tab.click("Next term")
@@ -113,7 +121,7 @@ test "skipping and being shown the answer leave the record alone" {
   tab.click("Arrows first")
   tab.click("Skip")
   tab.click("Show me")
-  expect standings(tab) == ["Not tried yet", "Not tried yet", "Not tried yet"]
+  expect standings(tab) == List.filled(4, "Not tried yet")
 }
 
 test "she can ask for a trap" {
@@ -163,7 +171,8 @@ test "two tabs add to one record" {
   pass_links(first, "f1ff")
   answer(second, text_of(problem.answer))
   for tab in [first, second] {
-    expect standings(tab) == ["Not tried yet", "2 clean terms to put it right", "Going well"]
+    expect standings(tab)
+      == ["Not tried yet", "2 clean terms to put it right", "Going well", "Not tried yet"]
   }
 }
 

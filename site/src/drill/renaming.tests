@@ -84,7 +84,8 @@ test "a further slip of the ordinary kind starts the two renamings over" {
   tab = slip_on_scope_in_renaming()
   tab.click("Skip")
   solve(tab)
-  expect standings(tab) == ["Not tried yet", "1 clean term to put it right", "Going well"]
+  expect standings(tab)
+    == ["Not tried yet", "1 clean term to put it right", "Going well", "Not tried yet"]
   tab.visit(address_of("x (λx. x x)", "z"))
   answer(tab, "z (λx. x z)")
   expect standings(tab)[1] == "2 clean terms to put it right"
@@ -128,7 +129,8 @@ test "a record from before renamings were drilled owes ordinary terms" {
       + `"capture":{"owed":0,"clean":0,"recent":[]},"latest_slip":"scope"}`,
   )
   tab.reload()
-  expect standings(tab) == ["Not tried yet", "2 clean terms to put it right", "Not tried yet"]
+  expect standings(tab)
+    == ["Not tried yet", "2 clean terms to put it right", "Not tried yet", "Not tried yet"]
   solve_all(tab, [[:scope], [:scope], [:shadowing]])
 }
 

@@ -67,6 +67,23 @@ pub spec fn encloses(term: Term, binder: Int, use: Int) -> Bool {
   }
 }
 
+// Whether that binder is a let, and the use is in its definition.
+pub spec fn defines(term: Term, binder: Int, use: Int) -> Bool {
+  claim if result { 0 <= binder < binder_count(term) }
+
+  match term {
+    :use(_) => false
+    :lambda(_, body) => defines(body, binder - 1, use)
+    :apply(function, _) if use < use_count(function) => defines(function, binder, use)
+    :apply(function, argument) =>
+      defines(argument, binder - binder_count(function), use - use_count(function))
+    :let(_, definition, _) if use < use_count(definition) =>
+      binder == 0 or defines(definition, binder - 1, use)
+    :let(_, definition, body) =>
+      defines(body, binder - 1 - binder_count(definition), use - use_count(definition))
+  }
+}
+
 // Whether the use is written right after that λ's dot or that let's `in`, with not even a
 // parenthesis between them.
 pub spec fn follows_dot(term: Term, binder: Int, use: Int) -> Bool {

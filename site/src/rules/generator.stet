@@ -66,8 +66,9 @@ pub fn generate(aim: Aim, level: Level, seed: Int) -> Problem {
   var rng = random.new(seed)
   names = alphabets[rng.below(alphabets.size)]
   source: Source = if aim is :renaming(trap) { :for_renaming(trap) } else { :generated }
+  has_let = aim.trap() == some(Trap.recursion)
   loop {
-    task = random_task(edit rng, names, aim, level)
+    task = random_task(edit rng, names, aim, level, has_let)
     if not task.body.has_free(task.name) { continue }
     if aim is :renaming(trap) and not has_just_this_renaming(task, trap) { continue }
 
@@ -124,7 +125,7 @@ fn tells_slips_apart(task: Substitution) -> Bool {
   for use in line.uses {
     rivals = line.binders.filter(binder => binder.could_own(use))
     owner = rivals.last() else continue
-    if not line.uses.any(other => owner.at < other.at < use.at) {
+    if not line.uses.any(other => owner.dot < other.at < use.at) {
       if use.name == task.name { has_spared_a_target = true }
       continue
     }
@@ -134,28 +135,51 @@ fn tells_slips_apart(task: Substitution) -> Bool {
     if use.name == task.name and not has_spared_a_target { return false }
 
     // In her arrows, it only shows if the outer binders seem to be over too. One whose body starts
-    // with a name does, but one that starts with a parenthesis or a λ may not.
+    // with a name does, but one that starts with a parenthesis or a binder may not.
     for outer in rivals[..rivals.size - 1] {
-      if line.tokens[outer.at + 1] is not :use(_) { return false }
+      if line.tokens[outer.dot + 1] is not :use(_) { return false }
     }
   }
 
   true
 }
 
-fn random_task(edit rng: Rng, names: [Name], aim: Aim, level: Level) -> Substitution {
+fn random_task(
+  edit rng: Rng,
+  names: [Name],
+  aim: Aim,
+  level: Level,
+  has_let: Bool,
+) -> Substitution {
   // The λ that's to be renamed needs room beside the trap's ordinary form.
   extra = if aim is :renaming(_) { 1 } else { 0 }
   binders = level.fewest_binders + extra + rng.below(2)
   uses = level.fewest_uses + extra + rng.below(2)
-  body = random_term(edit rng, names, [], binders, uses)
+  body = random_term(edit rng, names, [], binders, uses, has_let)
   Substitution { body, name: names[0], replacement: random_replacement(edit rng, names, level) }
 }
 
-fn random_term(edit rng: Rng, names: [Name], scope: [Name], binders: Int, uses: Int) -> Term {
+fn random_term(
+  edit rng: Rng,
+  names: [Name],
+  scope: [Name],
+  binders: Int,
+  uses: Int,
+  has_let: Bool,
+) -> Term {
   if binders > 0 and (uses == 1 or rng.chance(0.5)) {
     name = pick(edit rng, names)
-    return :lambda(name, random_term(edit rng, names, scope + [name], binders - 1, uses))
+    inside = scope + [name]
+    if not has_let or uses == 1 or rng.chance(0.3) {
+      return :lambda(name, random_term(edit rng, names, inside, binders - 1, uses, has_let))
+    }
+
+    // The let's name is a likely one in its definition too, since that's what makes its trap.
+    (left_binders, left_uses) = (rng.between(0, binders - 1), rng.between(1, uses - 1))
+    (right_binders, right_uses) = (binders - 1 - left_binders, uses - left_uses)
+    definition = random_term(edit rng, names, inside, left_binders, left_uses, has_let)
+    body = random_term(edit rng, names, inside, right_binders, right_uses, has_let)
+    return :let(name, definition, body)
   }
 
   if uses == 1 {
@@ -164,8 +188,9 @@ fn random_term(edit rng: Rng, names: [Name], scope: [Name], binders: Int, uses: 
   }
 
   (left_binders, left_uses) = (rng.between(0, binders), rng.between(1, uses - 1))
-  function = random_term(edit rng, names, scope, left_binders, left_uses)
-  :apply(function, random_term(edit rng, names, scope, binders - left_binders, uses - left_uses))
+  function = random_term(edit rng, names, scope, left_binders, left_uses, has_let)
+  (right_binders, right_uses) = (binders - left_binders, uses - left_uses)
+  :apply(function, random_term(edit rng, names, scope, right_binders, right_uses, has_let))
 }
 
 fn random_replacement(edit rng: Rng, names: [Name], level: Level) -> Term {

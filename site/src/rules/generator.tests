@@ -13,6 +13,7 @@ const renaming_aims: List<Aim> = [:renaming(:shadowing), :renaming(:scope)]
 fn aims_and_levels() -> List<(Aim, Level)> {
   aims.flat_map(aim => Level.all.map(level => (aim, level)))
     + renaming_aims.flat_map(aim => [(aim, Level.small), (aim, Level.medium)])
+    + [(Aim.only(:recursion), Level.small)]
 }
 
 // What each of her mistakes is put down to.

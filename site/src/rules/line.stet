@@ -1,5 +1,5 @@
 // A term written out as a line of tokens, with the place of each binder and each use.
-import ./binding { binder_count, binder_name, encloses, follows_dot, use_count, use_name }
+import ./binding { binder_count, binder_name, defines, encloses, follows_dot, use_count, use_name }
 import ./term { Kind, Name, Term }
 
 pub type Token = binder(Kind, Name) | use(Name) | open | close | gap | word_in
@@ -14,7 +14,7 @@ pub data Use { name: Name, at: Int }
 pub data Line { tokens: List<Token> = [], binders: List<Binder> = [], uses: List<Use> = [] }
 
 // Whether the line has just the term's binders and uses, and each scope holds just its binder's
-// body.
+// body, and each let has just its definition before its `in`.
 pub spec fn lays_out(line: Line, term: Term) -> Bool { ends_with(line, term, 0, 0) }
 
 // The same, for the part of a line that comes after so many binders and uses.
@@ -29,6 +29,8 @@ spec fn ends_with(line: Line, term: Term, binders: Int, uses: Int) -> Bool {
       every u in uses..line.uses.size {
         (line.binders[b].dot < line.uses[u].at < line.binders[b].end)
             == encloses(term, b - binders, u - uses)
+          and (line.binders[b].at < line.uses[u].at < line.binders[b].dot)
+            == defines(term, b - binders, u - uses)
           and (line.uses[u].at == line.binders[b].dot + 1)
             == follows_dot(term, b - binders, u - uses)
       }
@@ -134,3 +136,6 @@ pub fn Binder.covers(self, use: Use) -> Bool { @dot < use.at < @end }
 
 // It does own the use, unless a binder further in could too.
 pub fn Binder.could_own(self, use: Use) -> Bool { @name == use.name and @covers(use) }
+
+// Whether this is a let, and the use has its name but is in its definition.
+pub fn Binder.seems_to_own(self, use: Use) -> Bool { @name == use.name and @at < use.at < @dot }

@@ -2,7 +2,7 @@
 import ./binding
 import ./binding_laws { is_right_arrow }
 import ./line { Line, lays_out, text_of }
-import ./owner { owners_in }
+import ./owner { owner_of, owners_in }
 import ./parse { max_length, parse_name, try_parse }
 import ./shape { are_equivalent }
 import ./substitution { Substitution }
@@ -10,7 +10,8 @@ import ./substitution_laws
 import ./term { Name, Term }
 import ./trap { Trap }
 import ./trap_laws {
-  can_be_cut, has_renaming_for, has_scope_to_cut, has_shadowing, is_hidden_from, is_target_in,
+  can_be_cut, has_recursion, has_renaming_for, has_scope_to_cut, has_shadowing, is_hidden_from,
+  is_target_in, seems_recursive,
 }
 
 pub type Source =
@@ -29,6 +30,7 @@ pub type Problem {
   claim @traps.has(:capture) == not are_equivalent(@task.careless_result(), @answer)
   claim @traps.has(:shadowing) == has_shadowing(@task.body)
   claim @traps.has(:scope) == has_scope_to_cut(@task.body, @task.name)
+  claim @traps.has(:recursion) == has_recursion(@task.body, @task.name)
   claim every trap: Trap { @traps.count(other => other == trap) <= 1 }
   claim if @source is :for_renaming(trap) { has_renaming_for(@task, trap) }
 
@@ -41,6 +43,7 @@ pub fn Problem.new(task: Substitution, source: Source) -> Problem {
   if has_hidden_binder(line, task.body) { traps.push(:shadowing) }
   if has_long_scope(line, task.body, task.name) { traps.push(:scope) }
   if task.risks_capture() { traps.push(:capture) }
+  if has_target_in_its_let(line, task.body, task.name) { traps.push(:recursion) }
 
   proof substitution_laws.carelessness_shows(task)
   Problem { task, source, answer: task.result(), traps }
@@ -79,6 +82,30 @@ fn has_long_scope(line: Line, term: Term, name: Name) -> Bool {
   false
 }
 
+// Whether a let of this name has a free use of it in its definition.
+fn has_target_in_its_let(line: Line, term: Term, name: Name) -> Bool {
+  proved require lays_out(line, term)
+  claim result == has_recursion(term, name)
+
+  for index, binder in line.binders {
+    if binder.name == name and has_free_namesake(line, term, index) { return true }
+  }
+
+  false
+}
+
+fn has_free_namesake(line: Line, term: Term, binder: Int) -> Bool {
+  proved require lays_out(line, term) and 0 <= binder < line.binders.size
+  claim result == seems_recursive(term, binder)
+
+  for index, use in line.uses {
+    proof binding_laws.arrows_follow_the_tree(line, term, index)
+    if line.binders[binder].seems_to_own(use) and owner_of(line, use) is :free { return true }
+  }
+
+  false
+}
+
 // Whether some binder has to be renamed, and could be renamed badly in this trap's way.
 pub fn invites_bad_renaming(task: Substitution, trap: Trap) -> Bool {
   claim result == has_renaming_for(task, trap)
@@ -105,6 +132,7 @@ pub fn invites_bad_renaming(task: Substitution, trap: Trap) -> Bool {
       :scope => owners.count(it => it == :binder(index)) > 1
       :shadowing => is_hidden
       :capture => true
+      :recursion => has_free_namesake(line, task.body, index) and owners.has(:binder(index))
     }
 
     if task.replacement.has_free(binder.name) and covers_a_target and has_room { return true }

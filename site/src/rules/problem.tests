@@ -12,6 +12,10 @@ expect traps("x (λx. x z x)", "y") == [:scope]
 expect traps("x (λx. z x x)", "y") == []
 expect traps("λy. x y", "y") == [:capture]
 expect traps("λy. x y", "λy. y") == []
+expect traps("let x = x in x z", "y") == [:recursion]
+expect traps("let x = λz. z x in z", "y") == [:recursion]
+expect traps("let y = y in x y", "z") == []
+expect traps("λx. let x = x in z", "y") == []
 expect traps("let y = x in y", "y") == []
 expect traps("let y = z in x y", "y") == [:capture]
 expect traps("x (let x = y in x x)", "y") == [:scope]

@@ -33,9 +33,12 @@ pub data Progress {
   shadowing: Tally = Tally {},
   scope: Tally = Tally {},
   capture: Tally = Tally {},
+  recursion: Tally = Tally {},
   latest_slip: Trap? = none,
-  // The last slip that was at some other trap. With three traps, that settles their whole order.
+  // The last slip that was at some other trap, and the last that was at neither of those. With four
+  // traps, that settles their whole order.
   previous_slip: Trap? = none,
+  third_slip: Trap? = none,
 }
 
 pub Mark is Json
@@ -47,6 +50,7 @@ pub fn Progress.tally(self, trap: Trap) -> edit Tally {
     :shadowing => @shadowing
     :scope => @scope
     :capture => @capture
+    :recursion => @recursion
   }
 }
 
@@ -94,9 +98,13 @@ pub fn Progress.note(edit self, entries: [Entry]) {
 
 // Whether her last slip at the first trap is known to have come after her last at the second.
 spec fn is_fresher(progress: Progress, first: Trap, second: Trap) -> Bool {
-  first != second
-    and progress.latest_slip != some(second)
-    and (progress.latest_slip == some(first) or progress.previous_slip == some(first))
+  place_of(progress, first) < place_of(progress, second)
+}
+
+spec fn place_of(progress: Progress, trap: Trap) -> Int {
+  if progress.latest_slip == some(trap) { return 1 }
+  if progress.previous_slip == some(trap) { return 2 }
+  if progress.third_slip == some(trap) { 3 } else { 4 }
 }
 
 fn Progress.note_slip(edit self, trap: Trap) {
@@ -113,7 +121,14 @@ fn Progress.note_slip(edit self, trap: Trap) {
     }
   }
 
-  if @latest_slip is some(latest) and latest != trap { @previous_slip = latest }
+  if @latest_slip is some(latest) and latest != trap {
+    if @previous_slip is some(previous) and previous != trap and previous != latest {
+      @third_slip = previous
+    }
+
+    @previous_slip = latest
+  }
+
   @latest_slip = trap
   @tally(trap).owed = terms_to_clear
   @tally(trap).add_mark(:slip)
@@ -134,6 +149,7 @@ fn Progress.note_clean(edit self, trap: Trap, was_renaming: Bool = false) {
   claim @tally(trap).clean == was.clean + 1
   claim every other: Trap { other == trap or @tally(other) == (old self).tally(other) }
   claim @latest_slip == old @latest_slip and @previous_slip == old @previous_slip
+  claim @third_slip == old @third_slip
 
   edit tally = @tally(trap)
   if was_renaming or not tally.in_renaming { tally.owed = max(0, tally.owed - 1) }
@@ -154,7 +170,8 @@ pub fn Progress.aim_at(self, trap: Trap) -> Aim {
   if @tally(trap).in_renaming { :renaming(trap) } else { :only(trap) }
 }
 
-// Slips come first, from the latest back. Then comes the trap that she's had least practice at.
+// Slips come first, from the latest back. Then comes the trap that she's had least practice at,
+// except that lets wait until she has cleared the others.
 pub fn Progress.next_aim(self) -> Aim {
   // The drill never moves on while a slip is still to be put right.
   claim if any trap: Trap { @tally(trap).owed > 0 } {
@@ -171,17 +188,27 @@ pub fn Progress.next_aim(self) -> Aim {
   // A trap's terms are for a renaming just while a slip in one is still to be put right there.
   claim if result.trap() is some(aim) { (result is :renaming(_)) == @tally(aim).in_renaming }
 
-  // The traps are mixed just when she has cleared all three.
+  // With nothing owed, she meets lets just when theirs is the only trap that's left to clear.
+  claim if every trap: Trap { @tally(trap).owed == 0 } {
+    (result.trap() == some(Trap.recursion)) == every trap: Trap {
+      (@tally(trap).clean < terms_to_clear) == (trap is :recursion)
+    }
+  }
+
+  // The traps are mixed just when she has cleared all four.
   claim (result is :mixed) == every trap: Trap {
     @tally(trap).owed == 0 and @tally(trap).clean >= terms_to_clear
   }
 
   if @latest_slip is some(trap) and @tally(trap).owed > 0 { return @aim_at(trap) }
   if @previous_slip is some(trap) and @tally(trap).owed > 0 { return @aim_at(trap) }
+  if @third_slip is some(trap) and @tally(trap).owed > 0 { return @aim_at(trap) }
   if Trap.all.first_where(trap => @tally(trap).owed > 0) is some(trap) { return @aim_at(trap) }
 
-  weakest = Trap.all.min_by(trap => @tally(trap).clean) else panic("there are three traps")
-  if @tally(weakest).clean < terms_to_clear { @aim_at(weakest) } else { :mixed }
+  others = [Trap.shadowing, :scope, :capture]
+  weakest = others.min_by(trap => @tally(trap).clean) else panic("there are three")
+  if @tally(weakest).clean < terms_to_clear { return @aim_at(weakest) }
+  if @recursion.clean < terms_to_clear { @aim_at(:recursion) } else { :mixed }
 }
 
 // The slip that the next term is set for, if there's one still to put right.
@@ -189,9 +216,13 @@ pub fn Progress.next_slip(self) -> Trap? {
   if @next_aim().trap() is some(trap) and @tally(trap).owed > 0 { trap } else { none }
 }
 
-// A trap is met in a small term at first, and again just after a slip.
+// A trap is met in a small term at first, and again just after a slip. The let's always is.
 pub fn Progress.level_for(self, aim: Aim) -> Level {
   trap = aim.trap() else return :large
   tally = @tally(trap)
-  if tally.clean == 0 or tally.owed == terms_to_clear { :small } else { :medium }
+  if trap is :recursion or tally.clean == 0 or tally.owed == terms_to_clear {
+    :small
+  } else {
+    :medium
+  }
 }

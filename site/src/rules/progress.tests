@@ -14,10 +14,11 @@ fn flawless_run(take progress: Progress, count: Int) -> List<(Aim, Level)> {
   run
 }
 
-test "a new student meets each trap small, then larger, and then mixed" {
-  expect flawless_run(Progress {}, 7) == [
+test "a new student meets three traps small, then larger, then lets, and then all mixed" {
+  expect flawless_run(Progress {}, 9) == [
     (:only(:shadowing), :small), (:only(:scope), :small), (:only(:capture), :small),
     (:only(:shadowing), :medium), (:only(:scope), :medium), (:only(:capture), :medium),
+    (:only(:recursion), :small), (:only(:recursion), :small),
     (:mixed, :large),
   ]
 }
@@ -33,16 +34,14 @@ test "the latest slip is drilled twice, and then the one before it" {
   ]
 }
 
-test "three slips are drilled from the latest back, in whatever order they were made" {
-  for first in Trap.all {
-    for second in Trap.all.filter(trap => trap != first) {
-      [third] = Trap.all.filter(trap => trap != first and trap != second) else panic("one is left")
-      var progress = Progress {}
-      for trap in [first, second, third] { progress.note_slip(trap) }
-      expect flawless_run(progress, 7).map(term => term.0)
-        == [third, third, second, second, first, first].map(trap => Aim.only(trap)) + [Aim.mixed]
-    }
-  }
+test "four slips are drilled from the latest back, in whatever order they were made" {
+  slips = [each(Trap.all), each(Trap.all), each(Trap.all), each(Trap.all)]
+  if Set.of(slips).size < 4 { return }
+
+  var progress = Progress {}
+  for trap in slips { progress.note_slip(trap) }
+  expect flawless_run(progress, 9).map(term => term.0)
+    == slips.reversed().flat_map(trap => [Aim.only(trap), Aim.only(trap)]) + [Aim.mixed]
 }
 
 test "the drill agrees with a plain stack of the terms that she owes" (

@@ -219,6 +219,9 @@ fn traps_behind(findings: [Finding]) -> List<Trap> {
   findings.filter_map(finding => slip.trap_behind(finding.slip))
 }
 
+// The last slip to be entered is the first to be drilled.
+const order_of_entry: List<Trap> = [:recursion, :shadowing, :scope, :capture]
+
 // A trap counts once in a round, however often it's sprung.
 fn new_slips(edit sprung: List<Trap>, traps: [Trap], outcome: Outcome) -> List<Entry> {
   claim every entry in result { entry.outcome == outcome }
@@ -227,7 +230,7 @@ fn new_slips(edit sprung: List<Trap>, traps: [Trap], outcome: Outcome) -> List<E
       and sprung.has(trap) == (traps.has(trap) or (old sprung).has(trap))
   }
 
-  fresh = Trap.all.filter(trap => traps.has(trap) and not sprung.has(trap))
+  fresh = order_of_entry.filter(trap => traps.has(trap) and not sprung.has(trap))
   sprung.extend(fresh)
   fresh.map(trap => Entry { trap, outcome })
 }

@@ -1,6 +1,7 @@
-// What the shadowing and scope traps mean.
+// What the shadowing, scope and recursion traps mean.
 import ./binding {
-  binder_count, binder_name, binder_of, encloses, follows_dot, reaches, use_count, use_name,
+  binder_count, binder_name, binder_of, defines, encloses, follows_dot, reaches, use_count,
+  use_name,
 }
 import ./binding_laws { is_right_arrow }
 import ./owner { Owner }
@@ -8,7 +9,7 @@ import ./substitution { Substitution }
 import ./term { Name, Term }
 import ./trap { Trap }
 
-// Some use is inside two λs of its name.
+// Some use is in the bodies of two binders of its name.
 pub spec fn has_shadowing(term: Term) -> Bool {
   any use in 0..use_count(term) {
     any inner in 0..binder_count(term) {
@@ -17,7 +18,7 @@ pub spec fn has_shadowing(term: Term) -> Bool {
   }
 }
 
-// Some λ of this name owns the use right after its dot, and another one too.
+// Some binder of this name owns the use right after its dot, and another one too.
 pub spec fn has_scope_to_cut(term: Term, name: Name) -> Bool {
   any binder in 0..binder_count(term) { can_be_cut(term, binder, name) }
 }
@@ -32,6 +33,10 @@ pub spec fn is_led_by(term: Term, binder: Int, name: Name) -> Bool {
   }
 }
 
+pub spec fn owns_a_use(term: Term, binder: Int) -> Bool {
+  any use in 0..use_count(term) { binder_of(term, use) == some(binder) }
+}
+
 pub spec fn owns_several(term: Term, binder: Int) -> Bool {
   any later in 0..use_count(term) {
     binder_of(term, later) == some(binder)
@@ -39,14 +44,32 @@ pub spec fn owns_several(term: Term, binder: Int) -> Bool {
   }
 }
 
-// Some λ has to be renamed, and there's room to fall into this trap while renaming it.
+// Some let of this name has a free use of it in its definition.
+pub spec fn has_recursion(term: Term, name: Name) -> Bool {
+  any binder in 0..binder_count(term) {
+    binder_name(term, binder) == name and seems_recursive(term, binder)
+  }
+}
+
+pub spec fn seems_recursive(term: Term, binder: Int) -> Bool {
+  any use in 0..use_count(term) { is_free_namesake(term, binder, use) }
+}
+
+// The use is in that let's definition and has its name, and nothing owns it.
+pub spec fn is_free_namesake(term: Term, binder: Int, use: Int) -> Bool {
+  defines(term, binder, use)
+    and use_name(term, use) == binder_name(term, binder)
+    and binder_of(term, use) is none
+}
+
+// Some binder has to be renamed, and there's room to fall into this trap while renaming it.
 pub spec fn has_renaming_for(task: Substitution, trap: Trap) -> Bool {
   any binder in 0..binder_count(task.body) {
     must_be_renamed(task, binder) and has_room_for(task.body, binder, trap)
   }
 }
 
-// The λ has a name that's free in the replacement, and a use that's to be replaced in its body.
+// The binder has a name that's free in the replacement, and a use to be replaced in its body.
 pub spec fn must_be_renamed(task: Substitution, binder: Int) -> Bool {
   task.replacement.has_free(binder_name(task.body, binder))
     and any use in 0..use_count(task.body) { is_target_in(task, binder, use) }
@@ -62,10 +85,11 @@ pub spec fn has_room_for(term: Term, binder: Int, trap: Trap) -> Bool {
     :scope => owns_several(term, binder)
     :shadowing => any use in 0..use_count(term) { is_hidden_from(term, binder, use) }
     :capture => true
+    :recursion => seems_recursive(term, binder) and owns_a_use(term, binder)
   }
 }
 
-// The use has that λ's name and is in its body, but a λ further in owns it.
+// The use has that binder's name and is in its body, but one further in owns it.
 pub spec fn is_hidden_from(term: Term, binder: Int, use: Int) -> Bool {
   reaches(term, binder, use) and binder_of(term, use) != some(binder)
 }
