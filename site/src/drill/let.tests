@@ -1,6 +1,10 @@
 // Terms with a let, as the page draws and marks them.
 import test_tabs { BrowserTab, css, open_blank_tab, open_tab }
-import ./helpers { address_of, answer, heading, link_by_keys, open_on }
+import ../rules/trap { Trap }
+import ./helpers {
+  address_of, answer, heading, link_by_keys, marks, note_titles, open_on, problem_shown, solve,
+  standings,
+}
 
 with test_tabs
 
@@ -106,4 +110,95 @@ test "a let with a part missing is a typing mistake, and isn't held against her"
 
   answer(tab, "let x = y in x z")
   expect heading(tab) == "Right, with no slips" and tab.stored(:local, "progress") is none
+}
+
+test "each wrong arrow around a let is put down to its own trap" {
+  (keys, trap, note): (Str, Trap, Str) = each(
+    (
+      "2f2",
+      :recursion,
+      "You linked the first x to the let x, but it’s in that let’s own definition. A let owns only what follows its in, so this use is linked to the λx.",
+    ),
+    (
+      "1f1",
+      :shadowing,
+      "You linked the second x to the λx, but the let x is nearer and hides it. The innermost binder of a name wins.",
+    ),
+    (
+      "1ff",
+      :scope,
+      "You marked the second x free, but the let x still owns it. That binder’s scope runs on to the end of the term.",
+    ),
+  )
+  tab = open_tab(first_address)
+  link_by_keys(tab, keys)
+  tab.click("Check arrows")
+  expect note_titles(tab) == [trap.title] and notes(tab) == [note]
+  expect Trap.all.filter(it => marks(tab, it) == ["slip"]) == [trap]
+}
+
+fn answered(term: Str, replacement: Str, text: Str) -> BrowserTab {
+  tab = open_on(term, replacement)
+  tab.click("Arrows first")
+  answer(tab, text)
+  tab
+}
+
+test "any consistent renaming of a let is right" {
+  (term, text) = each(
+    ("let x = x in x z", "let x = y in x z"),
+    ("let x = x in x z", "let y = y in y z"),
+    ("let y = y in x y", "let z = y in y z"),
+    ("let y = x in y", "let y = y in y"),
+  )
+  expect heading(answered(term, "y", text)) == "Right, with no slips"
+}
+
+test "each wrong answer with a let is put down to its own trap, if it has one" {
+  (term, replacement, text, title) = each(
+    ("let x = x in x z", "y", "let x = x in x z", "Let taken as recursive"),
+    ("let x = x in x z", "y", "let x = y in y z", "Shadowing overlooked"),
+    ("let x = x in x z", "y", "(λx. x z) y", "A different term"),
+    ("let y = y in x y", "y", "let y = y in y y", "Free name captured"),
+    ("let y = y in x y", "y", "let z = y in y y", "Scope ended too soon"),
+    ("x (let x = y in x x)", "z", "z (let x = y in x z)", "Scope ended too soon"),
+  )
+  tab = answered(term, replacement, text)
+  expect note_titles(tab) == [title]
+  for trap in Trap.all { expect marks(tab, trap).has("slip") == (trap.title == title) }
+}
+
+test "a free x that's left in a definition brings two terms that need no renaming" {
+  tab = answered("let x = x in x z", "y", "let x = x in x z")
+  expect notes(tab) == [
+    "You left a free x in the definition of a let x. A let owns only what follows its in, so this use becomes y.",
+  ]
+  tab.click("Skip")
+  for _ in 0..2 {
+    expect tab.texts(css(".badge")) == ["Set for your slip: Let taken as recursive"]
+    expect problem_shown(tab).traps == [Trap.recursion]
+    solve(tab)
+  }
+
+  expect standings(tab)[3] == "Solid" and tab.count(css(".badge")) == 0
+}
+
+test "a record from before lets keeps its debts in order, behind a slip at the new trap" {
+  tab = open_on("let x = x in x z", "y")
+  tab.click("Arrows first")
+  tab.store(
+    :local,
+    "progress",
+    `{"shadowing":{"owed":2,"clean":0,"recent":["slip"]},"scope":{"owed":2,"clean":0,"recent":["slip"]},`
+      + `"capture":{"owed":2,"clean":0,"recent":["slip"]},"latest_slip":"shadowing","previous_slip":"capture"}`,
+  )
+  tab.reload()
+  expect standings(tab) == List<Text>.filled(3, "2 clean terms to put it right") + ["Not tried yet"]
+  answer(tab, "let x = x in x z")
+  tab.click("Skip")
+  for trap in [Trap.recursion, :shadowing, :capture, :scope].flat_map(trap => [trap, trap]) {
+    tab.reload()
+    expect problem_shown(tab).traps == [trap]
+    solve(tab)
+  }
 }

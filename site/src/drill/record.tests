@@ -221,7 +221,7 @@ test "a student with one habit ends up drilled on it, and is marked down for no 
   habit = each(Habit.all)
   tab = open_tab("/")
   tab.click("Arrows first")
-  for _ in 0..5 {
+  for _ in 0..7 {
     answer(tab, text_of(habit.answer(problem_shown(tab).task)))
     tab.click(if tab.is_visible("Next term") { "Next term" } else { "Skip" })
   }
@@ -231,12 +231,12 @@ test "a student with one habit ends up drilled on it, and is marked down for no 
   for trap in Trap.all { expect marks(tab, trap).has("slip") == (trap == habit.trap) }
 }
 
-test "slips that one check finds are drilled capture first, and shadowing last" {
-  tab = open_on("x (λx. x (λx. x) x)", "y")
-  pass_links(tab, "111f")
+test "slips that one check finds are drilled capture first, then scope, shadowing and let" {
+  tab = open_on("x (λx. x (λx. x) x) (let z = z in z)", "y")
+  pass_links(tab, "111f33")
   tab.click("Arrows first")
   tab.click("Skip")
-  for trap in [Trap.capture, :capture, :scope, :scope, :shadowing, :shadowing] {
+  for trap in [Trap.capture, :scope, :shadowing, :recursion].flat_map(trap => [trap, trap]) {
     expect problem_shown(tab).traps == [trap]
     solve(tab)
   }

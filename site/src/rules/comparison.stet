@@ -14,6 +14,7 @@ data Spared { binder: Int, use: Int }
 
 type Comparison {
   scope: List<Pair> = [],
+  defining: List<Pair> = [],  // The lets whose definitions the walk is in.
   binders_passed: Int = 0,
   uses_passed: Int = 0,
   spared: Set<Spared> = Set(),
@@ -52,8 +53,10 @@ fn Comparison.walk(
     }
     (:let(was, definition, body), :let(now, written_definition, written_body)) => {
       binder = @pass_binder(:let, was, now)
-      @walk(task, definition, written_definition, floor)
-        and @walk_body(task, binder, body, written_body, floor)
+      @defining.push(binder)
+      fits = @walk(task, definition, written_definition, floor)
+      _ = @defining.pop()
+      fits and @walk_body(task, binder, body, written_body, floor)
     }
     (:apply(function, argument), :apply(written_function, written_argument)) => @walk(
       task, function, written_function, floor,
@@ -86,6 +89,11 @@ fn Comparison.walk_target(edit self, task: Substitution, written: Term) -> Bool 
   name = task.name
   is_replaced = are_equivalent(written, task.replacement)
   owner = @owner_in_question(name, 0) else {
+    if not is_replaced and written == :use(name) and @defining.any(pair => pair.was == name) {
+      @note(:missed_in_definition(name), 1)
+      return true
+    }
+
     is_untouched = written == :use(name) and @owner_in_answer(name) is none
     if is_replaced or not is_untouched {
       return @walk(task, task.replacement, written, @scope.size)

@@ -135,13 +135,26 @@ test "a let is judged as a λ is, with its in for a dot" {
   expect found("x y", "let z = y in z", "let z = y in z y") == [(:ran_on(:let, "z"), [])]
 }
 
+test "a free x that's left in the definition of a let x has taken it as recursive" {
+  left = Slip.missed_in_definition("x")
+  expect found("let x = x in x z", "y", "let x = x in x z") == [(left, [0])]
+  expect found("let x = x in x z", "y", "let w = x in w z") == [(left, [0])]
+  expect found("let x = λz. let y = z in x in x", "f", "let x = λz. let y = z in x in x")
+    == [(left, [1])]
+
+  // Anywhere else it was just missed.
+  expect found("let z = x in z", "y", "let z = x in z") == [(:missed("x"), [0])]
+  expect found("(let x = x in x) x", "y", "(let x = y in x) x") == [(:missed("x"), [2])]
+  expect found("let x = x in x", "x", "let x = x in z") == [(:wrong_name("x", "z"), [1])]
+}
+
 test "a let isn't an applied λ, and its in can't move" {
   expect found("let x = x in x z", "y", "(λx. x z) y") == [(:unrecognized, [])]
   expect found("let x = x in x z", "y", "let x = y x in z") == [(:unrecognized, [])]
   expect found("(λz. z z) x", "y", "let z = y in z z") == [(:unrecognized, [])]
 }
 
-test "other mistakes aren't blamed on the three traps" {
+test "other mistakes aren't blamed on the four traps" {
   expect found("x (λx. x) x", "f y", "f y (λx. x) x") == [(:missed("x"), [3])]
   expect found("λy. x y", "y", "λy. z y") == [(:renamed_free("y", "z"), [0])]
   expect found("λy. x y", "z", "λy. z w") == [(:wrong_name("y", "w"), [1])]

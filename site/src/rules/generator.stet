@@ -3,7 +3,7 @@ import random { Rng }
 import ./binding_laws
 import ./habit_laws { binds, result_ignoring_binders, result_with_short_scopes }
 import ./line { Line }
-import ./owner { owners_in }
+import ./owner { owner_of, owners_in }
 import ./problem { Problem, Source, invites_bad_renaming }
 import ./shape { are_equivalent }
 import ./substitution { Substitution }
@@ -79,7 +79,10 @@ pub fn generate(aim: Aim, level: Level, seed: Int) -> Problem {
       :mixed => problem.traps.size >= 2
     }
 
-    if is_on_target and is_tempting(problem) and tells_slips_apart(task) {
+    if is_on_target
+        and is_tempting(problem)
+        and tells_slips_apart(task)
+        and keeps_lets_apart(problem) {
       proof if aim == :only(:shadowing) { habit_laws.ignoring_binders_shows(task) }
       proof if aim == :only(:scope) { habit_laws.short_scopes_show(task) }
       return problem
@@ -105,7 +108,10 @@ fn is_tempting(problem: Problem) -> Bool {
 
     proof binding_laws.arrows_follow_the_tree(line, problem.task.body, index)
     if owners[index] is :free {
-      if line.binders.any(binder => binder.name == use.name) { has_free_lookalike = true }
+      // Linking it to a let that it helps to define would be the let's trap, and not a capture.
+      if line.binders.any(binder => binder.name == use.name and not binder.seems_to_own(use)) {
+        has_free_lookalike = true
+      }
     } else if use.name == problem.task.name {
       binds_target = true
     }
@@ -142,6 +148,15 @@ fn tells_slips_apart(task: Substitution) -> Bool {
   }
 
   true
+}
+
+// Whether taking a let as recursive can only go wrong in a term that has that trap, and only at a
+// free use. At a bound one, she could be taken for someone who left it behind in a renaming.
+fn keeps_lets_apart(problem: Problem) -> Bool {
+  line = Line.of(problem.task.body)
+  line.uses
+    .filter(use => line.binders.any(binder => binder.seems_to_own(use)))
+    .all(use => problem.traps.has(:recursion) and owner_of(line, use) is :free)
 }
 
 fn random_task(

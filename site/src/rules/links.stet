@@ -11,6 +11,7 @@ pub type LinkSlip =
   | captured(chosen: Int)                  // A free use was tied to a binder that doesn't reach it.
   | out_of_scope(chosen: Int, owner: Int)  // So was a use that another binder owns.
   | other_name(chosen: Int)
+  | recursive(chosen: Int)  // A use in a let's definition was tied to that let.
 
 pub data WrongLink { key use: Int, slip: LinkSlip }
 
@@ -18,6 +19,7 @@ pub table trap_behind(slip: LinkSlip) -> Trap? {
   :shadowed(_, _) => :shadowing
   :cut_short(_)   => :scope
   :captured(_)    => :capture
+  :recursive(_)   => :recursion
   else            => none
 }
 
@@ -49,6 +51,7 @@ fn slip_in(line: Line, use: Use, link: Owner) -> LinkSlip? {
     (:free, :binder(owner)) => :cut_short(owner)
     (:binder(chosen), :binder(owner)) if chosen == owner => none
     (:binder(chosen), _) if line.binders[chosen].name != use.name => :other_name(chosen)
+    (:binder(chosen), _) if line.binders[chosen].seems_to_own(use) => :recursive(chosen)
     (:binder(chosen), :free) => :captured(chosen)
     (:binder(chosen), :binder(owner)) if line.binders[chosen].covers(use) =>
       :shadowed(chosen, owner)

@@ -12,6 +12,7 @@ pub type Slip =
   | replaced_late(kind: Kind, name: Name)  // Another bound use was rightly left alone.
   | left_behind(kind: Kind, name: Name, new_name: Name)
   | closed_early(kind: Kind, binder: Name)
+  | missed_in_definition(name: Name)  // The definition is that of a let of this name.
   | ran_on(kind: Kind, binder: Name)
   | missed(name: Name)
   | renamed_free(name: Name, written: Name)
@@ -26,7 +27,8 @@ pub table trap_behind(slip: Slip) -> Trap? {
   :captured(_, _) or :captured_by_new_name(_, _, _) => :capture
   :replaced_bound(_, _) or :hidden_by_new_name(_, _, _) or :renamed_for_outer(_, _, _, _) => :shadowing
   :replaced_late(_, _) or :left_behind(_, _, _) or :closed_early(_, _) => :scope
-  else => none
+  :missed_in_definition(_) => :recursion
+  else                     => none
 }
 
 // Whether she gave a binder a new name, and then it lost a use or took another's. A new name that

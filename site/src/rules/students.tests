@@ -13,6 +13,7 @@ pub table Habit          | trap: Trap {
   stops_after_first_use  | :scope
   stops_after_first_item | :scope
   captures               | :capture
+  takes_let_as_recursive | :recursion
 }
 
 // The owner that she gives each use, from left to right.
@@ -22,7 +23,8 @@ pub fn Habit.arrows(self, term: Term) -> List<Owner> {
   if self is :captures {
     line = Line.of(term)
     for index, use in line.uses {
-      lookalike = line.binders.find_where(binder => binder.name == use.name) else continue
+      lookalike = line.binders.find_where(it => it.name == use.name and not it.seems_to_own(use))
+        else continue
       if arrows[index] is :free { arrows[index] = :binder(lookalike) }
     }
   }
@@ -63,7 +65,8 @@ fn Habit.follow(
       reaching = if self is :stops_after_first_use { 0 } else { scope.size }
       inside = scope[..reaching] + [(name, binders_seen)]
       binders_seen += 1
-      left = @follow(definition, scope, edit binders_seen)
+      in_definition = if self is :takes_let_as_recursive { inside[..] } else { scope }
+      left = @follow(definition, in_definition, edit binders_seen)
       left + @follow(body, inside, edit binders_seen, is_body: true)
     }
   }

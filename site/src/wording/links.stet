@@ -1,7 +1,8 @@
 // What the page says about a wrong arrow.
 import ../rules/line { Line }
 import ../rules/links { LinkSlip, WrongLink, trap_behind }
-import ./names { binder_phrase, use_phrase }
+import ../rules/owner { owner_of }
+import ./names { binder_phrase, link_phrase, use_phrase }
 
 pub fn title(slip: LinkSlip) -> Text {
   if trap_behind(slip) is some(trap) { return trap.title }
@@ -27,6 +28,10 @@ pub fn explain(line: Line, wrong: WrongLink) -> Text {
         + "It belongs to {binder_phrase(line, owner)}."
     :other_name(chosen) =>
       "You linked {use} to {binder_phrase(line, chosen)}, but only a {namesake} can own it."
+    :recursive(chosen) =>
+      "You linked {use} to {binder_phrase(line, chosen)}, but it’s in that let’s own definition. "
+        + "A let owns only what follows its $in$, so this use is "
+        + "{link_phrase(line, owner_of(line, line.uses[wrong.use]))}."
   }
 }
 

@@ -45,6 +45,9 @@ pub fn explain(task: Substitution, slip: Slip) -> Text {
     :closed_early(kind, binder) =>
       "Your parentheses close {label(kind, binder)} before the end of its body. A binder’s scope "
         + "runs as far right as it can."
+    :missed_in_definition(name) =>
+      "You left a free ${name}$ in the definition of a $let {name}$. A let owns only what follows "
+        + "its $in$, so this use becomes {replacement}."
     :ran_on(kind, binder) =>
       "In your answer {label(kind, binder)} swallows what comes after its body. Put parentheses "
         + "round it."
