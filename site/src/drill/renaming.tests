@@ -30,7 +30,7 @@ fn solve_all(tab: BrowserTab, terms: List<List<Trap>>) {
 // Has each student who renames badly at this trap answer the term that's shown.
 fn expect_a_renaming_for(tab: BrowserTab, trap: Trap) {
   problem = problem_shown(tab)
-  expect problem.traps == [trap, :capture]
+  expect problem.traps == Trap.all.filter(it => it == trap or it is :capture)
   for habit in RenamingHabit.all.filter(habit => habit.trap == trap) {
     answer(tab, text_of(habit.answer(problem.task)))
     expect note_titles(tab) == [trap.title]
@@ -64,6 +64,31 @@ test "a renaming that passes an inner λ brings terms that need a renaming" {
     answer(tab, text_of(Habit.ignores_shadows.answer(problem_shown(tab).task)))
     expect tab.texts(css(".note p")).join("").starts_with("You replaced a use of")
   }
+}
+
+test "a let's new name in its definition brings lets that need a renaming, until two are clean" {
+  set_time_limit(120s)
+  tab = answered("let y = y in x y", "y", "let z = z in y z")
+  expect note_titles(tab) == ["Let taken as recursive"]
+  expect tab.texts(css(".note p")) == [
+    "You renamed let y to let z, and with it a use of y in its own definition. A let owns only what follows its in, so its renaming starts there.",
+  ]
+  for _ in 0..10 {
+    tab.click("Skip")
+    expect tab.texts(css(".badge")) == ["Set for your slip: Let taken as recursive"]
+    expect_a_renaming_for(tab, :recursion)
+    answer(tab, text_of(Habit.takes_let_as_recursive.answer(problem_shown(tab).task)))
+    expect tab.texts(css(".note p")).join("").starts_with("You left a free")
+  }
+
+  tab.reload()
+  expect_a_renaming_for(tab, :recursion)
+  tab.click("Try one: Let taken as recursive")
+  expect_a_renaming_for(tab, :recursion)
+  tab.click("Skip")
+  solve_all(tab, [[:capture, :recursion], [:capture, :recursion], [:shadowing]])
+  tab.click("Try one: Let taken as recursive")
+  expect problem_shown(tab).traps == [Trap.recursion]
 }
 
 test "the terms that follow go by the kind of slip" {
@@ -152,7 +177,10 @@ fn go_on(tab: BrowserTab, route: Route, trap: Trap) {
 test "however she renames badly and however she goes on, the next term catches her again" {
   set_time_limit(120s)
   habit = each(RenamingHabit.all)
-  tab = open_on("λy. x y y (λy. y)", "y")
+  tab = open_on(
+    if habit.trap is :recursion { "let y = y in x y" } else { "λy. x y y (λy. y)" },
+    "y",
+  )
   tab.click("Arrows first")
   for route in Route.all[..] + Route.all {
     answer(tab, text_of(habit.answer(problem_shown(tab).task)))

@@ -89,8 +89,8 @@ fn Comparison.walk_target(edit self, task: Substitution, written: Term) -> Bool 
   name = task.name
   is_replaced = are_equivalent(written, task.replacement)
   owner = @owner_in_question(name, 0) else {
-    if not is_replaced and written == :use(name) and @defining.any(pair => pair.was == name) {
-      @note(:missed_in_definition(name), 1)
+    if not is_replaced and @slip_in_definition(name, written) is some(slip) {
+      @note(slip, 1)
       return true
     }
 
@@ -103,7 +103,8 @@ fn Comparison.walk_target(edit self, task: Substitution, written: Term) -> Bool 
     return true
   }
 
-  if is_replaced and written != :use(@scope[owner].now) {
+  follows_a_let = written is :use(new_name) and @is_renamed_with_a_let(name, new_name)
+  if is_replaced and written != :use(@scope[owner].now) and not follows_a_let {
     (kind, is_late) = (@scope[owner].kind, @seems_over(@scope[owner]))
     slip: Slip = if is_late { :replaced_late(kind, name) } else { :replaced_bound(kind, name) }
     @note(slip, Line.of(written).uses.size)
@@ -117,6 +118,22 @@ fn Comparison.walk_target(edit self, task: Substitution, written: Term) -> Bool 
 
   @compare_use(name, now, 0)
   true
+}
+
+// What shows that she gave a free use to a let that it helps to define, and so didn't replace it.
+fn Comparison.slip_in_definition(self, name: Name, written: Term) -> Slip? {
+  :use(now) = written else return none
+  if @is_renamed_with_a_let(name, now) { return Slip.renamed_in_definition(name, now) }
+  if now == name and @defining.any(it => it.was == name) {
+    :missed_in_definition(name)
+  } else {
+    none
+  }
+}
+
+// Whether the use is in the definition of a let of its name, and both were given one new name.
+fn Comparison.is_renamed_with_a_let(self, name: Name, now: Name) -> Bool {
+  now != name and @defining.any(it => it.was == name and it.now == now)
 }
 
 // Sparing a bound use shows that she heeds such binders, so if she replaces the current use she
@@ -135,11 +152,12 @@ fn Comparison.compare_use(edit self, name: Name, now: Name, floor: Int) {
 
 fn Comparison.slip_at_use(self, name: Name, now: Name, owner: Int?) -> Slip? {
   match (owner.map(index => @scope[index]), @owner_in_answer(now).map(index => @scope[index])) {
-    (none, none) => if now == name { none } else { :renamed_free(name, now) }
     (none, some(taker)) if taker.was == name => :captured(taker.kind, now)
     (none, some(taker)) if now == name => :captured_by_new_name(taker.kind, name, taker.was)
     (some(own), some(taker)) if own == taker => none
     (some(own), some(taker)) if own.now == now => :hidden_by_new_name(own.kind, taker.kind, now)
+    _ if @is_renamed_with_a_let(name, now) => :renamed_in_definition(name, now)
+    (none, none) => if now == name { none } else { :renamed_free(name, now) }
     (some(own), _) if now == name => :left_behind(own.kind, name, own.now)
     (some(own), some(taker)) if taker.was == name =>
       :renamed_for_outer(taker.kind, own.kind, name, now)

@@ -104,7 +104,7 @@ test "misjudging a bound use is the same slip in a renaming as it is in an arrow
     for index, use in line.uses {
       var choices: List<Owner> = [:free]
       for rival, binder in line.binders {
-        if binder.could_own(use) { choices.push(:binder(rival)) }
+        if binder.could_own(use) or binder.seems_to_own(use) { choices.push(:binder(rival)) }
       }
 
       var arrows = owners_in(line)
@@ -146,6 +146,26 @@ test "a free x that's left in the definition of a let x has taken it as recursiv
   expect found("let z = x in z", "y", "let z = x in z") == [(:missed("x"), [0])]
   expect found("(let x = x in x) x", "y", "(let x = y in x) x") == [(:missed("x"), [2])]
   expect found("let x = x in x", "x", "let x = x in z") == [(:wrong_name("x", "z"), [1])]
+}
+
+test "a let's new name in its own definition has taken it as recursive, whoever owns the use" {
+  for (body, answer, name, new_name, use) in [
+    ("let y = y in x y", "let z = z in y z", "y", "z", 0),
+    ("let x = x in x", "let z = z in z", "x", "z", 0),
+    ("λz. let z = z in z", "λz. let w = w in w", "z", "w", 0),
+    ("λx. let x = x in x", "λx. let y = y in y", "x", "y", 0),
+    ("let z = λz. z in z", "let w = λz. w in w", "z", "w", 0),
+    ("let y = z x in y", "let w = z w in w", "y", "w", 1),
+  ] {
+    expect found(body, "y", answer) == [(:renamed_in_definition(name, new_name), [use])]
+  }
+
+  expect found("x", "let y = y in y", "let z = z in z") == [(:renamed_in_definition("y", "z"), [0])]
+
+  // The use may have that name for another reason.
+  expect found("λy. let y = y in x y", "y", "λz. let z = z in y z") == []
+  expect found("λy. let y = x in y", "y", "λz. let z = z in z") == [(:captured(:lambda, "z"), [0])]
+  expect found("let y = y in x y", "y", "let z = w in y z") == [(:renamed_free("y", "w"), [0])]
 }
 
 test "a let isn't an applied λ, and its in can't move" {

@@ -90,7 +90,8 @@ pub fn generate(aim: Aim, level: Level, seed: Int) -> Problem {
   }
 }
 
-// With only one λ to rename, a mistake in renaming it can't be mixed up with a capture by another.
+// With only one binder to rename, a mistake in renaming it can't be mixed up with a capture by
+// another.
 fn has_just_this_renaming(task: Substitution, trap: Trap) -> Bool {
   task.risks_capture() and invites_bad_renaming(task, trap) and working.renamings(task).size == 1
 }
@@ -166,7 +167,7 @@ fn random_task(
   level: Level,
   has_let: Bool,
 ) -> Substitution {
-  // The λ that's to be renamed needs room beside the trap's ordinary form.
+  // The binder that's to be renamed needs room beside the trap's ordinary form.
   extra = if aim is :renaming(_) { 1 } else { 0 }
   binders = level.fewest_binders + extra + rng.below(2)
   uses = level.fewest_uses + extra + rng.below(2)

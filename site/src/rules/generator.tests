@@ -13,7 +13,7 @@ const renaming_aims: List<Aim> = [:renaming(:shadowing), :renaming(:scope)]
 fn aims_and_levels() -> List<(Aim, Level)> {
   aims.flat_map(aim => Level.all.map(level => (aim, level)))
     + renaming_aims.flat_map(aim => [(aim, Level.small), (aim, Level.medium)])
-    + [(Aim.only(:recursion), Level.small)]
+    + [(Aim.only(:recursion), Level.small), (Aim.renaming(:recursion), Level.small)]
 }
 
 // What each of her mistakes is put down to.
@@ -42,11 +42,12 @@ test "each trap in a term catches a student who has that habit, and nobody is to
 
 test "a term for a slip in a renaming catches each such habit, and nobody is told of another" {
   set_time_limit(120s)
-  trap = each(Trap.shadowing, Trap.scope)
-  level: Level = each(:small, :medium)
+  (aim, level) = each(aims_and_levels().filter(it => it.0 is :renaming(_)))
+  trap = aim.trap() else panic("a renaming is for one trap")
   for seed in 0..100 {
-    problem = generate(:renaming(trap), level, seed)
-    expect problem.traps == [trap, :capture] and working.renamings(problem.task).size == 1
+    problem = generate(aim, level, seed)
+    expect problem.traps == Trap.all.filter(it => it == trap or it is :capture)
+    expect working.renamings(problem.task).size == 1
     for habit in RenamingHabit.all {
       findings = diagnose(problem.task, habit.answer(problem.task))
       expect findings.all(finding => slip.trap_behind(finding.slip) == some(habit.trap))

@@ -15,7 +15,7 @@ spec fn misrenames(term: Term, answer: Term, is_scope: Bool) -> Bool {
 
 test "the slips that the claim names are those of the students in the tests" {
   set_time_limit(120s)
-  habit = each(RenamingHabit.all)
+  habit = each(RenamingHabit.all.filter(it => it.trap is not :recursion))
   task = generate(:renaming(habit.trap), each(Level.small, Level.medium), each(0..10)).task
   answer = habit.answer(task)
   claim misrenames(task.body, answer, habit.trap is :scope)

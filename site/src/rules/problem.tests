@@ -23,10 +23,10 @@ expect traps("λx. let x = y in x", "y") == [:shadowing]
 expect traps("let x = λx. x in x", "y") == []
 expect traps("λy. x (λx. x (λy. y x))", "y") == [:shadowing, :scope, :capture]
 
-// The traps that can be fallen into while renaming a λ of body[x := y].
+// The traps that can be fallen into while renaming a binder of body[x := y].
 fn in_renaming(body: Str) -> List<Trap> {
   task = Substitution { body: parse(body), name: "x", replacement: :use("y") }
-  [Trap.shadowing, :scope].filter(trap => invites_bad_renaming(task, trap))
+  [Trap.shadowing, :scope, :recursion].filter(trap => invites_bad_renaming(task, trap))
 }
 
 expect in_renaming("λy. x y") == []
@@ -37,6 +37,11 @@ expect in_renaming("λy. y (λy. y) x y") == [:shadowing, :scope]
 expect in_renaming("x (λy. y y (λy. y))") == []
 expect in_renaming("λx. λy. x y y") == []
 expect in_renaming("(λy. x y) (λy. y y)") == []
+expect in_renaming("let y = y in let x = x in x y") == [:recursion]
+expect in_renaming("let y = z in x y y (let y = z in y)") == [:shadowing, :scope]
+expect in_renaming("let y = y in x") == []
+expect in_renaming("let y = y x in y") == []
+expect in_renaming("let y = λy. y in x y") == []
 
 test "a problem of one's own has to be readable, and small enough to answer" {
   expect Problem.read(`\y. x y`, "x", "y").map(problem => problem.traps) == some([Trap.capture])

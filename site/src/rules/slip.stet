@@ -13,6 +13,7 @@ pub type Slip =
   | left_behind(kind: Kind, name: Name, new_name: Name)
   | closed_early(kind: Kind, binder: Name)
   | missed_in_definition(name: Name)  // The definition is that of a let of this name.
+  | renamed_in_definition(name: Name, new_name: Name)
   | ran_on(kind: Kind, binder: Name)
   | missed(name: Name)
   | renamed_free(name: Name, written: Name)
@@ -27,12 +28,13 @@ pub table trap_behind(slip: Slip) -> Trap? {
   :captured(_, _) or :captured_by_new_name(_, _, _) => :capture
   :replaced_bound(_, _) or :hidden_by_new_name(_, _, _) or :renamed_for_outer(_, _, _, _) => :shadowing
   :replaced_late(_, _) or :left_behind(_, _, _) or :closed_early(_, _) => :scope
-  :missed_in_definition(_) => :recursion
-  else                     => none
+  :missed_in_definition(_) or :renamed_in_definition(_, _) => :recursion
+  else => none
 }
 
 // Whether she gave a binder a new name, and then it lost a use or took another's. A new name that
 // captures a free one is an ordinary capture, since no term can foresee which name she'll choose.
 pub fn is_in_renaming(slip: Slip) -> Bool {
   slip is :left_behind(_, _, _) | :renamed_for_outer(_, _, _, _) | :hidden_by_new_name(_, _, _)
+    or slip is :renamed_in_definition(_, _)
 }

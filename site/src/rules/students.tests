@@ -125,12 +125,13 @@ pub fn closing_early(term: Term, names: [Name]) -> Term {
   }
 }
 
-// These students draw every arrow properly and see which λs have to be renamed, but give the new
-// name to the wrong uses.
+// These students draw every arrow properly and see which binders have to be renamed, but give the
+// new name to the wrong uses.
 pub table RenamingHabit | trap: Trap {
   renames_no_use        | :scope
   renames_first_use     | :scope
   renames_past_inner    | :shadowing
+  renames_definition    | :recursion
 }
 
 // The result that she types. Her new names are w0, w1 and so on, which clash with nothing.
@@ -142,10 +143,12 @@ pub fn RenamingHabit.answer(self, task: Substitution) -> Term {
 
     in_reach = line.uses.filter(use => binder.could_own(use))
     owned = in_reach.filter(use => owner.owner_of(line, use) == :binder(index))
+    with_definition = owned + line.uses.filter(use => binder.seems_to_own(use))
     renamed = match self {
       :renames_no_use => owned[..0]
       :renames_first_use => owned[..min(1, owned.size)]
       :renames_past_inner => in_reach[..]
+      :renames_definition => with_definition[..]
     }
 
     words[binder.at] = Token.binder(binder.kind, "w{index}").text()

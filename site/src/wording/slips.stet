@@ -48,6 +48,9 @@ pub fn explain(task: Substitution, slip: Slip) -> Text {
     :missed_in_definition(name) =>
       "You left a free ${name}$ in the definition of a $let {name}$. A let owns only what follows "
         + "its $in$, so this use becomes {replacement}."
+    :renamed_in_definition(name, new_name) =>
+      "You renamed $let {name}$ to $let {new_name}$, and with it a use of ${name}$ in its own "
+        + "definition. A let owns only what follows its $in$, so its renaming starts there."
     :ran_on(kind, binder) =>
       "In your answer {label(kind, binder)} swallows what comes after its body. Put parentheses "
         + "round it."
