@@ -1,6 +1,9 @@
 // Terms with a let, as the page draws and marks them.
 import test_tabs { BrowserTab, css, open_blank_tab, open_tab }
+import ../rules/line { Line }
+import ../rules/problem { Problem }
 import ../rules/trap { Trap }
+import ../rules/working
 import ./helpers {
   address_of, answer, heading, link_by_keys, marks, note_titles, open_on, problem_shown, solve,
   standings,
@@ -200,5 +203,48 @@ test "a record from before lets keeps its debts in order, behind a slip at the n
     tab.reload()
     expect problem_shown(tab).traps == [trap]
     solve(tab)
+  }
+}
+
+test "lets come after the first six terms, and then turn up among the others" {
+  set_time_limit(120s)
+  tab = open_tab("/")
+  tab.click("Arrows first")
+  var solved = List<Problem>()
+  for _ in 0..48 {
+    solved.push(problem_shown(tab))
+    solve(tab)
+  }
+
+  expect not solved[..6].any(it => it.task.body.has_let())
+  expect solved[6..8].all(it => it.traps == [Trap.recursion])
+  expect solved[8..].all(it => it.traps.size >= 2)
+  expect 10 <= solved[8..].count(it => it.task.body.has_let()) <= 30
+
+  var lets_renamed = 0
+  for _ in 0..40 {
+    tab.click("Try one: Free name captured")
+    task = problem_shown(tab).task
+    binders = Line.of(task.body).binders
+    lets_renamed += working.renamings(task).count(it => binders[it.binder].kind is :let)
+  }
+
+  expect lets_renamed >= 5
+}
+
+test "the other traps get lets just once the let's own has had two clean terms" {
+  set_time_limit(120s)
+  tab = open_tab("/")
+  tab.click("Arrows first")
+  for clean_terms in 1..=2 {
+    tab.click("Try one: Let taken as recursive")
+    solve(tab)
+    var has_met_a_let = false
+    for _ in 0..12 {
+      tab.click("Skip")
+      if problem_shown(tab).task.body.has_let() { has_met_a_let = true }
+    }
+
+    expect has_met_a_let == (clean_terms == 2)
   }
 }

@@ -44,7 +44,8 @@ fn problem_in_address() -> Problem? {
 }
 
 fn problem_for(aim: Aim) -> Problem {
-  generate(aim, @progress.level_for(aim), Random.below(1_000_000_000))
+  seed = Random.below(1_000_000_000)
+  generate(aim, @progress.level_for(aim), seed, knows_lets: @progress.knows_lets())
 }
 
 pub fn start_next() {

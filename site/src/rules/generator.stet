@@ -35,7 +35,8 @@ const alphabets: List<List<Name>> = [
   ["n", "s", "z"],
 ]
 
-pub fn generate(aim: Aim, level: Level, seed: Int) -> Problem {
+// A term for the let's trap always has a let. With `knows_lets`, so do half of the others.
+pub fn generate(aim: Aim, level: Level, seed: Int, knows_lets: Bool = false) -> Problem {
   claim match aim {
     :only(trap) => result.traps == [trap]
     :renaming(trap) => every other: Trap {
@@ -60,16 +61,21 @@ pub fn generate(aim: Aim, level: Level, seed: Int) -> Problem {
   claim if aim is :renaming(trap) { has_renaming_for(result.task, trap) }
   claim if result.traps.has(:shadowing) { binds(result.task.body, result.task.name) }
   claim result.task.body.has_free(result.task.name)
+  claim if not knows_lets and aim.trap() != some(Trap.recursion) {
+    not result.task.body.has_let() and not result.task.replacement.has_let()
+  }
+
   claim result.source
     == if aim is :renaming(trap) { Source.for_renaming(trap) } else { Source.generated }
 
   var rng = random.new(seed)
   names = alphabets[rng.below(alphabets.size)]
   source: Source = if aim is :renaming(trap) { :for_renaming(trap) } else { :generated }
-  has_let = aim.trap() == some(Trap.recursion)
+  lets = choose_lets(edit rng, aim, knows_lets)
   loop {
-    task = random_task(edit rng, names, aim, level, has_let)
+    task = random_task(edit rng, names, aim, level, lets)
     if not task.body.has_free(task.name) { continue }
+    if task.body.has_let() == (lets is :absent) { continue }
     if aim is :renaming(trap) and not has_just_this_renaming(task, trap) { continue }
 
     problem = Problem(task, source)
@@ -83,6 +89,9 @@ pub fn generate(aim: Aim, level: Level, seed: Int) -> Problem {
         and is_tempting(problem)
         and tells_slips_apart(task)
         and keeps_lets_apart(problem) {
+      // Left to chance, a let is mostly a bystander, so some of those terms are passed over.
+      if lets is :plain and not has_let_at_fault(problem) and rng.chance(0.6) { continue }
+
       proof if aim == :only(:shadowing) { habit_laws.ignoring_binders_shows(task) }
       proof if aim == :only(:scope) { habit_laws.short_scopes_show(task) }
       return problem
@@ -160,18 +169,35 @@ fn keeps_lets_apart(problem: Problem) -> Bool {
     .all(use => problem.traps.has(:recursion) and owner_of(line, use) is :free)
 }
 
-fn random_task(
-  edit rng: Rng,
-  names: [Name],
-  aim: Aim,
-  level: Level,
-  has_let: Bool,
-) -> Substitution {
-  // The binder that's to be renamed needs room beside the trap's ordinary form.
+// Whether a let is the binder that shadows, is cut short or captures.
+fn has_let_at_fault(problem: Problem) -> Bool {
+  (task, line) = (problem.task, Line.of(problem.task.body))
+  for index, binder in line.binders {
+    if binder.kind is not :let { continue }
+
+    is_cut = binder.name == task.name and owners_in(line).count(it => it == :binder(index)) > 1
+    shadows = line.binders.any(it => it.name == binder.name and it.dot < binder.at < it.end)
+    if shadows or (is_cut and problem.traps.has(:scope)) { return true }
+  }
+
+  working.renamings(task).any(it => line.binders[it.binder].kind is :let)
+}
+
+// A tempting let is likely to have its own name in its definition, which is what makes its trap.
+type Lets = absent | plain | tempting
+
+fn choose_lets(edit rng: Rng, aim: Aim, knows_lets: Bool) -> Lets {
+  if aim.trap() == some(Trap.recursion) { return :tempting }
+  if knows_lets and rng.chance(0.5) { :plain } else { :absent }
+}
+
+fn random_task(edit rng: Rng, names: [Name], aim: Aim, level: Level, lets: Lets) -> Substitution {
+  // The binder that's to be renamed needs room beside the trap's ordinary form. So does a plain
+  // let's definition, and without it the search would be slow.
   extra = if aim is :renaming(_) { 1 } else { 0 }
   binders = level.fewest_binders + extra + rng.below(2)
-  uses = level.fewest_uses + extra + rng.below(2)
-  body = random_term(edit rng, names, [], binders, uses, has_let)
+  uses = level.fewest_uses + extra + if lets is :plain { 1 } else { rng.below(2) }
+  body = random_term(edit rng, names, [], binders, uses, lets)
   Substitution { body, name: names[0], replacement: random_replacement(edit rng, names, level) }
 }
 
@@ -181,20 +207,23 @@ fn random_term(
   scope: [Name],
   binders: Int,
   uses: Int,
-  has_let: Bool,
+  lets: Lets,
 ) -> Term {
   if binders > 0 and (uses == 1 or rng.chance(0.5)) {
     name = pick(edit rng, names)
     inside = scope + [name]
-    if not has_let or uses == 1 or rng.chance(0.3) {
-      return :lambda(name, random_term(edit rng, names, inside, binders - 1, uses, has_let))
+
+    // A binder that shadows seldom has a use to spare for a definition, so it gets better odds.
+    odds = if lets is :tempting or scope.has(name) { 0.95 } else { 0.5 }
+    if lets is :absent or uses == 1 or not rng.chance(odds) {
+      return :lambda(name, random_term(edit rng, names, inside, binders - 1, uses, lets))
     }
 
-    // The let's name is a likely one in its definition too, since that's what makes its trap.
     (left_binders, left_uses) = (rng.between(0, binders - 1), rng.between(1, uses - 1))
     (right_binders, right_uses) = (binders - 1 - left_binders, uses - left_uses)
-    definition = random_term(edit rng, names, inside, left_binders, left_uses, has_let)
-    body = random_term(edit rng, names, inside, right_binders, right_uses, has_let)
+    likely = if lets is :tempting { inside[..] } else { scope }
+    definition = random_term(edit rng, names, likely, left_binders, left_uses, lets)
+    body = random_term(edit rng, names, inside, right_binders, right_uses, lets)
     return :let(name, definition, body)
   }
 
@@ -204,9 +233,9 @@ fn random_term(
   }
 
   (left_binders, left_uses) = (rng.between(0, binders), rng.between(1, uses - 1))
-  function = random_term(edit rng, names, scope, left_binders, left_uses, has_let)
+  function = random_term(edit rng, names, scope, left_binders, left_uses, lets)
   (right_binders, right_uses) = (binders - left_binders, uses - left_uses)
-  :apply(function, random_term(edit rng, names, scope, right_binders, right_uses, has_let))
+  :apply(function, random_term(edit rng, names, scope, right_binders, right_uses, lets))
 }
 
 fn random_replacement(edit rng: Rng, names: [Name], level: Level) -> Term {

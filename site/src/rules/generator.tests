@@ -1,5 +1,5 @@
 import ./diagnosis { diagnose }
-import ./line { text_of }
+import ./line { Binder, text_of }
 import ./links { wrong_links }
 import ./parse { max_length }
 import ./slip
@@ -29,8 +29,9 @@ fn blamed_in_arrows(habit: Habit, task: Substitution) -> List<Trap?> {
 test "each trap in a term catches a student who has that habit, and nobody is told of another" {
   set_time_limit(120s)
   (aim, level) = each(aims_and_levels())
+  knows_lets = each(false, true)
   for seed in 0..40 {
-    problem = generate(aim, level, seed)
+    problem = generate(aim, level, seed, knows_lets: knows_lets)
     for habit in Habit.all {
       for blamed in [blamed_in_arrows(habit, problem.task), blamed_in_answer(habit, problem.task)] {
         expect blamed.all(trap => trap == some(habit.trap))
@@ -44,8 +45,9 @@ test "a term for a slip in a renaming catches each such habit, and nobody is tol
   set_time_limit(120s)
   (aim, level) = each(aims_and_levels().filter(it => it.0 is :renaming(_)))
   trap = aim.trap() else panic("a renaming is for one trap")
+  knows_lets = each(false, true)
   for seed in 0..100 {
-    problem = generate(aim, level, seed)
+    problem = generate(aim, level, seed, knows_lets: knows_lets)
     expect problem.traps == Trap.all.filter(it => it == trap or it is :capture)
     expect working.renamings(problem.task).size == 1
     for habit in RenamingHabit.all {
@@ -59,8 +61,9 @@ test "a term for a slip in a renaming catches each such habit, and nobody is tol
 test "closing λs early is put down to scope, whichever names she does it to" {
   set_time_limit(120s)
   (aim, level) = each(aims_and_levels())
+  knows_lets = each(false, true)
   for seed in 0..20 {
-    task = generate(aim, level, seed).task
+    task = generate(aim, level, seed, knows_lets: knows_lets).task
     var choices: List<List<Name>> = [[]]
     for name in Set.of(Line.of(task.body).binders.map(binder => binder.name)) {
       choices = choices + choices.map(names => names + [name])
@@ -79,8 +82,9 @@ test "terms are small and varied, and their answers can be typed" {
   set_time_limit(120s)
   (aim, level) = each(aims_and_levels())
   var seen = Set<Text>()
+  knows_lets = each(false, true)
   for seed in 0..40 {
-    task = generate(aim, level, seed).task
+    task = generate(aim, level, seed, knows_lets: knows_lets).task
     line = Line.of(task.body)
     expect line.binders.size <= 4 and line.uses.size <= 6
     expect text_of(task.result()).char_count() <= max_length
@@ -88,4 +92,51 @@ test "terms are small and varied, and their answers can be typed" {
   }
 
   expect seen.size >= 30
+}
+
+// The binders that make a term's traps, other than the let's own.
+fn binders_at_fault(problem: Problem) -> List<Binder> {
+  (task, line) = (problem.task, Line.of(problem.task.body))
+  var found = working.renamings(task).map(renaming => line.binders[renaming.binder])
+  for index, binder in line.binders {
+    owned = line.uses.filter(use => owner_of(line, use) == :binder(index))
+    shadows = owned.any(use => line.binders.count(other => other.could_own(use)) > 1)
+    is_cut = problem.traps.has(:scope) and binder.name == task.name and owned.size > 1
+    if shadows or is_cut { found.push(binder) }
+  }
+
+  found
+}
+
+test "once she knows lets, about half of the other terms have one, often as the binder at fault" {
+  set_time_limit(120s)
+  (aim, level) = each(aims_and_levels().filter(it => it.0.trap() != some(Trap.recursion)))
+  problems = List.filled_by(60, seed => generate(aim, level, seed, knows_lets: true))
+  with_let = problems.filter(problem => problem.task.body.has_let())
+  at_fault = with_let.count(problem => binders_at_fault(problem).any(it => it.kind is :let))
+  expect 20 <= with_let.size <= 40 and at_fault * 3 >= with_let.size
+  expect with_let.any(problem => problem.traps.has(:recursion)) == (aim is :mixed)
+}
+
+test "a term for the let's trap has a let x that owns a use, and a free x in its definition" {
+  set_time_limit(120s)
+  aim = each(Aim.only(:recursion), Aim.renaming(:recursion))
+  for seed in 0..40 {
+    task = generate(aim, :small, seed).task
+    line = Line.of(task.body)
+    renamed = working.renamings(task).map(renaming => renaming.binder)
+    var tempting = List<Name>()
+    for index, binder in line.binders {
+      definition = line.uses.filter(use => binder.at < use.at < binder.dot)
+      if definition.any(use => use.name == binder.name and owner_of(line, use) is :free) {
+        expect owners_in(line).has(:binder(index))
+        tempting.push(binder.name)
+      } else {
+        expect not renamed.has(index)
+      }
+    }
+
+    expect tempting.has(task.name) and renamed.size == if aim is :only(_) { 0 } else { 1 }
+    expect line.binders.size <= 3 and line.uses.size <= 5
+  }
 }

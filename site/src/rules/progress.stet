@@ -208,13 +208,16 @@ pub fn Progress.next_aim(self) -> Aim {
   others = [Trap.shadowing, :scope, :capture]
   weakest = others.min_by(trap => @tally(trap).clean) else panic("there are three")
   if @tally(weakest).clean < terms_to_clear { return @aim_at(weakest) }
-  if @recursion.clean < terms_to_clear { @aim_at(:recursion) } else { :mixed }
+  if @knows_lets() { :mixed } else { @aim_at(:recursion) }
 }
 
 // The slip that the next term is set for, if there's one still to put right.
 pub fn Progress.next_slip(self) -> Trap? {
   if @next_aim().trap() is some(trap) and @tally(trap).owed > 0 { trap } else { none }
 }
+
+// Until she does, terms for the other traps have no let.
+pub fn Progress.knows_lets(self) -> Bool { @recursion.clean >= terms_to_clear }
 
 // A trap is met in a small term at first, and again just after a slip. The let's always is.
 pub fn Progress.level_for(self, aim: Aim) -> Level {

@@ -37,6 +37,15 @@ pub fn Term.mentions(self, name: Name) -> Bool {
   }
 }
 
+pub fn Term.has_let(self) -> Bool {
+  match self {
+    :use(_) => false
+    :lambda(_, body) => body.has_let()
+    :apply(function, argument) => function.has_let() or argument.has_let()
+    :let(_, _, _) => true
+  }
+}
+
 pub spec fn longest_name(term: Term) -> Int {
   match term {
     :use(used) => used.size
