@@ -1,10 +1,10 @@
 // Marks a typed substitution, and works out what went wrong with it.
 import ./comparison { compare_uses }
-import ./line { Binder, Line, Token }
+import ./line { Binder, Line }
 import ./shape { are_equivalent }
 import ./slip { Finding, Slip }
 import ./substitution { Substitution }
-import ./term { Name, Term }
+import ./term { Kind, Name, Term }
 
 // An answer is right if there are no findings.
 pub fn diagnose(task: Substitution, answer: Term) -> List<Finding> {
@@ -18,17 +18,14 @@ pub fn diagnose(task: Substitution, answer: Term) -> List<Finding> {
 fn slip_in_grouping(task: Substitution, answer: Term) -> Slip {
   (written, right) = (Line.of(answer), Line.of(task.result()))
   if outline(written) != outline(right) {
-    if not replaces_what_it_freed(task, written) { return :unrecognized }
+    if replaces_what_it_freed(task, written)
+        and kind_cut_short(task.body, task.name) is some(kind) {
+      return :closed_early(kind, task.name)
+    }
 
-    // The question's own line says which kind of binder that was.
-    return slip_in_scopes(Line.of(with_short_scopes(task.body, task.name)), Line.of(task.body))
+    return :unrecognized
   }
 
-  slip_in_scopes(written, right)
-}
-
-// The two lines have the same outline.
-fn slip_in_scopes(written: Line, right: Line) -> Slip {
   for index, binder in written.binders {
     extra = reach(written, binder) - reach(right, right.binders[index])
     if extra < 0 { return :closed_early(binder.kind, binder.name) }
@@ -71,14 +68,26 @@ fn with_short_scopes(term: Term, name: Name) -> Term {
   }
 }
 
-// Two lines with the same outline differ only in names and parentheses.
-fn outline(line: Line) -> List<Token> {
-  line.tokens.filter_map(token => match token {
-    :binder(kind, _) => Token.binder(kind, "")
-    :use(_) => Token.use("")
-    :word_in => Token.word_in
-    :open | :close | :gap => none
-  })
+// The kind of the first binder whose scope that shortens.
+fn kind_cut_short(term: Term, name: Name) -> Kind? {
+  match term {
+    :use(_) => none
+    :lambda(binder, :apply(_, _)) if binder == name => Kind.lambda
+    :let(binder, _, :apply(_, _)) if binder == name => Kind.let
+    :lambda(_, body) => kind_cut_short(body, name)
+    :apply(first, second) | :let(_, first, second) =>
+      kind_cut_short(first, name) else kind_cut_short(second, name)
+  }
 }
+
+// The order of a line's binders and uses: each binder's kind, how many uses come before it and
+// before its dot, and how many there are in all. Two lines with the same outline differ only in
+// names and parentheses.
+fn outline(line: Line) -> (List<(Kind, Int, Int)>, Int) {
+  binders = line.binders.map(it => (it.kind, uses_before(line, it.at), uses_before(line, it.dot)))
+  (binders, line.uses.size)
+}
+
+fn uses_before(line: Line, at: Int) -> Int { line.uses.count(use => use.at < at) }
 
 fn reach(line: Line, binder: Binder) -> Int { line.uses.count(use => binder.covers(use)) }

@@ -1,3 +1,4 @@
+import ./line { Token }
 import ./links
 import ./owner { Owner, owners_in }
 import ./parse { parse }

@@ -8,7 +8,7 @@ import ./substitution_laws
 import ./binding_laws
 
 // What an answer has in the place of one of the term's uses. This is none if it's built otherwise.
-spec fn written_use(term: Term, answer: Term, use: Int) -> Term? {
+pub spec fn written_use(term: Term, answer: Term, use: Int) -> Term? {
   match (term, answer) {
     (:use(_), _) => answer
     (:lambda(_, body), :lambda(_, written)) => written_use(body, written, use)
@@ -16,11 +16,15 @@ spec fn written_use(term: Term, answer: Term, use: Int) -> Term? {
       written_use(function, written, use)
     (:apply(function, argument), :apply(_, written)) =>
       written_use(argument, written, use - use_count(function))
+    (:let(_, definition, _), :let(_, written, _)) if use < use_count(definition) =>
+      written_use(definition, written, use)
+    (:let(_, definition, body), :let(_, _, written)) =>
+      written_use(body, written, use - use_count(definition))
     else => none
   }
 }
 
-// What it calls one of the term's λs.
+// What it calls one of the term's binders.
 spec fn written_binder(term: Term, answer: Term, binder: Int) -> Name? {
   match (term, answer) {
     (:lambda(_, _), :lambda(name, _)) if binder == 0 => name
@@ -29,17 +33,22 @@ spec fn written_binder(term: Term, answer: Term, binder: Int) -> Name? {
       written_binder(function, written, binder)
     (:apply(function, argument), :apply(_, written)) =>
       written_binder(argument, written, binder - binder_count(function))
+    (:let(_, _, _), :let(name, _, _)) if binder == 0 => name
+    (:let(_, definition, _), :let(_, written, _)) if binder <= binder_count(definition) =>
+      written_binder(definition, written, binder - 1)
+    (:let(_, definition, body), :let(_, _, written)) =>
+      written_binder(body, written, binder - 1 - binder_count(definition))
     else => none
   }
 }
 
-// Whether the answer gives a use the name that it gives the λ.
-spec fn names_alike(term: Term, answer: Term, binder: Int, use: Int) -> Bool {
+// Whether the answer gives a use the name that it gives the binder.
+pub spec fn names_alike(term: Term, answer: Term, binder: Int, use: Int) -> Bool {
   written_use(term, answer, use) is some(:use(name))
     and written_binder(term, answer, binder) == some(name)
 }
 
-// She gave the λ a new name, and a use that it owns still has the old one.
+// She gave the binder a new name, and a use that it owns still has the old one.
 pub spec fn leaves_behind(term: Term, answer: Term, binder: Int, use: Int) -> Bool {
   binder_of(term, use) == some(binder)
     and written_binder(term, answer, binder) is some(new_name)
@@ -48,7 +57,7 @@ pub spec fn leaves_behind(term: Term, answer: Term, binder: Int, use: Int) -> Bo
     and written == use_name(term, use)
 }
 
-// She gave a use the name that she gave this λ, though she calls its owner something else.
+// She gave a use the name that she gave this binder, though she calls its owner something else.
 pub spec fn renames_past(term: Term, answer: Term, binder: Int, use: Int) -> Bool {
   binder_of(term, use) is some(inner)
     and names_alike(term, answer, binder, use)
@@ -61,7 +70,7 @@ pub proof fn bad_renamings_show(task: Substitution, answer: Term, binder: Int, u
     not are_equivalent(answer, task.result())
   }
 
-  // Renaming the term's λs apart leaves each use with the same owner.
+  // Renaming the term's binders apart leaves each use with the same owner.
   apart = task.renamed_body()
   substitution_laws.renaming_apart_works(task.body, task.name, task.replacement)
   renaming_laws.equivalence_is_renaming(apart, task.body)
@@ -76,7 +85,7 @@ pub proof fn bad_renamings_show(task: Substitution, answer: Term, binder: Int, u
   }
 }
 
-proof fn renaming_moves_nothing(
+pub proof fn renaming_moves_nothing(
   first: Term,
   second: Term,
   pairs: Pairs,
@@ -104,11 +113,17 @@ proof fn renaming_moves_nothing(
       renaming_moves_nothing(f, g, pairs, left, binder, use)
       renaming_moves_nothing(a, b, pairs, right, binder - binder_count(f), use - use_count(f))
     }
+    (:let(a, m, left), :let(b, n, right)) => {
+      (definition, body) = if answer is :let(_, x, y) { (x, y) } else { (answer, answer) }
+      renaming_moves_nothing(m, n, pairs, definition, binder - 1, use)
+      (later_binder, later_use) = (binder - 1 - binder_count(m), use - use_count(m))
+      renaming_moves_nothing(left, right, :pair(a, b, pairs), body, later_binder, later_use)
+    }
     else => {}
   }
 }
 
-// The term itself is what's right inside a λ of the name.
+// The term itself is what's right inside a binder of the name.
 spec fn is_right(term: Term, name: Name, filler: Term, answer: Term, pairs: Pairs) -> Bool {
   is_renaming(answer, replace_free(term, name, filler), pairs) or is_renaming(answer, term, pairs)
 }
@@ -134,11 +149,17 @@ proof fn bound_use_follows_its_binder(
       bound_use_follows_its_binder(function, name, filler, left, pairs, use)
       bound_use_follows_its_binder(argument, name, filler, right, pairs, use - use_count(function))
     }
+    (:let(was, definition, body), :let(now, left, right)) => {
+      (inside, later) = (Pairs.pair(now, was, pairs), use - use_count(definition))
+      bound_use_follows_its_binder(definition, name, filler, left, pairs, use)
+      bound_use_follows_its_binder(body, name, filler, right, inside, later)
+      free_use_matches(body, name, filler, right, inside, later)
+    }
     else => {}
   }
 }
 
-proof fn free_use_matches(
+pub proof fn free_use_matches(
   term: Term,
   name: Name,
   filler: Term,
@@ -160,6 +181,11 @@ proof fn free_use_matches(
     (:apply(function, argument), :apply(left, right)) => {
       free_use_matches(function, name, filler, left, pairs, use)
       free_use_matches(argument, name, filler, right, pairs, use - use_count(function))
+    }
+    (:let(was, definition, body), :let(now, left, right)) => {
+      (inside, later) = (Pairs.pair(now, was, pairs), use - use_count(definition))
+      free_use_matches(definition, name, filler, left, pairs, use)
+      free_use_matches(body, name, filler, right, inside, later)
     }
     else => {}
   }

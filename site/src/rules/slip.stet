@@ -34,7 +34,10 @@ pub table trap_behind(slip: Slip) -> Trap? {
 
 // Whether she gave a binder a new name, and then it lost a use or took another's. A new name that
 // captures a free one is an ordinary capture, since no term can foresee which name she'll choose.
-pub fn is_in_renaming(slip: Slip) -> Bool {
-  slip is :left_behind(_, _, _) | :renamed_for_outer(_, _, _, _) | :hidden_by_new_name(_, _, _)
-    or slip is :renamed_in_definition(_, _)
+pub table is_in_renaming(slip: Slip) -> Bool {
+  :left_behind(_, _, _)          => true
+  :renamed_for_outer(_, _, _, _) => true
+  :hidden_by_new_name(_, _, _)   => true
+  :renamed_in_definition(_, _)   => true
+  else                           => false
 }
