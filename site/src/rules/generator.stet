@@ -9,7 +9,7 @@ import ./shape { are_equivalent }
 import ./substitution { Substitution }
 import ./term { Name, Term }
 import ./trap { Trap }
-import ./trap_laws { has_renaming_for }
+import ./trap_laws { has_recursion, has_renaming_for }
 import ./working
 
 // A term for a slip in a renaming has that slip's trap, and a capture to make her rename.
@@ -57,7 +57,11 @@ pub fn generate(aim: Aim, level: Level, seed: Int, knows_lets: Bool = false) -> 
     not are_equivalent(result_with_short_scopes(result.task), result.answer)
   }
 
-  // misrenaming_laws.stet proves that falling into either trap there gives a wrong answer.
+  // recursion_laws.stet proves that leaving the x in that let's definition gives a wrong answer.
+  claim if aim.trap() == some(Trap.recursion) { has_recursion(result.task.body, result.task.name) }
+  claim result.task.replacement != :use(result.task.name)
+
+  // That file and misrenaming_laws.stet prove the same of falling into each trap while renaming.
   claim if aim is :renaming(trap) { has_renaming_for(result.task, trap) }
   claim if result.traps.has(:shadowing) { binds(result.task.body, result.task.name) }
   claim result.task.body.has_free(result.task.name)

@@ -16,7 +16,8 @@ spec fn misrenames(term: Term, answer: Term, is_scope: Bool) -> Bool {
 test "the slips that the claim names are those of the students in the tests" {
   set_time_limit(120s)
   habit = each(RenamingHabit.all.filter(it => it.trap is not :recursion))
-  task = generate(:renaming(habit.trap), each(Level.small, Level.medium), each(0..10)).task
+  level = each(Level.small, Level.medium)
+  task = generate(:renaming(habit.trap), level, each(0..10), knows_lets: each(false, true)).task
   answer = habit.answer(task)
   claim misrenames(task.body, answer, habit.trap is :scope)
   claim not misrenames(task.body, answer, habit.trap is not :scope)
