@@ -1,5 +1,5 @@
 // What's proved about ownership: the arrows and the typed answers are marked by the same binding.
-import ./binding { binder_count, binder_of, defines, encloses, use_count, use_name }
+import ./binding { binder_count, binder_of, defines, use_count, use_name }
 import ./line { Line, lays_out }
 import ./owner { Owner, owner_of }
 import ./shape { Depth, Shape, shape_of }
@@ -51,33 +51,7 @@ pub proof fn no_let_is_recursive(term: Term, binder: Int, use: Int) {
       and target_of(shape_of(term), use) != :binder(binder)
   }
 
-  definitions_are_out_of_scope(term, binder, use)
   arrows_agree_with_shapes(term, use)
-}
-
-proof fn definitions_are_out_of_scope(term: Term, binder: Int, use: Int) {
-  claim not (defines(term, binder, use) and encloses(term, binder, use))
-
-  match term {
-    :use(_) => {}
-    :lambda(_, body) => definitions_are_out_of_scope(body, binder - 1, use)
-    :apply(function, argument) => {
-      definitions_are_out_of_scope(function, binder, use)
-      definitions_are_out_of_scope(
-        argument,
-        binder - binder_count(function),
-        use - use_count(function),
-      )
-    }
-    :let(_, definition, body) => {
-      definitions_are_out_of_scope(definition, binder - 1, use)
-      definitions_are_out_of_scope(
-        body,
-        binder - 1 - binder_count(definition),
-        use - use_count(definition),
-      )
-    }
-  }
 }
 
 // Only a part of a shape can have a use that points outside it.

@@ -69,6 +69,7 @@ proof fn free_uses_allow_no_choice(task: Substitution, answer: Term, use: Int) {
   binding_laws.shapes_follow_the_tree(task.body, use)
   misrenaming_laws.renaming_moves_nothing(apart, task.body, :outside, answer, 0, use)
 
+  // And a right answer is a renaming of that term, with its targets replaced and nothing captured.
   renaming_laws.equivalence_is_renaming(answer, task.result())
   misrenaming_laws.free_use_matches(apart, task.name, task.replacement, answer, :outside, use)
   target_matches(apart, task.name, task.replacement, answer, :outside, use)

@@ -70,7 +70,6 @@ pub proof fn shape_keeps_free_names(term: Term, name: Name) {
     :let(binder, definition, body) => {
       shape_keeps_free_names(definition, name)
       shape_keeps_free_names(body, name)
-      binding_takes_one_name(shape_of(body), binder, :nearest, name)
     }
   }
 }

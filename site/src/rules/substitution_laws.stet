@@ -95,6 +95,8 @@ proof fn replacing_is_right_without_capture(term: Term, name: Name, replacement:
       replacing_is_right_without_capture(definition, name, replacement)
       if binder == name {
         shape.binding_takes_one_name(shape_of(body), binder, :nearest, name)
+
+        // So the body has no free use left to replace.
         plugging_nothing(shape_of(body).bind(binder, :nearest), name, shape_of(replacement))
       } else {
         replacing_is_right_without_capture(body, name, replacement)
@@ -134,7 +136,6 @@ pub proof fn renaming_apart_works(term: Term, name: Name, replacement: Term) {
       shape.equivalent_terms_share_free_names(safe_body, body, name)
       if binder != name and replacement.has_free(binder) and body.has_free(name) {
         fresh = fresh_name(binder, :let(binder, safe_definition, safe_body), replacement)
-        a_new_name_is_never_captured(safe_body, binder, fresh)
         renaming_is_harmless(binder, safe_body, fresh)
         renaming_adds_no_capture(safe_body, binder, fresh, name, replacement)
       }
@@ -208,6 +209,8 @@ proof fn capture_loses_a_use(term: Term, name: Name, replacement: Term, counted:
       capture_loses_a_use(definition, name, replacement, counted)
       if binder == name {
         shape.binding_takes_one_name(shape_of(body), binder, :nearest, name)
+
+        // So the body has no free use left to replace.
         plugging_nothing(shape_of(body).bind(binder, :nearest), name, shape_of(replacement))
       } else {
         capture_loses_a_use(body, name, replacement, counted)
