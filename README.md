@@ -39,6 +39,7 @@ A mistake doesn't always show which slip is behind it, so the page goes by these
 - A bound use that's marked free is "scope ended too soon", and a free use that's linked to a λ of its name is a capture. An arrow to an outer λ of the right name is "shadowing overlooked", even if you drew it because you thought that the inner scope had ended.
 - A renaming is judged as its arrows would be. A use that keeps its old name when its λ is renamed is "scope ended too soon", and one that takes the new name of an outer λ that's hidden is "shadowing overlooked".
 - Parentheses that close a λ before the end of its body are "scope ended too soon".
+- An arrow from a definition to its own let, or that let's new name there, is "let taken as recursive" whoever owns the use. So is the new name on a use that you've just put in, as in `let z = z in z` for `(let y = x in y)[x := y]`, unless an outer binder has captured it. In the terms that the page sets, a let has its own name in its definition only as a free use, and only if the term has this trap.
 
 An answer or an arrow that two habits share is put down to shadowing, even if the arrows of that round showed a short scope, and then both are drilled. So on a term of your own, a scope that's ended too soon can be reported as shadowing. The page avoids such terms when it sets its own.
 
@@ -53,30 +54,39 @@ A name is one letter from a to z in either case, and then any digits or primes, 
 - Only tested: that what's typed is read correctly, and that a term is written out so that it reads back the same.
 
 **Every variable use has exactly one binder or is free.**
-- Proved: each scope holds just the uses in its λ's body. Each use has one right arrow, which goes to the innermost λ of its name around it, or to "free" if there's none. That's also where the use points in the nameless form that typed answers are marked by. The arrows that are reported as wrong are just those that go anywhere else.
+- Proved: each scope holds just the uses in its binder's body. Each use has one right arrow, which goes to the innermost binder of its name that has it in its body, or to "free" if there's none. That's also where the use points in the nameless form that typed answers are marked by. The arrows that are reported as wrong are just those that go anywhere else.
 - Only tested: that the picture draws those scopes and arrows, that a press, a drag or a key makes the arrow that you meant, and that the selected use comes into view.
 
+**A let never owns a use in its own definition.**
+- Proved: such a use's right arrow doesn't go to that let, it's outside the let's scope on the line that the picture is drawn from, and it doesn't point to the let in the nameless form that answers are marked by.
+- Only tested: that the shading starts at the `in`.
+
 **A term that's set to test capture always gives a different result under careless substitution,** which means replacing the free uses without renaming anything.
-- Proved: the careless result differs from the right one, by more than renaming, exactly when a free use of `x` lies under a binder of a name that's free in `N`. A term is labelled with the capture trap in just those cases. The generator checks each candidate's labels, and keeps only one that has just the trap that was asked for, with capture added for a slip in a renaming, or at least two for a mixed term.
+- Proved: the careless result differs from the right one, by more than renaming, exactly when a free use of `x` lies in the body of a binder of a name that's free in `N`. A term is labelled with the capture trap in just those cases. The generator checks each candidate's labels, and keeps only one that has just the trap that was asked for, with capture added for a slip in a renaming, or at least two for a mixed term.
 - Only tested: that its random search ends.
 
 **A term that's set for shadowing or scope catches a student who has that habit.**
-- Proved: a term is labelled with shadowing exactly when some use is inside two λs of its name, and with scope exactly when a `λx` owns the use right after its dot and another as well. On a term that's set for shadowing alone, replacing every `x` gives a wrong result. On one that's set for scope alone, so does sparing only the first use after each `λx`.
-- Only tested, with four model students on 640 generated terms: that each trap in a term, mixed or not, catches its habit both in the arrows and in the answer, and that no habit is reported as another.
+- Proved: a term is labelled with shadowing exactly when some use is in the bodies of two binders of its name, and with scope exactly when a binder of `x` owns the use right after its dot or its `in`, and another as well. On a term that's set for shadowing alone, replacing every `x` gives a wrong result. On one that's set for scope alone, so does sparing only the first use after each such dot or `in`.
+- Only tested, with five model students on over a thousand generated terms, with lets and without: that each trap in a term, mixed or not, catches its habit both in the arrows and in the answer, and that no habit is reported as another.
+
+**A term that's set for "Let taken as recursive" always gives a wrong result if she makes the mistake that it's set for.**
+- Proved: a term is labelled with this trap exactly when a `let x` has a free `x` in its definition. Each term that's set for it has one, and any answer to it that still has `x` in that place is wrong. One that's set for the slip in a renaming also has a let that must be renamed, which owns a use and has a free use of its name in its definition. Any answer that gives that let and that use one new name is wrong.
+- Only tested: that these terms are small, that the `let x` owns a use, and that each mistake is put down to this trap.
 
 **A term that's set for a slip in a renaming always gives a wrong result if she leaves a use behind (scope) or renames past the inner λ (shadowing), and also under careless substitution.**
-- Proved: such a term has a λ whose name is free in `N`, with a free `x` in its body. For scope that λ owns two uses or more, and for shadowing a λ of its name inside it owns a use. The term is labelled with that trap and capture alone, and its careless result is wrong. On any term, an answer is wrong if it renames a λ and one of its uses keeps the old name, or if it gives a use the name of one λ while calling that use's owner something else.
-- Only tested, with three more model students on 400 such terms: that each of those slips is put down to its own trap, and that just one λ needs renaming. That these terms catch the ordinary habit too is tested with the four above.
+- Proved: such a term has a binder whose name is free in `N`, with a free `x` in its body. For scope that binder owns two uses or more, and for shadowing one of its name inside it owns a use. The term is labelled with that trap and capture alone, and its careless result is wrong. On any term, an answer is wrong if it renames a binder and one of its uses keeps the old name, or if it gives a use the name of one binder while calling that use's owner something else.
+- Only tested, with four more model students on 900 such terms, the let's among them: that each of those slips is put down to its own trap, and that just one binder needs renaming. That these terms catch the ordinary habit too is tested with the five above.
 
 **A slip in a renaming is put right only by two flawless rounds on such terms.**
 - Proved: the first answer in a round that's blamed on a bad renaming at a trap is entered as that, and the record then owes two terms. Until they're paid, only a flawless round on a term that was set for that slip takes one off, another slip at the trap sets them back to two, and the aim for that trap is such a term. After that it's an ordinary one.
 - Only tested: which mistakes count as bad renamings, and that "Skip", "Try one" and a reload go by the record's aim.
 
 **A slip steers the next terms.**
-- Proved of the record: once a slip is recorded the next aim is that trap. The aim stays on unmended slips for as long as there are any, and never passes over a fresher one. Only a clean mark at a trap counts toward mending it, and traps are mixed just when all three are cleared.
+- Proved of the record: once a slip is recorded the next aim is that trap. The aim stays on unmended slips for as long as there are any, and never passes over a fresher one. Only a clean mark at a trap counts toward mending it, and traps are mixed just when all four are cleared. With nothing owed, the aim is the let's trap just when that's the only one left to clear.
+- Proved of the generator: it puts no let in a term for another trap unless it's told that you know them.
 - Proved of a round: once a check has found a wrong arrow or a wrong answer, or you've pressed "Show me", it earns no clean mark, whatever you do next. Arrows that you never have checked don't count. A term of your own earns none either. A generated term that's solved with no mistake earns a clean mark for each of its traps, and a check gives a slip for each trap that it blames for the first time.
 - Proved of the page, under Stet's experimental model of pages: nothing is saved except by the step that saves marks, which only gets marks from a check, by "Forget my record" once you've confirmed it, and by the "Arrows first" switch.
-- Only tested: which slip a mistake is put down to, that the page saves each check's marks just once, that the switch leaves the record alone, and that it sets the term that's aimed at.
+- Only tested: which slip a mistake is put down to, that the page saves each check's marks just once, the order of slips that one check finds, that the switch leaves the record alone, that it sets the term that's aimed at, and when and how often lets turn up among the other terms.
 
 The proofs are about calls that return, so they don't rule out a panic. The pictures, the worked steps, the wording, reading the record back, and all else that the handlers do are only tested.
 
