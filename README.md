@@ -5,12 +5,20 @@ A drill on scope and substitution in small lambda terms. It runs in the browser,
     stet run --watch    # serves it at http://127.0.0.1:8080
     stet release        # writes the site to site/dist
 
+**An open question for the owner:** should a term that's done again ever count as clean? The ticket for "Do it again" speaks only of its slips. Here it never does, since otherwise a slip could be put right by copying out an answer that was just shown, or by solving one term twice.
+
 ## Using it
 
 Each term has two steps.
 
 1. **Link** every use to the λ or the let that owns it, or mark it free. Drag the use, or press its owner, or use the keys: a digit for a binder, F for free, and ← and → to move. The use that you're asked about is scrolled wholly into view, if it isn't already, but never during a drag. Turn off "Arrows first" to leave this step out.
 2. **Substitute.** Type the result of `M[x := N]`, with `\` for λ. A wrong answer is drawn with its own arrows, and you can try again. At the end the substitution is worked through in pictures. If the term has several λs of a name, or several lets, the step that renames one says which, counting from the left.
+
+Once a term is solved or shown, Enter or "Next term" moves on. **"Do it again"** brings back the same term with the same names, as often as you like.
+
+- It starts at the arrows if "Arrows first" is on, and else at the answer, with nothing left of your last go. The address stays as it is, and so does the badge that says which slip the term was set for.
+- Pressing it changes nothing in your record. Each go is a new round, so a slip counts even if you made it last time too.
+- A right answer never counts as clean, since you've seen it, and the page says so. A clean mark from your first go stays.
 
 The page looks for four slips: **shadowing overlooked**, **scope ended too soon**, **a free name captured** and **a let taken as recursive**. After one, it sets terms with just that collision until you've done two without any mistake. Slips are drilled from the latest back. A trap counts once in a round, and slips that are found by one check are drilled in the order capture, scope, shadowing, let. With nothing owed, you meet the let's trap once the other three have had two clean terms each, and "Try one" gives it at any time. Once all four have had two, they're mixed. Other mistakes, such as missing parentheses, are explained but not blamed on a trap. Typing errors, skipping and "Show me" add nothing to your record, which is kept in the browser.
 
