@@ -23,6 +23,7 @@ pub type Round {
   pub readonly wrong_links: List<WrongLink> = [],
   pub readonly attempt: Attempt? = none,
   pub readonly is_flawless: Bool = true,
+  pub readonly is_repeat: Bool = false,
   traps_sprung: List<Trap> = [],
   sprung_in_renaming: List<Trap> = [],
 }
@@ -40,8 +41,10 @@ pub type Round {
   }
   claim if @is_flawless { @wrong_links.is_empty() }
   // No step changes the term, mends a spoiled round, redraws a checked arrow or reopens a round.
+  // Nor does one pass a repeat off as a first go.
   claim every method {
     @problem == old @problem
+      and @is_repeat == old @is_repeat
       and (old @is_flawless or not @is_flawless)
       and (old @stage is :linking or (@stage is not :linking and @links == old @links))
       and (not old @is_over() or identical(self, old self))
@@ -66,9 +69,23 @@ pub fn Round.new(problem: Problem) -> Round {
   claim result.problem == problem and result.stage is :linking and result.is_flawless
   claim result.traps_sprung.is_empty() and result.sprung_in_renaming.is_empty()
   claim every link in result.links { link is none }
+  claim result.attempt is none and not result.is_repeat
 
   line = Line.of(problem.task.body)
   Round { problem, line, links: List.filled(line.uses.size, none) }
+}
+
+// Another go at the same term.
+pub fn Round.again(self) -> Round {
+  claim identical(result.problem, @problem) and result.is_repeat
+
+  // Nothing is left of her last go, so a slip that she makes again is entered again.
+  claim result.stage is :linking and result.is_flawless
+  claim result.attempt is none and result.wrong_links.is_empty()
+  claim every link in result.links { link is none }
+  claim result.traps_sprung.is_empty() and result.sprung_in_renaming.is_empty()
+
+  Round { ..Round(@problem), is_repeat: true }
 }
 
 // Passing none rubs an arrow out.
@@ -151,9 +168,12 @@ pub fn Round.check_answer(edit self, answer: Term) -> List<Entry> {
   // Nor does a term that she chose herself, whose answer she may have seen.
   claim if result.any(is_clean) { @problem.source is not :own }
 
+  // Nor does a term that she's doing again, whose answer she has seen.
+  claim if result.any(is_clean) { not @is_repeat }
+
   // Any other round counts once for each of its traps.
   claim if old @is_over() { result.is_empty() }
-  claim if @is_flawless and not old @is_over() and @problem.source is not :own {
+  claim if @is_flawless and not old @is_over() and @problem.source is not :own and not @is_repeat {
     result.map(entry => entry.trap) == @problem.traps and result.all(is_clean)
   }
 
@@ -200,7 +220,7 @@ pub fn Round.check_answer(edit self, answer: Term) -> List<Entry> {
   }
 
   @stage = :solved
-  if not @is_flawless or @problem.source is :own { return [] }
+  if not @is_flawless or @problem.source is :own or @is_repeat { return [] }
   @problem.traps.map(trap => Entry {
     trap,
     outcome: if @problem.source == :for_renaming(trap) { :clean_renaming } else { :clean },

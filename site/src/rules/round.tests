@@ -50,6 +50,35 @@ test "an answer that was shown earns nothing" {
   expect round.check_answer(parse(right_answer)) == [] and round.stage == :given_up
 }
 
+test "a term that's done again earns nothing, however the first go went" {
+  answers: List<Text> = each([], [right_answer], [careless_answer, right_answer])
+  var round = capture_round()
+  for text in answers { _ = round.check_answer(parse(text)) }
+  round.give_up()
+  for _ in 0..2 {
+    round = round.again()
+    expect round.check_answer(parse(right_answer)) == []
+    expect round.stage == :solved and round.is_flawless
+  }
+}
+
+test "a slip is entered once in each go at a term" {
+  (text, entries): (Str, List<Entry>) = each(
+    (careless_answer, [Entry { trap: :capture, outcome: :slip }]),
+    (
+      "(λz. y y) y",
+      [Entry { trap: :scope, outcome: :bad_renaming }, Entry { trap: :scope, outcome: :slip }],
+    ),
+  )
+  var round = capture_round()
+  for _ in 0..3 {
+    expect round.check_answer(parse(text)) == entries
+    expect round.check_answer(parse(text)) == []
+    round.give_up()
+    round = round.again()
+  }
+}
+
 type Use = Int where 0 <= it <= 2
 type Arrow = free | to_binder | rubbed_out
 type Answer = right | careless | unrelated
