@@ -64,13 +64,20 @@ pub fn start_own(problem: Problem) {
   )
 }
 
+// The term keeps its address, and the slip that it was set for.
+pub fn start_again() { play(@round.again()) }
+
 fn start(problem: Problem, address: Href = "?") {
-  @round = Round(problem)
   @slip_being_drilled = none
+  router.replace(address)
+  play(Round(problem))
+}
+
+fn play(take fresh: Round) {
+  @round = fresh
   @round_number += 1
   @selected = 0
   set_draft("")
-  router.replace(address)
   Window.scroll_into_view("round")
   Window.focus(if @draws_arrows { "round" } else { "answer" })
 }

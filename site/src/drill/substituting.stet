@@ -85,6 +85,8 @@ pub view Finished(round: Round) {
     }
     if round.stage is :solved and @problem.source is :own {
       <p>"Only the terms that the page sets count as clean in your record."</p>
+    } else if round.stage is :solved and round.is_repeat {
+      <p>"Only your first go at a term can count as clean in your record."</p>
     }
     if @shown != @problem.answer {
       <p>
@@ -101,7 +103,11 @@ pub view Finished(round: Round) {
     if session.progress.next_slip() is some(trap) {
       <p class="muted">"The next term is set for your slip: {trap.title}."</p>
     }
-    <button class="primary" autofocus on.click={session.start_next()}>"Next term"</button>
+    // The two buttons stay side by side when the line wraps.
+    <div class="actions">
+      <button on.click={session.start_again()}>"Do it again"</button>
+      <button class="primary" autofocus on.click={session.start_next()}>"Next term"</button>
+    </div>
   </footer>
   <Worked problem={@problem}/>
 }
