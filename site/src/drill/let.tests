@@ -62,6 +62,12 @@ test "the prompt and the notes on arrows call a let a let" {
   ]
 }
 
+test "the scope card says that an in can end a scope" {
+  expect open_tab("/").texts(css("[data-trap=scope] > p")) == [
+    "A binder’s scope runs as far right as it can: to a closing parenthesis, or to the end. Inside a let’s definition, that let’s in ends it too.",
+  ]
+}
+
 test "the worked steps rename a let only if its body would capture" {
   (term, result, captions): (Str, Str, List<Text>) = each(
     ("let y = x in y", "let y = y in y", ["No binder is in the way, so y goes straight in."]),

@@ -10,7 +10,7 @@ import ./session
 
 table rule(trap: Trap) -> Str {
   :shadowing => "When two binders share a name, the inner one hides the outer from all that’s in its body."
-  :scope     => "A binder’s scope runs as far right as it can: to a closing parenthesis, or to the end."
+  :scope     => "A binder’s scope runs as far right as it can: to a closing parenthesis, or to the end. Inside a let’s definition, that let’s $in$ ends it too."
   :capture   => "What’s free must stay free. Before putting $y$ for $x$ here, rename the $λy$."
   :recursion => "A let’s scope is what follows its $in$. It owns nothing in its own definition."
 }
