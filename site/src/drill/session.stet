@@ -65,7 +65,12 @@ pub fn start_own(problem: Problem) {
 }
 
 // The term keeps its address, and the slip that it was set for.
-pub fn start_again() { play(@round.again()) }
+pub fn start_again() {
+  // Her record stays as it is.
+  claim never uses Storage.set
+
+  play(@round.again())
+}
 
 fn start(problem: Problem, address: Href = "?") {
   @slip_being_drilled = none
