@@ -89,10 +89,14 @@ A name is one letter from a to z in either case, and then any digits or primes, 
 - Proved: the first answer in a round that's blamed on a bad renaming at a trap is entered as that, and the record then owes two terms. Until they're paid, only a flawless round on a term that was set for that slip takes one off, another slip at the trap sets them back to two, and the aim for that trap is such a term. After that it's an ordinary one.
 - Only tested: which mistakes count as bad renamings, and that "Skip", "Try one" and a reload go by the record's aim.
 
+**"Do it again" brings back exactly the same term, with nothing of the last go, and leaves the record alone.**
+- Proved: a round that's made for another go has the same term and substitution, and no arrows, answer or slips yet. It never earns a clean mark, whatever you do in it. The step that starts it saves nothing.
+- Only tested: that the button starts such a round, and is there only at the end of a term, that the screen and the answer field are cleared, that the keyboard works at once, and that the address stays.
+
 **A slip steers the next terms.**
 - Proved of the record: once a slip is recorded the next aim is that trap. The aim stays on unmended slips for as long as there are any, and never passes over a fresher one. Only a clean mark at a trap counts toward mending it, and traps are mixed just when all four are cleared. With nothing owed, the aim is the let's trap just when that's the only one left to clear.
 - Proved of the generator: it puts no let in a term for another trap unless it's told that you know them.
-- Proved of a round: once a check has found a wrong arrow or a wrong answer, or you've pressed "Show me", it earns no clean mark, whatever you do next. Arrows that you never have checked don't count. A term of your own earns none either. A generated term that's solved with no mistake earns a clean mark for each of its traps, and a check gives a slip for each trap that it blames for the first time.
+- Proved of a round: once a check has found a wrong arrow or a wrong answer, or you've pressed "Show me", it earns no clean mark, whatever you do next. Arrows that you never have checked don't count. A term of your own earns none either. A generated term that's solved on your first go with no mistake earns a clean mark for each of its traps, and a check gives a slip for each trap that it blames for the first time.
 - Proved of the page, under Stet's experimental model of pages: nothing is saved except by the step that saves marks, which only gets marks from a check, by "Forget my record" once you've confirmed it, and by the "Arrows first" switch.
 - Only tested: which slip a mistake is put down to, that the page saves each check's marks just once, the order of slips that one check finds, that the switch leaves the record alone, that it sets the term that's aimed at, and when and how often lets turn up among the other terms.
 
