@@ -57,50 +57,60 @@ A name is one letter from a to z in either case, and then any digits or primes, 
 
 ## The rules that it keeps
 
+Here `x` is the name that's being replaced, a *binder* is a λ or a let, and a *check* is "Check arrows" or "Check answer". "Proved" means for every term, and "only tested" means on examples.
+
+Some things are only tested for all of these rules:
+- reading what you type, and writing a term out so that it reads back the same
+- which slip a mistake is put down to, and whether it's a slip in a renaming ([REVIEWS.md](REVIEWS.md) has a case that's missed)
+- what the page shows, and what its buttons, keys and drags do, including that it sets the kind of term that your record calls for
+- that the page never crashes, and that its search for a new term ends
+
 **Answers that differ only by a consistent renaming of bound variables are equally right.**
-- Proved: an answer is accepted exactly when, with its bound names erased, it equals substitution done on the nameless term, where nothing can be captured. Two terms have the same nameless form exactly when they're α-equivalent as a textbook defines it. So if one answer is accepted, so is every consistent renaming of any of its binders, and nothing else is. The answer that the page shows is accepted.
-- Only tested: that what's typed is read correctly, and that a term is written out so that it reads back the same.
+- Proved: the page's own answer is the result of substituting without capture. That answer is accepted, and so is every consistent renaming of it (α-equivalence, as a textbook defines it), and nothing else is.
 
 **Every variable use has exactly one binder or is free.**
-- Proved: each scope holds just the uses in its binder's body. Each use has one right arrow, which goes to the innermost binder of its name that has it in its body, or to "free" if there's none. That's also where the use points in the nameless form that typed answers are marked by. The arrows that are reported as wrong are just those that go anywhere else.
-- Only tested: that the picture draws those scopes and arrows, that a press, a drag or a key makes the arrow that you meant, and that the selected use comes into view.
+- Proved: each use has one right arrow. It goes to the innermost binder of its name that has it in its body, or to "free" if there's none. Just the arrows that go elsewhere are marked wrong, and typed answers are marked by the same ownership.
 
 **A let never owns a use in its own definition.**
-- Proved: such a use's right arrow doesn't go to that let, it's outside the let's scope on the line that the picture is drawn from, and it doesn't point to the let in the nameless form that answers are marked by.
-- Only tested: that the shading starts at the `in`.
+- Proved, both for arrows and for typed answers.
 
 **A term that's set to test capture always gives a different result under careless substitution,** which means replacing the free uses without renaming anything.
-- Proved: the careless result differs from the right one, by more than renaming, exactly when a free use of `x` lies in the body of a binder of a name that's free in `N`. A term is labelled with the capture trap in just those cases. The generator checks each candidate's labels, and keeps only one that has just the trap that was asked for, with capture added for a slip in a renaming, or at least two for a mixed term.
-- Only tested: that its random search ends.
+- Proved: on every such term, the careless result is marked wrong.
 
 **A term that's set for shadowing or scope catches a student who has that habit.**
-- Proved: a term is labelled with shadowing exactly when some use is in the bodies of two binders of its name, and with scope exactly when a binder of `x` owns the use right after its dot or its `in`, and another as well. On a term that's set for shadowing alone, replacing every `x` gives a wrong result. On one that's set for scope alone, so does sparing only the first use after each such dot or `in`.
-- Only tested, with five model students on over a thousand generated terms, with lets and without: that each trap in a term, mixed or not, catches its habit both in the arrows and in the answer, and that no habit is reported as another.
+- Proved: on a term that's set for shadowing alone, replacing every use of `x`, bound or free, gives a wrong answer. On one that's set for scope alone, so does sparing only the first use after the dot of each `λx`, or the `in` of each `let x`.
+- Only tested, with five model students on over a thousand terms: that each trap catches its habit in the arrows too, and in terms that have several traps.
+- Not always caught, on these terms or the let's: changing the `x` in `λx` or `let x` along with all its uses. That's a consistent renaming, so the answer is often right.
 
-**A term that's set for "Let taken as recursive" always gives a wrong result if she makes the mistake that it's set for.**
-- Proved: a term is labelled with this trap exactly when a `let x` has a free `x` in its definition. Each term that's set for it has one, and any answer to it that still has `x` in that place is wrong. One that's set for the slip in a renaming also has a let that must be renamed, which owns a use and has a free use of its name in its definition. Any answer that gives that let and that use one new name is wrong.
-- Only tested: that these terms are small, that the `let x` owns a use, and that each mistake is put down to this trap.
+**A term that's set for "Let taken as recursive" always gives a wrong result if you make the mistake that it's set for.**
+- Proved: each such term has a `let x` with a free `x` in its definition, and any answer that leaves that `x` there is wrong.
+- Only tested: that these terms are small, and that the `let x` owns a use.
 
-**A term that's set for a slip in a renaming always gives a wrong result if she leaves a use behind (scope) or renames past the inner λ (shadowing), and also under careless substitution.**
-- Proved: such a term has a binder whose name is free in `N`, with a free `x` in its body. For scope that binder owns two uses or more, and for shadowing one of its name inside it owns a use. The term is labelled with that trap and capture alone, and its careless result is wrong. On any term, an answer is wrong if it renames a binder and one of its uses keeps the old name, or if it gives a use the name of one binder while calling that use's owner something else.
-- Only tested, with four more model students on 900 such terms, the let's among them: that each of those slips is put down to its own trap, and that just one binder needs renaming. That these terms catch the ordinary habit too is tested with the five above.
+**A term that's set for a slip in a renaming always gives a wrong result if you make that slip, and also under careless substitution.**
+- Proved: each such term has a binder that must be renamed, so its careless result is wrong. That binder also leaves room for the slip:
+  - For scope, it owns two uses or more. Renaming it while one of them keeps the old name is wrong.
+  - For shadowing, a binder of the same name inside it owns a use. Giving that use the outer binder's new name, but not giving it to the inner binder, is wrong.
+  - For the let's trap, it's a let that owns a use, and has a free use of its name in its definition. Giving that free use the let's new name is wrong.
+- Only tested: that just one binder needs renaming, and that these terms catch the trap's ordinary slip too.
 
-**A slip in a renaming is put right only by two flawless rounds on such terms.**
-- Proved: the first answer in a round that's blamed on a bad renaming at a trap is entered as that, and the record then owes two terms. Until they're paid, only a flawless round on a term that was set for that slip takes one off, another slip at the trap sets them back to two, and the aim for that trap is such a term. After that it's an ordinary one.
-- Only tested: which mistakes count as bad renamings, and that "Skip", "Try one" and a reload go by the record's aim.
-
-**"Do it again" brings back exactly the same term, with nothing of the last go, and leaves the record alone.**
-- Proved: a round that's made for another go has the same term and substitution, and no arrows, answer or slips yet. It never earns a clean mark, whatever you do in it. The step that starts it saves nothing.
-- Only tested: that the button starts such a round, and is there only at the end of a term, that the screen and the answer field are cleared, that the keyboard works at once, and that the address stays.
+**A clean mark takes a first go, with no mistake, at a term that the page set.**
+- Proved: such a go earns a clean mark for each trap in the term. You get none after a wrong answer, a check that finds a wrong arrow, or "Show me", and none on your own term or one that you're doing again. Arrows that were never checked don't count against you.
 
 **A slip steers the next terms.**
-- Proved of the record: once a slip is recorded the next aim is that trap. The aim stays on unmended slips for as long as there are any, and never passes over a fresher one. Only a clean mark at a trap counts toward mending it, and traps are mixed just when all four are cleared. With nothing owed, the aim is the let's trap just when that's the only one left to clear.
-- Proved of the generator: it puts no let in a term for another trap unless it's told that you know them.
-- Proved of a round: once a check has found a wrong arrow or a wrong answer, or you've pressed "Show me", it earns no clean mark, whatever you do next. Arrows that you never have checked don't count. A term of your own earns none either. A generated term that's solved on your first go with no mistake earns a clean mark for each of its traps, and a check gives a slip for each trap that it blames for the first time.
-- Proved of the page, under Stet's experimental model of pages: nothing is saved except by the step that saves marks, which only gets marks from a check, by "Forget my record" once you've confirmed it, and by the "Arrows first" switch.
-- Only tested: which slip a mistake is put down to, that the page saves each check's marks just once, the order of slips that one check finds, that the switch leaves the record alone, that it sets the term that's aimed at, and when and how often lets turn up among the other terms.
+- Proved: a check gives one slip for each trap that it blames for the first time in that round. Your record then calls for terms on your latest slip that isn't yet put right, until none is left. Only clean marks at a trap put its slip right.
+- Proved: with no slip to put right, the record calls for the let's trap just when it's the only one that still needs clean terms, and for mixed terms just when none does.
+- Only tested: that the number of clean terms needed is two, the order of slips that one check finds, and when and how often lets turn up in terms for other traps.
 
-The proofs are about calls that return, so they don't rule out a panic. The pictures, the worked steps, the wording, reading the record back, and all else that the handlers do are only tested.
+**A slip in a renaming is put right only by two flawless rounds on terms that are set for it.**
+- Proved: until it's put right, your record calls for those terms in place of that trap's ordinary ones, and no other term counts toward it. Another slip at that trap starts the count over.
+
+**"Do it again" brings back exactly the same term, with nothing of the last go, and leaves the record alone.**
+- Proved: the new go has the same term and substitution, and no arrows, checked answer or slips yet. Starting it saves nothing.
+- Only tested: that the answer field and the screen are cleared, that the keyboard works at once, and that the address stays.
+
+**Only a check, or "Forget my record" once you've confirmed it, changes your record.**
+- Proved, under Stet's experimental model of pages: nothing is saved except by those two and the "Arrows first" switch.
+- Only tested: that the switch leaves the record alone, that each check's marks are saved just once, and that the record is read back after a reload.
 
 ## The code
 
