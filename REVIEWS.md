@@ -43,3 +43,38 @@ All of it was on the built site in Chromium, with phones by emulation.
 - **Doing things twice:** "Do it again" on those 500 terms, double clicks and taps, a held Enter, redrawn arrows, and "Arrows first" switched in mid-round.
 - **The record:** two tabs, forgetting it, and storage that's full or blocked, of which the page warns.
 - **Input:** shared and broken links, modifier keys, drags by mouse and by finger, and terms and answers at the 200-character limit, none of which took much over 0.1 s.
+
+## 2027-01-09, second review, at d1a16d2
+
+Two bugs found, both on small screens. The code hasn't changed since the review above, so its bug is still open. No wrong answer was marked right, and nothing panicked.
+
+### Bug: on a narrow screen, tapping a use can mark it free
+
+- **Input:** on a touch screen of 320 by 568 pixels, drill `((λx. (λx. x) x) (x y))[x := y]` with "Arrows first" on. Tap the second λx, which rightly links the first `x`. Then tap that `x` again, and let the finger slide one pixel sideways before it lifts.
+- **Right answer:** the `x` is selected and keeps its arrow. She neither dragged it to "free" nor pressed "free". That's what happens at 360 and 390 pixels, or if the finger is perfectly still.
+- **What it did:** the term jumped up 27 pixels under her finger, her right arrow was replaced by "free", and the page moved on to the next use. If she links the rest and checks without noticing, she's told "You marked the first x free", and "Scope ended too soon" goes in her record.
+
+It happens at 327 pixels too, which is the width of a 360-pixel phone at 110% zoom. On 25 of 25 terms that the page set for a new student, tapping "the second" use of a name and then another use in this way drew an arrow that she hadn't asked for. With a still finger, none did.
+
+### Bug: on a short screen, a wrong answer seems to get no reply
+
+- **Input:** in a window of 360 by 640 or 375 by 553 pixels, open the link for `(λy. x y)[x := y]`, and do its arrows. Type `λy. y y`, and press Enter or "Check answer".
+- **Right answer:** some sign on the screen that the answer is wrong. Naming the slip is what SPEC.md asks of the page, and a button that changes nothing looks broken.
+- **What it did:** screenshots from before and after Enter are identical, pixel for pixel. The note "Free name captured" is wholly below the screen, the page doesn't scroll, the field isn't marked, and the slip goes in her record. Pressing "Check answer" doesn't bring the note into view either.
+
+The same happened on the next term that the page set. At 390 by 664, just the top 28 pixels of that term's note showed. All of this was with no phone keyboard taking up room.
+
+### For the owner to decide
+
+1. **Should the page avoid setting the same term twice running?** On the small terms for shadowing, scope and the let's trap, it's up to about 1 time in 350. After "Show me" on `((λf. f f) (x f))[f := x]`, "Next term" set it again, and the answer that she had just been shown counted toward putting her slip right. README.md rules that out for "Do it again".
+2. **Should the on-screen keys keep the caret in view?** At 390 pixels, once an answer is about 30 characters long, what they type is past the edge of the field until she types a letter.
+
+### What I tried
+
+All of it was on the built site in Chromium, with phones by emulation. The widths at which text wraps will differ a little with a real phone's fonts.
+
+- **Which slip is named:** some 4,000 wrong answers to 528 of the page's terms, made by a separate model. They replace a bound use, miss a free one, leave one behind, rename after substituting, rename outside the scope, or choose a name that's in use. Their notes fitted README.md's rules, apart from question 2 of the first review.
+- **Setting terms:** some 13,500 terms, over 24 states of the record. The slowest took 0.7 s to appear.
+- **The record:** all 24 orders of four slips, each played until it was put right, and Back to a page whose record had changed since. I also saved records from real builds of its three older layouts, and played them out on this one. No debt was lost, nor any order that the old record had kept.
+- **Typing:** fast keys, an input method, the caret after `\`, pasted subscripts and other lookalikes, Caps Lock, the number pad, and keys after "Clear" or behind the dialog.
+- **Looks:** each step of long terms from 320 to 1,280 pixels wide, none of which made the page scroll sideways. Also a phone on its side, dark mode, forced colors, and changing each field of "Your own term".
