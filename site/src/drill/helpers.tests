@@ -33,6 +33,14 @@ pub fn answer(tab: BrowserTab, text: Str) {
   tab.press("enter")
 }
 
+// Opens term[x := replacement] with an empty record, and answers it.
+pub fn answered(term: Str, replacement: Str, text: Str) -> BrowserTab {
+  tab = open_on(term, replacement)
+  tab.click("Arrows first")
+  answer(tab, text)
+  tab
+}
+
 // The term that the nth of a row of pictures shows.
 pub fn term_pictured(tab: BrowserTab, figure: Int) -> Text {
   tab.name_of(css("figure:nth-child({figure}) .sheet")).cut(':').0

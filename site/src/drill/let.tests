@@ -5,8 +5,8 @@ import ../rules/problem { Problem }
 import ../rules/trap { Trap }
 import ../rules/working
 import ./helpers {
-  address_of, answer, heading, link_by_keys, marks, note_titles, open_on, problem_shown, solve,
-  standings,
+  address_of, answer, answered, heading, link_by_keys, marks, note_titles, open_on, problem_shown,
+  solve, standings,
 }
 
 with test_tabs
@@ -144,13 +144,6 @@ test "each wrong arrow around a let is put down to its own trap" {
   tab.click("Check arrows")
   expect note_titles(tab) == [trap.title] and notes(tab) == [note]
   expect Trap.all.filter(it => marks(tab, it) == ["slip"]) == [trap]
-}
-
-fn answered(term: Str, replacement: Str, text: Str) -> BrowserTab {
-  tab = open_on(term, replacement)
-  tab.click("Arrows first")
-  answer(tab, text)
-  tab
 }
 
 test "any consistent renaming of a let is right" {

@@ -4,18 +4,11 @@ import ../rules/line { text_of }
 import ../rules/students { Habit, RenamingHabit }
 import ../rules/trap { Trap }
 import ./helpers {
-  address_of, answer, marks, note_titles, open_on, pass_links, problem_shown, solve, standings,
+  address_of, answer, answered, marks, note_titles, open_on, pass_links, problem_shown, solve,
+  standings,
 }
 
 with test_tabs
-
-// Opens term[x := replacement] with an empty record, and answers it.
-fn answered(term: Str, replacement: Str, text: Str) -> BrowserTab {
-  tab = open_on(term, replacement)
-  tab.click("Arrows first")
-  answer(tab, text)
-  tab
-}
 
 fn slip_on_scope_in_renaming() -> BrowserTab { answered("λy. x y y", "y", "λz. y z y") }
 

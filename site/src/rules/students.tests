@@ -1,5 +1,5 @@
 // Students who each have one bad habit, and do everything else properly.
-import ./line { Line, Token }
+import ./line { Line, Token, text_of }
 import ./owner { Owner }
 import ./parse { parse }
 import ./substitution { Substitution, replace_free }
@@ -156,4 +156,16 @@ pub fn RenamingHabit.answer(self, task: Substitution) -> Term {
   }
 
   replace_free(parse(words.join("")), task.name, task.replacement)
+}
+
+// What she types if she gives scope no thought, and changes the name everywhere, binders too.
+pub fn by_find_and_replace(task: Substitution) -> Text {
+  new_text = text_of(task.replacement)
+  words = Line.of(task.body).tokens.map(token => match token {
+    :binder(kind, name) if name == task.name => Token.binder(kind, new_text).text()
+    :use(name) if name == task.name => "({new_text})"
+    else => token.text()
+  })
+
+  words.join("")
 }
