@@ -1,9 +1,9 @@
 import ./diagnosis { diagnose }
 import ./line { Binder, text_of }
 import ./links { wrong_links }
-import ./parse { max_length }
+import ./parse { max_length, try_parse }
 import ./slip
-import ./students { Habit, RenamingHabit, closing_early }
+import ./students { Habit, RenamingHabit, by_find_and_replace, closing_early }
 
 const aims: List<Aim> = [:only(:shadowing), :only(:scope), :only(:capture), :mixed]
 
@@ -75,6 +75,18 @@ test "closing λs early is put down to scope, whichever names she does it to" {
       findings = diagnose(task, Substitution { ..task, body }.result())
       expect findings.map(finding => slip.trap_behind(finding.slip)) == [some(Trap.scope)]
     }
+  }
+}
+
+// With a longer replacement, what she types has extra λs or can't be read.
+test "changing the name everywhere, binders too, is never a right answer" {
+  set_time_limit(120s)
+  (aim, level) = each(aims_and_levels())
+  knows_lets = each(false, true)
+  for seed in 0..25 {
+    problem = generate(aim, level, seed, knows_lets: knows_lets)
+    answer = try_parse(by_find_and_replace(problem.task)) else continue
+    expect not diagnose(problem.task, answer).is_empty()
   }
 }
 

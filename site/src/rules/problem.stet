@@ -33,9 +33,12 @@ pub type Problem {
   claim @traps.has(:recursion) == has_recursion(@task.body, @task.name)
   claim every trap: Trap { @traps.count(other => other == trap) <= 1 }
   claim if @source is :for_renaming(trap) { has_renaming_for(@task, trap) }
+  // On a term that the page sets, changing the name everywhere never gives a right answer.
+  claim @source is :own or not are_equivalent(@task.find_and_replace_result(), @answer)
 
 pub fn Problem.new(task: Substitution, source: Source) -> Problem {
   proved require if source is :for_renaming(trap) { has_renaming_for(task, trap) }
+  proved require source is :own or not are_equivalent(task.find_and_replace_result(), task.result())
   claim result.task == task and result.source == source
 
   line = Line.of(task.body)

@@ -10,6 +10,11 @@ pub fn Substitution.result(self) -> Term { replace_free(@renamed_body(), @name, 
 // What comes of replacing the free uses without renaming anything.
 pub fn Substitution.careless_result(self) -> Term { replace_free(@body, @name, @replacement) }
 
+// What comes of changing the name everywhere, binders too.
+pub fn Substitution.find_and_replace_result(self) -> Term {
+  replace_everywhere(@body, @name, @replacement)
+}
+
 pub fn Substitution.renamed_body(self) -> Term { rename_apart(@body, @name, @replacement) }
 
 pub fn Substitution.risks_capture(self) -> Bool {
@@ -29,6 +34,30 @@ pub fn replace_free(term: Term, name: Name, replacement: Term) -> Term {
       if binder == name { copy body } else { replace_free(body, name, replacement) },
     )
   }
+}
+
+fn replace_everywhere(term: Term, name: Name, replacement: Term) -> Term {
+  match term {
+    :use(used) => if used == name { copy replacement } else { term }
+    :lambda(binder, body) => :lambda(
+      replace_binder(binder, name, replacement),
+      replace_everywhere(body, name, replacement),
+    )
+    :apply(function, argument) => :apply(
+      replace_everywhere(function, name, replacement),
+      replace_everywhere(argument, name, replacement),
+    )
+    :let(binder, definition, body) => :let(
+      replace_binder(binder, name, replacement),
+      replace_everywhere(definition, name, replacement),
+      replace_everywhere(body, name, replacement),
+    )
+  }
+}
+
+// Only a name can take a binder's place.
+fn replace_binder(binder: Name, name: Name, replacement: Term) -> Name {
+  if binder == name and replacement is :use(new_name) { new_name } else { binder }
 }
 
 // The first of the replacement's free names that one of the term's binders would capture.

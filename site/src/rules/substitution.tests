@@ -1,5 +1,7 @@
 import ./line { text_of }
 import ./parse { parse }
+import ./samples { terms_of_size }
+import ./students { by_find_and_replace }
 
 fn task(body: Str, name: Str, replacement: Str) -> Substitution {
   Substitution { body: parse(body), name, replacement: parse(replacement) }
@@ -48,4 +50,13 @@ test "a let is renamed only if its body would capture, and its definition is lef
   expect answer("let y = y′ in x y", "x", "y") == "let y′′ = y′ in y y′′"
   expect answer("λx. let x = x y in x", "y", "x") == "λx′. let x = x′ x in x"
   expect answer("λy. x y", "x", "let y = y in y") == "λy′. (let y = y in y) y′"
+}
+
+test "the find-and-replace that the claims name is what an editor does to the text" {
+  for body in terms_of_size(each(1..=6)) {
+    for new_name in ["y", "z"] {
+      changed = Substitution { body, name: "x", replacement: :use(new_name) }
+      expect changed.find_and_replace_result() == parse(by_find_and_replace(changed))
+    }
+  }
 }
