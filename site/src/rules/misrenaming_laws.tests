@@ -1,3 +1,4 @@
+import ./binding
 import ./generator { Level, generate }
 import ./students { RenamingHabit }
 
@@ -7,7 +8,8 @@ spec fn misrenames(term: Term, answer: Term, is_scope: Bool) -> Bool {
       if is_scope {
         leaves_behind(term, answer, binder, use)
       } else {
-        renames_past(term, answer, binder, use)
+        // The law also covers a binder elsewhere that just happens to have the use's name.
+        binding.encloses(term, binder, use) and renames_past(term, answer, binder, use)
       }
     }
   }
