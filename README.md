@@ -22,6 +22,8 @@ Once a term is solved or shown, Enter or "Next term" moves on. **"Do it again"**
 
 The page looks for four slips: **shadowing overlooked**, **scope ended too soon**, **a free name captured** and **a let taken as recursive**. After one, it sets terms with just that collision until you've done two without any mistake. Slips are drilled from the latest back. A trap counts once in a round, and slips that are found by one check are drilled in the order capture, scope, shadowing, let. With nothing owed, you meet the let's trap once the other three have had two clean terms each, and "Try one" gives it at any time. Once all four have had two, they're mixed. Other mistakes, such as missing parentheses, are explained but not blamed on a trap. Typing errors, skipping and "Show me" add nothing to your record, which is kept in the browser.
 
+**Find-and-replace** gets you nowhere on the page's terms. Where changing every `x` to `y`, binders too, would otherwise be a consistent renaming, the term has a `y` inside a binder of `x`, as in `((λx. x x y) x)[x := y]`. That answer is marked like any other, mostly as a capture. On a term of your own it can be right.
+
 A **let**, `let x = M in N`, goes wherever a term does. It binds one name. M is its definition, which ends at the matching `in`, and N is its body, which runs as far right as it can.
 
 - It owns the uses of its name that its body leaves free, and none in its definition, which is left out where its scope is shaded. It's numbered with the λs from the left, and counts toward the nine binders. A sentence counts it only among the lets of its name, so `λx. let x = x in x` has "the λx" and "the let x".
@@ -80,7 +82,10 @@ Some things are only tested for all of these rules:
 **A term that's set for shadowing or scope catches a student who has that habit.**
 - Proved: on a term that's set for shadowing alone, replacing every use of `x`, bound or free, gives a wrong answer. On one that's set for scope alone, so does sparing only the first use after the dot of each `λx`, or the `in` of each `let x`.
 - Only tested, with five model students on over a thousand terms: that each trap catches its habit in the arrows too, and in terms that have several traps.
-- Not always caught, on these terms or the let's: changing the `x` in `λx` or `let x` along with all its uses. That's a consistent renaming, so the answer is often right.
+
+**On a term that the page sets, changing `x` everywhere, binders too, never gives a right answer.**
+- Proved: if the replacement is one name, putting it for every `x`, in each `λx` and `let x` too, is wrong. A longer one can't be a binder's name, and putting it for every use of `x` is wrong.
+- Only tested: that the claim's find-and-replace is what an editor does to the text, and that writing a longer replacement into the binders too is wrong or can't be read.
 
 **A term that's set for "Let taken as recursive" always gives a wrong result if you make the mistake that it's set for.**
 - Proved: each such term has a `let x` with a free `x` in its definition, and any answer that leaves that `x` there is wrong.

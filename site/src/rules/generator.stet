@@ -81,6 +81,7 @@ pub fn generate(aim: Aim, level: Level, seed: Int, knows_lets: Bool = false) -> 
     if not task.body.has_free(task.name) { continue }
     if task.body.has_let() == (lets is :absent) { continue }
     if aim is :renaming(trap) and not has_just_this_renaming(task, trap) { continue }
+    if are_equivalent(task.find_and_replace_result(), task.result()) { continue }
 
     problem = Problem(task, source)
     is_on_target = match aim {
@@ -201,8 +202,51 @@ fn random_task(edit rng: Rng, names: [Name], aim: Aim, level: Level, lets: Lets)
   extra = if aim is :renaming(_) { 1 } else { 0 }
   binders = level.fewest_binders + extra + rng.below(2)
   uses = level.fewest_uses + extra + if lets is :plain { 1 } else { rng.below(2) }
-  body = random_term(edit rng, names, [], binders, uses, lets)
-  Substitution { body, name: names[0], replacement: random_replacement(edit rng, names, level) }
+  (name, replacement) = (names[0], random_replacement(edit rng, names, level))
+
+  // A capture defeats find-and-replace, and so does a longer replacement. Other terms seldom do by
+  // chance, so they get the replacement as a decoy. To keep small terms varied, it's an extra use.
+  needs_decoy = aim is :only(:shadowing | :scope | :recursion) and replacement is :use(_)
+  others = if needs_decoy and level is not :small { uses - 1 } else { uses }
+  term = random_term(edit rng, names, [], binders, others, lets)
+  body = if needs_decoy { with_decoy(edit rng, term, name, replacement) else term } else { term }
+  Substitution { body, name, replacement }
+}
+
+// Adds the decoy to the body of the first binder of this name, if there is one. Changing that
+// binder to the decoy's name then captures the decoy.
+fn with_decoy(edit rng: Rng, term: Term, name: Name, decoy: Term) -> Term? {
+  match term {
+    :use(_) => none
+    :lambda(binder, body) if binder == name => Term.lambda(binder, mix_in(edit rng, body, decoy))
+    :let(binder, definition, body) if binder == name =>
+      Term.let(binder, copy definition, mix_in(edit rng, body, decoy))
+    :lambda(binder, body) => Term.lambda(binder, try with_decoy(edit rng, body, name, decoy))
+    :apply(function, argument) => match with_decoy(edit rng, function, name, decoy) {
+      some(changed) => Term.apply(changed, copy argument)
+      none => Term.apply(copy function, try with_decoy(edit rng, argument, name, decoy))
+    }
+    :let(binder, definition, body) => match with_decoy(edit rng, definition, name, decoy) {
+      some(changed) => Term.let(binder, changed, copy body)
+      none => Term.let(binder, copy definition, try with_decoy(edit rng, body, name, decoy))
+    }
+  }
+}
+
+// Applies some part of the term to the item, or the item to it.
+fn mix_in(edit rng: Rng, term: Term, item: Term) -> Term {
+  match term {
+    :lambda(binder, body) if rng.chance(0.5) => :lambda(binder, mix_in(edit rng, body, item))
+    :apply(function, argument) if rng.chance(0.3) =>
+      :apply(mix_in(edit rng, function, item), copy argument)
+    :apply(function, argument) if rng.chance(0.3) =>
+      :apply(copy function, mix_in(edit rng, argument, item))
+    else => if rng.chance(0.6) {
+      :apply(copy term, copy item)
+    } else {
+      :apply(copy item, copy term)
+    }
+  }
 }
 
 fn random_term(

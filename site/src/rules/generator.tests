@@ -106,6 +106,15 @@ test "terms are small and varied, and their answers can be typed" {
   expect seen.size >= 30
 }
 
+// These have the least room for a name that defeats find-and-replace.
+test "the smallest terms seldom repeat, and have at most five uses" {
+  set_time_limit(120s)
+  trap = each(Trap.shadowing, :scope, :recursion)
+  tasks = List.filled_by(100, seed => generate(:only(trap), :small, seed).task)
+  expect Set.of(tasks).size >= 85
+  expect tasks.all(task => Line.of(task.body).uses.size <= 5)
+}
+
 // The binders that make a term's traps, other than the let's own.
 fn binders_at_fault(problem: Problem) -> List<Binder> {
   (task, line) = (problem.task, Line.of(problem.task.body))
