@@ -1,0 +1,59 @@
+// On a short screen, the page's reply to each press has to be in sight.
+import test_tabs { BrowserTab, css, open_blank_tab }
+import ./helpers { address_of, answer, heading, link_by_keys, note_titles, pass_links }
+
+with test_tabs
+
+data Screen { tab: BrowserTab, height: F64 }
+
+// Opens term[x := y] in a window of this width and height.
+fn open_at(size: (Int, Int), term: Str) -> Screen {
+  tab = open_blank_tab()
+  tab.resize(size.0, size.1)
+  tab.visit(address_of(term, "y"))
+  Screen { tab, height: F64(size.1) }
+}
+
+// Whether the first match is on the screen from its top to its bottom.
+fn Screen.shows(self, target: Str) -> Bool {
+  box = @tab.bounding_boxes(target).first() else return false
+  box.y >= 0.0 and box.y + box.height <= @height
+}
+
+fn Screen.position(self) -> F64 { @tab.bounding_box(css("h1")).y }
+
+const field = "Your answer"
+const title = css(".note h3")
+const picture = css("#round .stage")
+
+test "after a wrong answer, its note's title and the field are on the screen" {
+  screen = open_at(each((360, 640), (375, 553)), "λy. x y")
+  tab = screen.tab
+  pass_links(tab, "f1")
+  tab.type(field, "λy. y y")
+  by_enter = each(true, false)
+  if by_enter { tab.press("enter") } else { tab.click("Check answer") }
+  expect note_titles(tab) == ["Free name captured"] and screen.shows(title) and screen.shows(field)
+  if by_enter { tab.press("z") }
+  expect tab.value(field) == if by_enter { "λy. y yz" } else { "λy. y y" }
+}
+
+test "a wrong answer doesn't move a page that has room for its note" {
+  screen = open_at((1200, 900), "λy. x y")
+  pass_links(screen.tab, "f1")
+  was_at = screen.position()
+  answer(screen.tab, "λy. y y")
+  expect screen.shows(title) and screen.shows(field) and screen.position() == was_at
+}
+
+test "checked arrows stay on the screen with their first note, and Enter goes on" {
+  screen = open_at(each((390, 664), (1366, 650)), "x (λx. x x)")
+  tab = screen.tab
+  link_by_keys(tab, "11f")
+  tab.click("Check arrows")
+  expect note_titles(tab) == ["Free name captured", "Scope ended too soon"]
+  expect screen.shows(picture) and screen.shows(title)
+  tab.press("enter")
+  expect heading(tab) == "Put y in place of each free x" and screen.shows(css(".prompt"))
+  expect screen.shows(css(".question")) and screen.shows(field) and tab.is_focused(field)
+}
