@@ -83,6 +83,9 @@ main {
 
 /* What both steps of a round are made of. */
 
+/* Scrolling is rounded to a whole pixel, which could otherwise leave a sliver out of view. */
+#round [id] { scroll-margin: 0.5px; }
+
 .prompt { text-align: center; }
 
 .prompt h2 {

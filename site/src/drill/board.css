@@ -18,8 +18,6 @@ button {
 .use {
   cursor: grab;
   touch-action: none;
-  /* Scrolling is rounded to a whole pixel, which could otherwise leave a sliver out of view. */
-  scroll-margin: 0.5px;
 }
 
 .use:hover { background: color-mix(in srgb, var(--highlight) 45%, transparent); }

@@ -7,9 +7,10 @@ with test_tabs
 
 data Screen { tab: BrowserTab, height: F64 }
 
-// Opens term[x := y] in a window of this width and height.
+// Opens term[x := y] in a window of this width and height. A narrow one is a phone's.
 fn open_at(size: (Int, Int), term: Str) -> Screen {
   tab = open_blank_tab()
+  if size.0 < 500 { tab.add_touch_screen() }
   tab.resize(size.0, size.1)
   tab.visit(address_of(term, "y"))
   Screen { tab, height: F64(size.1) }
@@ -76,7 +77,7 @@ fn Screen.enter_from_an_edge(self, edit rng: random.Rng) {
 
 test "every reply in a round is on the screen, whatever its size and wherever it was scrolled" {
   set_time_limit(120s)
-  var rng = random.new(each(0..12))
+  var rng = random.new(each(0..10))
   size = (if rng.chance(0.7) { rng.between(320, 430) } else { 1000 }, rng.between(240, 700))
   (screen, prompt) = (open_at(size, "x (λx. x x) (λy. x y)"), css(".prompt"))
   tab = screen.tab

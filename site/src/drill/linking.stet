@@ -59,7 +59,7 @@ pub view CheckedLinks(round: Round) {
   live right = round.links.size - round.wrong_links.size
   live mistakes = round.wrong_links.map(wrong => (wrong.use, round.links[wrong.use] else :free))
 
-  <hgroup class="prompt" role="status">
+  <hgroup id="prompt" class="prompt" role="status">
     if round.wrong_links.is_empty() {
       <h2 class="all-right">"Every arrow is right"</h2>
       <p>"Each shaded box is one binder’s scope."</p>
@@ -68,15 +68,15 @@ pub view CheckedLinks(round: Round) {
       <p>"Your wrong arrows are dashed in red. Each shaded box is one binder’s scope."</p>
     }
   </hgroup>
-  <div class="stage">
+  <div id="picture" class="stage">
     <Picture
       layout={Layout.for_drawing(round.line)}
       wrong={round.wrong_links.map(wrong => wrong.use)}
       stray_links={@mistakes}
     />
   </div>
-  for wrong in round.wrong_links {
-    <Note title={wording.title(wrong.slip)} text={wording.explain(round.line, wrong)}/>
+  for index, wrong in round.wrong_links {
+    <Note title={wording.title(wrong.slip)} text={wording.explain(round.line, wrong)} is_first={index == 0}/>
   }
   <footer class="actions">
     <button class="primary" autofocus on.click={session.start_substituting()}>

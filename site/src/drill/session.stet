@@ -113,9 +113,16 @@ pub fn clear_links() {
   @selected = 0
 }
 
-pub fn check_links() { record(@round.check_links()) }
+pub fn check_links() {
+  record(@round.check_links())
+  is_right = @round.wrong_links.is_empty()
+  bring_into_view(if is_right { ["picture", "prompt"] } else { ["prompt", "picture", "first-note"] })
+}
 
-pub fn start_substituting() { @round.start_substituting() }
+pub fn start_substituting() {
+  @round.start_substituting()
+  bring_into_view(["prompt", "question", "answer"])
+}
 
 pub fn set_draft(text: Str) {
   @draft = text
@@ -126,13 +133,23 @@ pub fn set_draft(text: Str) {
 pub fn check_draft() {
   answer = parse(@draft) catch fault {
     @draft_fault = fault
-    return
+    return bring_into_view(["answer", "fault"])
   }
 
   record(@round.check_answer(answer))
+  bring_into_view(if @round.is_over() { ["question", "prompt"] } else { ["answer", "first-note"] })
 }
 
-pub fn give_up() { @round.give_up() }
+pub fn give_up() {
+  @round.give_up()
+  bring_into_view(["question", "prompt"])
+}
+
+// Scrolls no further than it takes to show these elements, and leaves the focus where it is. If they
+// don't all fit, the later ones win.
+fn bring_into_view(ids: [Str]) {
+  for id in ids { Window.scroll_into_view(id) }
+}
 
 fn record(entries: [Entry]) {
   if entries.is_empty() { return }

@@ -18,11 +18,11 @@ pub view Substituting(round: Round) {
     Window.focus("answer")
   }
 
-  <hgroup class="prompt">
+  <hgroup id="prompt" class="prompt">
     <h2><Prose text="Put ${text_of(@task.replacement)}$ in place of each free ${@task.name}$"/></h2>
     <p>"Bound names are yours to choose. Any consistent renaming is equally right."</p>
   </hgroup>
-  <p class="question"><Math text={wording.question(@task)}/></p>
+  <p id="question" class="question"><Math text={wording.question(@task)}/></p>
   <form on.submit={session.check_draft()}>
     <div class="answer">
       <Math text="="/>
@@ -36,7 +36,7 @@ pub view Substituting(round: Round) {
         autofocus
       />
     </div>
-    if session.draft_fault is some(fault) { <p class="fault" role="alert">{fault.message()}</p> }
+    if session.draft_fault is some(fault) { <p id="fault" class="fault" role="alert">{fault.message()}</p> }
     <div class="actions">
       <Keypad field="answer" text={session.draft} on.edit={session.set_draft(value)}/>
       <button type="button" class="ghost copy" on.click={copy_term()}>"Start from the term"</button>
@@ -51,7 +51,7 @@ pub view Substituting(round: Round) {
 
 view Feedback(task: Substitution, attempt: Attempt) {
   for index, finding in attempt.findings key index {
-    <Note title={wording.title(finding.slip)} text={wording.explain(task, finding.slip)}/>
+    <Note title={wording.title(finding.slip)} text={wording.explain(task, finding.slip)} is_first={index == 0}/>
   }
   <div class="figures">
     <figure>
@@ -75,7 +75,7 @@ pub view Finished(round: Round) {
     @problem.answer
   }
 
-  <hgroup class="prompt" role="status">
+  <hgroup id="prompt" class="prompt" role="status">
     if round.stage is :solved {
       <h2 class="all-right">
         if round.is_flawless { "Right, with no slips" } else { "That’s right" }
@@ -94,7 +94,7 @@ pub view Finished(round: Round) {
       </p>
     }
   </hgroup>
-  <p class="question">
+  <p id="question" class="question">
     <Math text={wording.question(@problem.task)}/>
     " "
     <Math text="= {text_of(@shown)}"/>
