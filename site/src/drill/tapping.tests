@@ -1,6 +1,10 @@
 // A tap on a use only selects it, though a finger is seldom quite still.
+import random
 import test_tabs { BrowserTab, css, open_blank_tab }
-import ./helpers { address_of, heading }
+import ../rules/line { Line }
+import ../rules/parse { parse }
+import ../wording/names { plain, use_phrase }
+import ./helpers { address_of, heading, link_by_keys }
 
 with test_tabs
 
@@ -40,4 +44,45 @@ test "on a narrow screen, a tap that slides selects a use and keeps its arrow" {
 
   tab.tap("Check arrows")
   expect heading(tab) == "Every arrow is right"
+}
+
+// Where the term is on the page, which needn't be scrolled to its top.
+fn height_of_term(tab: BrowserTab) -> F64 {
+  tab.bounding_box(css("#round .sheet")).y - tab.bounding_box(css("main")).y
+}
+
+test "at any width, a tap anywhere on a use selects it, and changes no arrow and moves nothing" {
+  set_time_limit(120s)
+  width = each(320, 335, 360, 412, 540, 1000)
+  var rng = random.new(width)
+  term = each("(λx. (λx. x) x) (x y)", "λy12. y12 (let x = y12 in x)")
+  (tab, line) = (open_by_touch(term, width, 800), Line.of(parse(term)))
+  uses = List.filled_by(line.uses.size, index => plain(use_phrase(line, index)))
+
+  // The first tap comes while she's asked if she's happy with her arrows.
+  link_by_keys(tab, "2".repeat(uses.size))
+  arrows = uses.map(use => tab.attribute(use, "aria-description"))
+  was_at = height_of_term(tab)
+  for use in uses {
+    at = ([0.1, 0.5, 0.9][rng.below(3)], [0.1, 0.5, 0.95][rng.below(3)])
+    tap_and_slide(tab, use, at, ([-6.0, -1.0, 6.0][rng.below(3)], [-6.0, 0.0, 6.0][rng.below(3)]))
+    expect uses.map(it => tab.attribute(it, "aria-description")) == arrows
+    expect heading(tab) == "Which binder owns {use}?" and height_of_term(tab) == was_at
+  }
+}
+
+test "a tap or a click at the edge of a use doesn't link it to what's beside it" {
+  (at, slide) = each(((0.1, 0.5), (-6.0, 0.0)), ((0.5, 0.95), (0.0, 8.0)))
+  tab = open_by_touch("(λx. (λx. x) x) (x y)", 360, 800)
+  if each(true, false) {
+    tap_and_slide(tab, "the first x", at, slide)
+  } else {
+    box = tab.bounding_box("the first x")
+    tab.point_at("the first x", at.0 * box.width, at.1 * box.height)
+    tab.pointer_down()
+    tab.point_at("the first x", at.0 * box.width + slide.0, at.1 * box.height + slide.1)
+    tab.pointer_up()
+  }
+
+  expect tab.is_visible("0 of 4 linked") and heading(tab) == "Which binder owns the first x?"
 }
