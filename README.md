@@ -11,7 +11,7 @@ A drill on scope and substitution in small lambda terms. It runs in the browser,
 
 Each term has two steps.
 
-1. **Link** every use to the λ or the let that owns it, or mark it free. Drag the use, or press its owner, or use the keys: a digit for a binder, F for free, and ← and → to move. The use that you're asked about is scrolled wholly into view, if it isn't already, but never during a drag. Turn off "Arrows first" to leave this step out.
+1. **Link** every use to the λ or the let that owns it, or mark it free. Drag the use, or press its owner, or use the keys: a digit for a binder, F for free, and ← and → to move. A tap on a use only selects it, even if it slides up to ten pixels. The use that you're asked about is scrolled wholly into view, if it isn't already, but never during a drag. Turn off "Arrows first" to leave this step out.
 2. **Substitute.** Type the result of `M[x := N]`, with `\` for λ. A wrong answer is drawn with its own arrows, and you can try again. At the end the substitution is worked through in pictures. If the term has several λs of a name, or several lets, the step that renames one says which, counting from the left.
 
 **Each reply is kept in sight.** The page scrolls to show the first note's title along with your checked arrows, or with the field after a wrong answer. If both don't fit, the title wins. A typing error is shown with the field in the same way, the field with its question, and the last verdict with its answer. A wrong answer leaves the field's text and the focus alone, and doesn't move a page that shows both already.

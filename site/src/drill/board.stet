@@ -5,8 +5,11 @@ import ../rules/owner { Owner }
 import ../wording/names { binder_phrase, link_phrase, plain, use_phrase }
 import ./session
 
-// `tip` is none until the pointer has moved.
-data Drag { pointer: Int, use: Int, tip: Point? = none }
+// A finger can slide this many pixels in a tap.
+const tap_slide = 10.0
+
+// `start` is in the window's pixels. `tip` is none for as long as the press may be just a tap.
+data Drag { pointer: Int, use: Int, start: Point, tip: Point? = none }
 
 pub view Board(layout: Layout, links: [Owner?]) {
   var drag: Drag? = none
@@ -23,11 +26,14 @@ pub view Board(layout: Layout, links: [Owner?]) {
   fn pick_up(use: Int, event: PointerEvent) {
     if event.button != 0 { return }
     session.select(use)
-    @drag = Drag { pointer: event.id, use }
+    @drag = Drag { pointer: event.id, use, start: Point { x: event.client_x, y: event.client_y } }
   }
 
   fn follow(event: PointerEvent) {
     if edit @drag is some(held) and held.pointer == event.id {
+      slide = (event.client_x - held.start.x).hypot(event.client_y - held.start.y)
+      if held.tip is none and slide <= tap_slide { return }
+
       scale = layout.width / event.width
       held.tip = Point { x: event.x * scale, y: event.y * scale }
     }

@@ -3,6 +3,7 @@ import widgets/shortcuts { KeyCaps }
 import ../diagram/diagram { Picture }
 import ../diagram/layout { Layout }
 import ../prose { Prose }
+import ../rules/line { Line }
 import ../rules/round { Round }
 import ../wording/links as wording
 import ../wording/names { binder_noun, use_phrase }
@@ -15,23 +16,14 @@ pub view Linking(round: Round) {
   live layout = Layout.for_drawing(round.line)
   live linked = round.links.count(link => link is not none)
 
-  <hgroup class="prompt">
-    <h2 aria-live="polite">
-      if session.selected is some(use) {
-        <Prose text="Which binder owns {use_phrase(round.line, use)}?"/>
-      } else {
-        "Happy with your arrows?"
-      }
-    </h2>
-    <p>
-      if session.selected is none {
-        "Check them, or press any use to link it again."
-      } else {
-        noun = binder_noun(round.line)
-        "Drag it to its {noun}, or just press the {noun}. If nothing owns it, it’s free."
-      }
-    </p>
-  </hgroup>
+  // The term mustn't jump under her finger, so every prompt that it could have takes up room.
+  <div class="prompts">
+    <Prompt line={round.line} selected={session.selected}/>
+    <div class="prompts unseen">
+      <Prompt line={round.line} selected={none}/>
+      for use in 0..round.line.uses.size { <Prompt line={round.line} selected={use}/> }
+    </div>
+  </div>
   <div class="stage"><Board layout={@layout} links={round.links}/></div>
   <footer class="actions">
     <p class="key-hints">
@@ -55,6 +47,26 @@ pub view Linking(round: Round) {
   </footer>
 }
 
+view Prompt(line: Line, selected: Int?) {
+  <hgroup class="prompt">
+    <h2 aria-live="polite">
+      if selected is some(use) {
+        <Prose text="Which binder owns {use_phrase(line, use)}?"/>
+      } else {
+        "Happy with your arrows?"
+      }
+    </h2>
+    <p>
+      if selected is none {
+        "Check them, or press any use to link it again."
+      } else {
+        noun = binder_noun(line)
+        "Drag it to its {noun}, or just press the {noun}. If nothing owns it, it’s free."
+      }
+    </p>
+  </hgroup>
+}
+
 pub view CheckedLinks(round: Round) {
   live right = round.links.size - round.wrong_links.size
   live mistakes = round.wrong_links.map(wrong => (wrong.use, round.links[wrong.use] else :free))
@@ -76,7 +88,11 @@ pub view CheckedLinks(round: Round) {
     />
   </div>
   for index, wrong in round.wrong_links {
-    <Note title={wording.title(wrong.slip)} text={wording.explain(round.line, wrong)} is_first={index == 0}/>
+    <Note
+      title={wording.title(wrong.slip)}
+      text={wording.explain(round.line, wrong)}
+      is_first={index == 0}
+    />
   }
   <footer class="actions">
     <button class="primary" autofocus on.click={session.start_substituting()}>

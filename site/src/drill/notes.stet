@@ -5,7 +5,9 @@ import ../prose { Prose }
 pub view Note(title: Str, text: Str, is_first: Bool) {
   <div class="note">
     <Icon name={icons.circle_x}/>
-    <h3 id={if is_first { "first-note" }}>{title}</h3>
+    <h3 id={if is_first { "first-note" }}>
+      {title}
+    </h3>
     <p><Prose text={text}/></p>
   </div>
 }

@@ -116,7 +116,9 @@ pub fn clear_links() {
 pub fn check_links() {
   record(@round.check_links())
   is_right = @round.wrong_links.is_empty()
-  bring_into_view(if is_right { ["picture", "prompt"] } else { ["prompt", "picture", "first-note"] })
+  bring_into_view(
+    if is_right { ["picture", "prompt"] } else { ["prompt", "picture", "first-note"] }
+  )
 }
 
 pub fn start_substituting() {
@@ -145,8 +147,8 @@ pub fn give_up() {
   bring_into_view(["question", "prompt"])
 }
 
-// Scrolls no further than it takes to show these elements, and leaves the focus where it is. If they
-// don't all fit, the later ones win.
+// Scrolls no further than it takes to show these elements, and leaves the focus where it is. If
+// they don't all fit, the later ones win.
 fn bring_into_view(ids: [Str]) {
   for id in ids { Window.scroll_into_view(id) }
 }

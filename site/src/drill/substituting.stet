@@ -36,7 +36,9 @@ pub view Substituting(round: Round) {
         autofocus
       />
     </div>
-    if session.draft_fault is some(fault) { <p id="fault" class="fault" role="alert">{fault.message()}</p> }
+    if session.draft_fault is some(fault) {
+      <p id="fault" class="fault" role="alert">{fault.message()}</p>
+    }
     <div class="actions">
       <Keypad field="answer" text={session.draft} on.edit={session.set_draft(value)}/>
       <button type="button" class="ghost copy" on.click={copy_term()}>"Start from the term"</button>
@@ -51,7 +53,11 @@ pub view Substituting(round: Round) {
 
 view Feedback(task: Substitution, attempt: Attempt) {
   for index, finding in attempt.findings key index {
-    <Note title={wording.title(finding.slip)} text={wording.explain(task, finding.slip)} is_first={index == 0}/>
+    <Note
+      title={wording.title(finding.slip)}
+      text={wording.explain(task, finding.slip)}
+      is_first={index == 0}
+    />
   }
   <div class="figures">
     <figure>

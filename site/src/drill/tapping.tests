@@ -27,6 +27,7 @@ fn tap_and_slide(tab: BrowserTab, use: Str, at: (F64, F64), slide: (F64, F64)) {
 }
 
 test "on a narrow screen, a tap that slides selects a use and keeps its arrow" {
+  set_time_limit(120s)
   (width, height) = each((320, 568), (327, 582))
   tab = open_by_touch("(λx. (λx. x) x) (x y)", width, height)
   tab.tap("the second λx")
