@@ -1,5 +1,7 @@
 import test_tabs { BrowserTab, css, role }
-import ./helpers { answer, heading, note_titles, open_on, pass_links, term_pictured }
+import ./helpers {
+  answer, answered, heading, marks, note_titles, open_on, pass_links, term_pictured,
+}
 
 with test_tabs
 
@@ -41,6 +43,26 @@ test "a renaming that runs on under an inner binder of that name has overlooked 
   answer(tab, "λz. y z (λy. z)")
   expect note_titles(tab) == ["Shadowing overlooked"]
   expect tab.is_visible("2 clean terms to put it right")
+}
+
+test "closing a binder early is a slip at scope, though the replacement is more than a name" {
+  (term, replacement, text) = each(
+    ("λx. x x x", "y z", "(λx. x x) (y z)"),
+    ("(λx. x y x) x (λf. f)", "f y", "(λx. x y) (f y) (f y) (λf. f)"),
+    ("(λx. x x) (λx. x x)", "y z", "(λx. x x) ((λx. x) (y z))"),
+    ("let x = z in x x x", "y z", "(let x = z in x x) (y z)"),
+  )
+  tab = answered(term, replacement, text)
+  expect note_titles(tab) == ["Scope ended too soon"] and marks(tab, :scope) == ["slip"]
+}
+
+test "dropping a use or a pair of parentheses is no slip" {
+  (term, text, title) = each(
+    ("λx. x x x", "λx. x x", "A different term"),
+    ("λy. y x", "λw. w y z", "Check the parentheses"),
+  )
+  tab = answered(term, "y z", text)
+  expect note_titles(tab) == [title] and tab.stored(:local, "progress") is none
 }
 
 test "a typing mistake is pointed out, and isn't held against her" {
