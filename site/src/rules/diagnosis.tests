@@ -4,7 +4,7 @@ import ./owner { Owner, owners_in }
 import ./parse { parse }
 import ./samples { Sample, terms_of_size }
 import ./slip { trap_behind }
-import ./students { Habit }
+import ./students { Habit, early_closings }
 
 // The name that's substituted for is always x.
 fn found(body: Str, replacement: Str, answer: Str) -> List<(Slip, List<Int>)> {
@@ -43,6 +43,19 @@ test "a scope that's ended too soon is found" {
 test "closing every λ after its first item is a scope that's ended too soon" {
   expect found("(λx. x x) (λy. y y) x", "z y", "(λx. x) (z y) ((λy. y) y) (z y)")
     == [(:closed_early(:lambda, "x"), [])]
+}
+
+test "a right answer to a term with binders closed early is put down to scope, and nothing else" {
+  set_time_limit(120s)
+  replacement = parse(each("y", "y z", "x x", "λy. y z", "let x = y in x x"))
+  for body in terms_of_size(each(4..=7)) {
+    task = Substitution { body, name: "x", replacement }
+    once = early_closings(body)
+    for misread in once + once.flat_map(term => early_closings(term)) {
+      findings = diagnose(task, Substitution { ..task, body: misread }.result())
+      expect findings is [Finding { slip: :closed_early(_, _), .. }]
+    }
+  }
 }
 
 test "once she has spared a bound use, replacing a later one is a scope that ended too soon" {

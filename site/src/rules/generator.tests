@@ -3,7 +3,7 @@ import ./line { Binder, text_of }
 import ./links { wrong_links }
 import ./parse { max_length, try_parse }
 import ./slip
-import ./students { Habit, RenamingHabit, by_find_and_replace, closing_early }
+import ./students { Habit, RenamingHabit, by_find_and_replace, closing_early, early_closings }
 
 const aims: List<Aim> = [:only(:shadowing), :only(:scope), :only(:capture), :mixed]
 
@@ -72,6 +72,18 @@ test "closing λs early is put down to scope, whichever names she does it to" {
     for names in choices {
       body = closing_early(task.body, names)
       if body == task.body { continue }
+      findings = diagnose(task, Substitution { ..task, body }.result())
+      expect findings.map(finding => slip.trap_behind(finding.slip)) == [some(Trap.scope)]
+    }
+  }
+}
+
+test "closing any one binder early, at any point, is put down to scope" {
+  set_time_limit(120s)
+  (aim, level) = each((Aim.only(:scope), Level.medium), (Aim.mixed, Level.large))
+  for seed in 0..100 {
+    task = generate(aim, level, seed, knows_lets: true).task
+    for body in early_closings(task.body) {
       findings = diagnose(task, Substitution { ..task, body }.result())
       expect findings.map(finding => slip.trap_behind(finding.slip)) == [some(Trap.scope)]
     }

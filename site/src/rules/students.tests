@@ -1,7 +1,7 @@
 // Students who each have one bad habit, and do everything else properly.
 import ./line { Line, Token, text_of }
 import ./owner { Owner }
-import ./parse { parse }
+import ./parse { parse, try_parse }
 import ./substitution { Substitution, replace_free }
 import ./term { Name, Term }
 import ./trap { Trap }
@@ -123,6 +123,33 @@ pub fn closing_early(term: Term, names: [Name]) -> Term {
     :apply(function, argument) =>
       :apply(closing_early(function, names), closing_early(argument, names))
   }
+}
+
+// Each way to misread the term by closing one binder early. She puts new parentheses round the
+// start of its scope, or moves up the one that ends it.
+pub fn early_closings(term: Term) -> List<Term> {
+  line = Line.of(term)
+  var misread = List<Term>()
+  for binder in line.binders {
+    for last in binder.dot + 1..binder.end - 1 {
+      if line.tokens[last] is not :use(_) | :close { continue }
+
+      var words = line.tokens.map(token => token.text())
+      words[last].add(")")
+      var texts = [words[..binder.at].join("") + "(" + words[binder.at..].join("")].list()
+      if line.tokens.get(binder.at - 1) is some(:open) {
+        texts.push(words[..binder.end].join("") + words[binder.end + 1..].join(""))
+      }
+
+      // A parenthesis that lands inside another pair doesn't close the binder.
+      inside = line.tokens[binder.at..=last]
+      if inside.count(it => it is :open) == inside.count(it => it is :close) {
+        misread.extend(texts.filter_map(text => try_parse(text)))
+      }
+    }
+  }
+
+  misread
 }
 
 // These students draw every arrow properly and see which binders have to be renamed, but give the
