@@ -50,7 +50,7 @@ A mistake doesn't always show which slip is behind it, so the page goes by these
 - A bound `x` that's replaced is "scope ended too soon" if you rightly left alone an earlier bound `x`, or one of another λ, and this one isn't the first use after its λ's dot. Otherwise it's "shadowing overlooked". Both habits answer `((λn. (λn. s n n) n) n)[n := s]` with `(λn. (λn. s s s) s) s`, and that's put down to shadowing.
 - A bound use that's marked free is "scope ended too soon", and a free use that's linked to a λ of its name is a capture. An arrow to an outer λ of the right name is "shadowing overlooked", even if you drew it because you thought that the inner scope had ended.
 - A renaming is judged as its arrows would be. A use that keeps its old name when its λ is renamed is "scope ended too soon", and one that takes the new name of an outer λ that's hidden is "shadowing overlooked".
-- Parentheses that close a λ before the end of its body are "scope ended too soon".
+- Parentheses that close a λ before the end of its body are "scope ended too soon", if the answer is right for the term as so misread, whatever the replacement is. With a second mistake, it may be just "A different term".
 - An arrow from a definition to its own let, or that let's new name there, is "let taken as recursive" whoever owns the use. So is the new name on a use that you've just put in, as in `let z = z in z` for `(let y = x in y)[x := y]`, unless an outer binder has captured it. In the terms that the page sets, a let has its own name in its definition only as a free use, and only if the term has this trap.
 
 An answer or an arrow that two habits share is put down to shadowing, even if the arrows of that round showed a short scope, and then both are drilled. So on a term of your own, a scope that's ended too soon can be reported as shadowing. The page avoids such terms when it sets its own.
@@ -65,7 +65,7 @@ Here `x` is the name that's being replaced, a *binder* is a λ or a let, and a *
 
 Some things are only tested for all of these rules:
 - reading what you type, and writing a term out so that it reads back the same
-- which slip a mistake is put down to, and whether it's a slip in a renaming ([REVIEWS.md](REVIEWS.md) has a case that's missed)
+- which slip a mistake is put down to, and whether it's a slip in a renaming
 - what the page shows, and what its buttons, keys and drags do, including that it sets the kind of term that your record calls for
 - that the page never crashes, and that its search for a new term ends
 

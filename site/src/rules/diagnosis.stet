@@ -1,6 +1,7 @@
 // Marks a typed substitution, and works out what went wrong with it.
 import ./comparison { compare_uses }
 import ./line { Binder, Line }
+import ./regrouping { term_answered }
 import ./shape { are_equivalent }
 import ./slip { Finding, Slip }
 import ./substitution { Substitution }
@@ -18,6 +19,7 @@ pub fn diagnose(task: Substitution, answer: Term) -> List<Finding> {
 fn slip_in_grouping(task: Substitution, answer: Term) -> Slip {
   (written, right) = (Line.of(answer), Line.of(task.result()))
   if outline(written) != outline(right) {
+    if kind_closed_early(task, answer) is some(kind) { return :closed_early(kind, task.name) }
     if replaces_what_it_freed(task, written)
         and kind_cut_short(task.body, task.name) is some(kind) {
       return :closed_early(kind, task.name)
@@ -35,8 +37,23 @@ fn slip_in_grouping(task: Substitution, answer: Term) -> Slip {
   :regrouped
 }
 
-// Closing λx early frees some of its uses, and replacing those changes the answer's outline. She
-// may have closed other λs early too.
+// Closing a binder of x early frees some of its uses, and replacing those changes the answer's
+// outline. This is the kind of the first such binder, if the answer is right but for early
+// closings.
+fn kind_closed_early(task: Substitution, answer: Term) -> Kind? {
+  (misread, asked) = (Line.of(try term_answered(task, answer)), Line.of(task.body))
+  var first: Kind? = none
+  for index, binder in asked.binders {
+    extra = reach(misread, misread.binders[index]) - reach(asked, binder)
+    if extra > 0 { return none }
+    if extra < 0 and binder.name == task.name and first is none { first = binder.kind }
+  }
+
+  first
+}
+
+// If she closes every λx right after its first item, that shows even among other mistakes. She may
+// have closed other λs early too.
 fn replaces_what_it_freed(task: Substitution, written: Line) -> Bool {
   misread = Line.of(Substitution { ..task, body: with_short_scopes(task.body, task.name) }.result())
   if outline(written) != outline(misread) { return false }

@@ -45,6 +45,24 @@ test "closing every λ after its first item is a scope that's ended too soon" {
     == [(:closed_early(:lambda, "x"), [])]
 }
 
+test "the binder that's named is the one that she closed early" {
+  body = "(λx. x y) (let x = z in x x)"
+  expect found(body, "f y", "(λx. x y) ((let x = z in x) (f y))")
+    == [(:closed_early(:let, "x"), [])]
+  expect found(body, "f y", "(λx. x) y (let x = z in x) (f y)")
+    == [(:closed_early(:lambda, "x"), [])]
+}
+
+test "an answer that isn't right for the misread term, or lets another binder run on, is no slip" {
+  for answer in ["(λx. x x) (y w)", "(λx. x x) y z", "(λx. x y) (y z)", "(λx. x x) (y z) (y z) y"] {
+    expect found("λx. x x x", "y z", answer) == [(:unrecognized, [])]
+  }
+
+  expect found("(λx. x x x) (λf. f) z", "y z", "(λx. x x) (y z) (λf. f z)") == [(:unrecognized, [])]
+  expect found("λy. λx. x y x", "y z", "λy. (λx. x y) (y z)") == [(:unrecognized, [])]
+  expect found("λy. λx. x y x", "y z", "λw. (λa. a w) (y z)") == [(:closed_early(:lambda, "x"), [])]
+}
+
 test "a right answer to a term with binders closed early is put down to scope, and nothing else" {
   set_time_limit(120s)
   replacement = parse(each("y", "y z", "x x", "λy. y z", "let x = y in x x"))
