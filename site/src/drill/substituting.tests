@@ -77,6 +77,15 @@ test "a typing mistake is pointed out, and isn't held against her" {
   expect heading(tab) == "Right, with no slips"
 }
 
+test "a character that can't be read is named, along with what a name may be" {
+  (text, character) = each(("λα. y α", "α"), ("λy₁. y y₁", "₁"))
+  tab = answered("λy. x y", "y", text)
+  expect tab.texts(role(:alert)) == [
+    "“{character}” can’t be read. A name is one letter from a to z, and then any digits or primes, as in x, y1 or z′.",
+  ]
+  expect note_titles(tab) == [] and tab.stored(:local, "progress") is none
+}
+
 test "a half-typed answer outlasts a look at the other screen, but not the round" {
   tab = open_question()
   tab.click("Start from the term")
