@@ -1,5 +1,5 @@
 import ./line { text_of }
-import ./samples { Sample }
+import ./samples { Sample, terms_of_size }
 
 fn tidied(text: Str) -> Text { text_of(parse(text)) }
 
@@ -63,6 +63,28 @@ test "each missing part of a let is named, and so is a stray in" {
   expect parse("λin. x") fails Unreadable.no_binder_name
   expect parse("x = y") fails Unreadable.stray('=')
   expect parse_name("in") fails Unreadable.not_a_name
+}
+
+test "a character that no term can have is named, wherever it's put" {
+  character = each('α', '₁', 'é', '_', '*', '\u{2033}', '𝑥')
+  for term in terms_of_size(each(1..=4)) {
+    written = text_of(term).chars.list()
+    for at in 0..=written.size {
+      text = (written[..at] + [character] + written[at..]).map(it => "{it}").join("")
+      expect fault_in(text) == some(Unreadable.stray(character))
+    }
+  }
+
+  expect Unreadable.stray(character).message().contains("A name is one letter from a to z")
+  expect fault_in_name("{character}") == some(Unreadable.stray(character))
+  expect fault_in_name("x{character}") == some(Unreadable.stray(character))
+}
+
+test "a dot or an = that really is missing is still asked for" {
+  expect parse(`\x -> x (\y. y)`) fails Unreadable.no_dot
+  expect parse("λx, x") fails Unreadable.no_dot
+  expect parse("let x <- y in let z = x in z") fails Unreadable.no_equals
+  expect Unreadable.stray('.').message() == "“.” doesn’t belong there."
 }
 
 test "the longest and the deepest terms are read, and a longer one is refused" {
