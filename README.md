@@ -57,7 +57,7 @@ An answer or an arrow that two habits share is put down to shadowing, even if th
 
 **Your own term** works through any substitution that you type, and can turn it into a drill with an address that you can share. A slip on such a term goes in your record, but a right answer never counts as clean, since you may have seen it. That goes for a link from a teacher too.
 
-A name is one letter from a to z in either case, and then any digits or primes, so `xy` is `x` applied to `y`, and `λxy. x` has two binders. `let` and `in` are keywords unless such a letter, a digit or a prime touches them, so `fin` is `f i n`. Their on-screen keys add the spaces that they need. A typed term can have 200 characters. One of your own can have nine binders, and its parts and its result have to fit that length once they're spaced out.
+A name is one letter from a to z in either case, and then any digits or primes, so `xy` is `x` applied to `y`, and `λxy. x` has two binders. A character such as `α` or `₁` gets a typing error that names it, and says what a name may be. `let` and `in` are keywords unless such a letter, a digit or a prime touches them, so `fin` is `f i n`. Their on-screen keys add the spaces that they need. A typed term can have 200 characters. One of your own can have nine binders, and its parts and its result have to fit that length once they're spaced out.
 
 ## The rules that it keeps
 

@@ -27,6 +27,9 @@ pub fn Unreadable.message(self) -> Text {
   match self {
     :blank => "Type a term first."
     :too_long => "That’s more than {max_length} characters."
+    :stray(character) if is_unreadable(character) =>
+      "“{character}” can’t be read. A name is one letter from a to z, and then any digits or "
+        + "primes, as in x, y1 or z′."
     :stray(character) => "“{character}” doesn’t belong there."
     :unclosed => "A “(” is never closed."
     :unopened => "A “)” has no “(” to match."
@@ -73,7 +76,10 @@ pub fn try_parse(text: Str) -> Term? {
 }
 
 pub fn parse_name(text: Str) -> Name fails Unreadable {
-  term = parse(text) catch _ { fail Unreadable.not_a_name }
+  term = parse(text) catch fault {
+    fail if fault is :stray(next) and is_unreadable(next) { fault } else { Unreadable.not_a_name }
+  }
+
   :use(name) = term else fail Unreadable.not_a_name
   name
 }
@@ -108,8 +114,8 @@ fn read_part(edit input: scan.Scanner) -> Term? fails Unreadable {
 fn read_lambda(edit input: scan.Scanner) -> Term fails Unreadable {
   var binders = List<Name>()
   while read_name(edit input) is some(name) { binders.push(name) }
-  innermost = binders.last() else fail Unreadable.no_binder_name
-  if not input.eat(".") { fail Unreadable.no_dot }
+  innermost = binders.last() else fail stray_or(input, :no_binder_name)
+  if not input.eat(".") { fail fault_before(input, '.', :no_dot) }
 
   var term = read_term(edit input) else fail Unreadable.no_body(innermost)
   for binder in reverse binders { term = :lambda(binder, term) }
@@ -117,15 +123,27 @@ fn read_lambda(edit input: scan.Scanner) -> Term fails Unreadable {
 }
 
 fn read_let(edit input: scan.Scanner) -> Term fails Unreadable {
-  binder = read_name(edit input) else fail Unreadable.no_let_name
+  binder = read_name(edit input) else fail stray_or(input, :no_let_name)
   skip_spaces(edit input)
-  if not input.eat("=") { fail Unreadable.no_equals }
+  if not input.eat("=") { fail fault_before(input, '=', :no_equals) }
 
   definition = read_term(edit input) else fail Unreadable.no_definition(binder)
   if not eat_keyword(edit input, "in") { fail Unreadable.no_in(binder) }
 
   body = read_term(edit input) else fail Unreadable.no_let_body(binder)
   :let(binder, definition, body)
+}
+
+// Blames the next character if it can't be read, since she may have meant it as part of a name.
+fn stray_or(input: scan.Scanner, otherwise: Unreadable) -> Unreadable {
+  if input.peek() is some(next) and is_unreadable(next) { :stray(next) } else { otherwise }
+}
+
+// A binder's dot or = isn't next. If it's there further on, something may be in its way.
+fn fault_before(input: scan.Scanner, mark: Char, missing: Unreadable) -> Unreadable {
+  (before_next_let, _) = input.rest.cut_text("let")
+  is_there = before_next_let.chars.list().first_where(is_symbol) == some(mark)
+  if is_there { stray_or(input, missing) } else { missing }
 }
 
 // Skips any spaces, whether or not a name follows them.
@@ -156,6 +174,11 @@ fn is_at_keyword(input: scan.Scanner, keyword: Str) -> Bool {
   neighbors = [input.text_since(0).chars.list().last(), ahead.peek()]
   not neighbors.any(it => it is some(c) and (c is 'a'..='z' | 'A'..='Z' or is_digit_or_prime(c)))
 }
+
+fn is_symbol(c: Char) -> Bool { c is 'λ' | '\\' | '.' | '=' | '(' | ')' }
+
+// Whether no part of a term can start with it.
+fn is_unreadable(c: Char) -> Bool { not is_symbol(c) and c is not 'a'..='z' | 'A'..='Z' }
 
 // A phone's keyboard turns ' into a curly quote, so that's a prime too.
 fn is_digit_or_prime(c: Char) -> Bool { c.is_digit() or c is '\'' | '’' | '‘' | '′' }
