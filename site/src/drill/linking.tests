@@ -149,3 +149,11 @@ test "the ninth binder has a key too" {
   tab.click("Check arrows")
   expect heading(tab) == "Every arrow is right"
 }
+
+test "later uses are asked about as the seventh x and the 12th x" {
+  tab = open_on("λx. x x x x x x x x x x x x", "y")
+  link_by_keys(tab, "111111")
+  expect heading(tab) == "Which binder owns the seventh x?"
+  link_by_keys(tab, "11111")
+  expect heading(tab) == "Which binder owns the 12th x?"
+}
