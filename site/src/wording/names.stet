@@ -45,7 +45,19 @@ table ordinal(number: Int) -> Text {
   4    => "fourth"
   5    => "fifth"
   6    => "sixth"
-  else => "no. {number}"
+  7    => "seventh"
+  8    => "eighth"
+  9    => "ninth"
+  10   => "tenth"
+  else => "{number}{ending(number / 10 % 10, number % 10)}"
+}
+
+table ending(tens: Int, ones: Int) -> Str {
+  1 | _ => "th"
+  _ | 1 => "st"
+  _ | 2 => "nd"
+  _ | 3 => "rd"
+  _ | _ => "th"
 }
 
 pub fn link_phrase(line: Line, link: Owner?) -> Text {
