@@ -5,8 +5,6 @@ A drill on scope and substitution in small lambda terms. It runs in the browser,
     stet run --watch    # serves it at http://127.0.0.1:8080
     stet release        # writes the site to site/dist
 
-**An open question for the owner:** should a term that's done again ever count as clean? The ticket for "Do it again" speaks only of its slips. Here it never does, since otherwise a slip could be put right by copying out an answer that was just shown, or by solving one term twice.
-
 ## Using it
 
 Each term has two steps.
@@ -24,7 +22,7 @@ Once a term is solved or shown, Enter or "Next term" moves on. **"Do it again"**
 
 The page looks for four slips: **shadowing overlooked**, **scope ended too soon**, **a free name captured** and **a let taken as recursive**. After one, it sets terms with just that collision until you've done two without any mistake. Slips are drilled from the latest back. A trap counts once in a round, and slips that are found by one check are drilled in the order capture, scope, shadowing, let. With nothing owed, you meet the let's trap once the other three have had two clean terms each, and "Try one" gives it at any time. Once all four have had two, they're mixed. Other mistakes, such as missing parentheses, are explained but not blamed on a trap. Typing errors, skipping and "Show me" add nothing to your record, which is kept in the browser.
 
-**Find-and-replace** gets you nowhere on the page's terms. Where changing every `x` to `y`, binders too, would otherwise be a consistent renaming, the term has a `y` inside a binder of `x`, as in `((λx. x x y) x)[x := y]`. That answer is marked like any other, mostly as a capture. On a term of your own it can be right.
+**Find-and-replace** gets you nowhere on the page's terms. Changing every `x` to `y`, binders too, always makes two names collide, as in `((λx. x x y) x)[x := y]`. That answer is marked like any other, often as a capture. On a term of your own it can be a consistent renaming, and then it's right.
 
 A **let**, `let x = M in N`, goes wherever a term does. It binds one name. M is its definition, which ends at the matching `in`, and N is its body, which runs as far right as it can.
 
@@ -59,6 +57,12 @@ An answer or an arrow that two habits share is put down to shadowing, even if th
 
 A name is one letter from a to z in either case, and then any digits or primes, so `xy` is `x` applied to `y`, and `λxy. x` has two binders. A character such as `α` or `₁` gets a typing error that names it, and says what a name may be. `let` and `in` are keywords unless such a letter, a digit or a prime touches them, so `fin` is `f i n`. Their on-screen keys add the spaces that they need. A typed term can have 200 characters. One of your own can have nine binders, and its parts and its result have to fit that length once they're spaced out.
 
+## Limits
+
+- Missing parentheses can hide a slip until they're added. `λy. y y z` for `(λy. y x)[x := y z]` captures the `y`, but gets only "Check the parentheses".
+- A term can come twice running, and the second counts as a first go.
+- The on-screen keys can type past the field's edge, until you type a letter.
+
 ## The rules that it keeps
 
 Here `x` is the name that's being replaced, a *binder* is a λ or a let, and a *check* is "Check arrows" or "Check answer". "Proved" means for every term, and "only tested" means on examples.
@@ -66,7 +70,7 @@ Here `x` is the name that's being replaced, a *binder* is a λ or a let, and a *
 Some things are only tested for all of these rules:
 - reading what you type, and writing a term out so that it reads back the same
 - which slip a mistake is put down to, and whether it's a slip in a renaming
-- what the page shows, and what its buttons, keys and drags do, including that it sets the kind of term that your record calls for
+- what the page shows and scrolls into view, and what its buttons, keys and drags do, including that it sets the kind of term that your record calls for
 - that the page never crashes, and that its search for a new term ends
 
 **Answers that differ only by a consistent renaming of bound variables are equally right.**
@@ -114,6 +118,9 @@ Some things are only tested for all of these rules:
 **"Do it again" brings back exactly the same term, with nothing of the last go, and leaves the record alone.**
 - Proved: the new go has the same term and substitution, and no arrows, checked answer or slips yet. Starting it saves nothing.
 - Only tested: that the answer field and the screen are cleared, that the keyboard works at once, and that the address stays.
+
+**A tap on a use never changes an arrow, at any width from 320 pixels.**
+- Only tested, at widths from 320 to 1,000 pixels, with Chromium's emulation of touch.
 
 **Only a check, or "Forget my record" once you've confirmed it, changes your record.**
 - Proved, under Stet's experimental model of pages: nothing is saved except by those two and the "Arrows first" switch.

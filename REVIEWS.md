@@ -1,5 +1,7 @@
 # Reviews
 
+The bugs in the two reviews below have been fixed, and the owner has settled their questions. README.md says what holds today.
+
 ## 2027-01-09, at e78559e
 
 One bug found. No right answer or arrow was marked wrong, no wrong one was marked right, and nothing panicked.
