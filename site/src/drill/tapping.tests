@@ -87,3 +87,14 @@ test "a tap or a click at the edge of a use doesn't link it to what's beside it"
 
   expect tab.is_visible("0 of 4 linked") and heading(tab) == "Which binder owns the first x?"
 }
+
+test "a tap on a use's very edge selects it, though the browser aims it at the binder beside it" {
+  tab = open_by_touch("y (λx. x) (let z = w in z)", each(320, 390), 800)
+  for use in ["the x", "the w"] {
+    tap_and_slide(tab, use, (0.02, 0.5), (-1.0, 0.0))
+    expect tab.is_visible("0 of 4 linked") and heading(tab) == "Which binder owns {use}?"
+  }
+
+  tab.tap("the λx")
+  expect tab.attribute("the w", "aria-description") == some("linked to the λx")
+}
