@@ -1,6 +1,7 @@
 // The term that arrows are drawn on, by dragging or by pressing a use and then its owner.
 import ../diagram/diagram { BinderText, Canvas, Cell, Punctuation, Sheet, Wire, hue_of }
 import ../diagram/layout { Layout, Point, arc }
+import ../rules/line { Binder }
 import ../rules/owner { Owner }
 import ../wording/names { binder_phrase, link_phrase, plain, use_phrase }
 import ./session
@@ -13,6 +14,7 @@ data Drag { pointer: Int, use: Int, start: Point, tip: Point? = none }
 
 pub view Board(layout: Layout, links: [Owner?]) {
   var drag: Drag? = none
+  var is_misaimed = false
   live target = target_of(layout, @drag)
 
   // A long term scrolls sideways. It mustn't move under a drag, so it catches up afterward.
@@ -27,6 +29,13 @@ pub view Board(layout: Layout, links: [Owner?]) {
     if event.button != 0 { return }
     session.select(use)
     @drag = Drag { pointer: event.id, use, start: Point { x: event.client_x, y: event.client_y } }
+  }
+
+  // A browser can aim a touch at a binder when it's really just inside the use that comes next.
+  fn press_binder(binder: Binder, event: PointerEvent) {
+    next = layout.line.uses.find_where(use => use.at == binder.at + 1)
+    @is_misaimed = next is not none and event.x >= event.width
+    if @is_misaimed and next is some(use) { pick_up(use, event) }
   }
 
   fn follow(event: PointerEvent) {
@@ -70,7 +79,12 @@ pub view Board(layout: Layout, links: [Owner?]) {
     </Cell>
     <Punctuation layout={layout}/>
     for index, binder in layout.line.binders key index {
-      <Cell box={layout.binder_box(index)} data-hue={hue_of(some(:binder(index)))}>
+      <Cell
+        box={layout.binder_box(index)}
+        data-hue={hue_of(some(:binder(index)))}
+        on.pointerdown={press_binder(binder, event)}
+        on.touchend={if @is_misaimed { event.prevent_default() }}
+      >
         <button
           class="plain binder"
           class.aimed-at={@target == some(:binder(index))}
@@ -83,7 +97,8 @@ pub view Board(layout: Layout, links: [Owner?]) {
       </Cell>
     }
     for index, use in layout.line.uses key index {
-      // A pointer selects a use on the way down, so only a key's click is wanted here.
+      // A pointer selects a use on the way down, so only a key's click is wanted here. A finger's
+      // is prevented, since the browser may send it to the binder next door.
       <Cell box={layout.use_box(index)} data-hue={hue_of(links[index])}>
         <button
           id="use-{index}"
@@ -93,6 +108,7 @@ pub view Board(layout: Layout, links: [Owner?]) {
           aria-pressed={session.selected == some(index)}
           on.pointerdown={pick_up(index, event)}
           on.pointermove={}
+          on.touchend.prevent={}
           on.click={if event.click_count == 0 { session.select(index) }}
         >
           <var>{use.name}</var>
