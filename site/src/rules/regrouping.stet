@@ -1,5 +1,6 @@
 // Works back from an answer to the term that it would be right for, had the parentheses been
 // elsewhere. There are too many places for them to try each.
+import ./binding { binder_count }
 import ./line { Line, Token }
 import ./shape { are_equivalent }
 import ./substitution { Substitution }
@@ -7,14 +8,18 @@ import ./term { Term }
 
 // The question's binders and uses in their order, but grouped so that the answer is right.
 pub fn term_answered(task: Substitution, answer: Term) -> Term? {
+  claim if result is some(body) { binder_count(body) == binder_count(task.body) }
   claim if result is some(body) {
     are_equivalent(answer, Substitution { ..task, body }.result())
   }
 
-  var unread = Line.of(task.body).tokens.filter(it => it is not :open | :close | :gap).reversed()
+  asked = Line.of(task.body)
+  var unread = asked.tokens.filter(it => it is not :open | :close | :gap).reversed()
   body = try regroup(task, answer, edit unread, false)
-  is_right = unread.is_empty() and are_equivalent(answer, Substitution { ..task, body }.result())
-  if is_right { body } else { none }
+  built = Line.of(body)
+  is_whole = built.binders.size == asked.binders.size and built.uses.size == asked.uses.size
+  is_right = are_equivalent(answer, Substitution { ..task, body }.result())
+  if is_whole and is_right { body } else { none }
 }
 
 // Builds a term like what's written, from the tokens in `unread`, which has the next one last.
