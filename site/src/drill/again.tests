@@ -4,27 +4,13 @@ import ../rules/line { text_of }
 import ../rules/problem { invites_bad_renaming }
 import ../rules/trap { Trap }
 import ./helpers {
-  answer, heading, link_by_keys, marks, note_titles, open_on, pass_links, problem_shown, solve,
-  standings,
+  answer, drill_own, heading, link_by_keys, marks, note_titles, open_on, open_without_arrows,
+  pass_links, problem_shown, solve, standings,
 }
 
 with test_tabs
 
 const not_counted = "Only your first go at a term can count as clean in your record."
-
-fn open_without_arrows() -> BrowserTab {
-  tab = open_tab("/")
-  tab.click("Arrows first")
-  tab
-}
-
-// Drills term[x := y] from "Your own term".
-fn drill_own(tab: BrowserTab, term: Str) {
-  tab.click("Your own term")
-  tab.type("In the term", term)
-  tab.type("with", "y")
-  tab.click("Drill this term")
-}
 
 fn show_and_repeat(tab: BrowserTab) {
   tab.click("Show me")
@@ -33,7 +19,7 @@ fn show_and_repeat(tab: BrowserTab) {
 
 test "her own term comes back at the arrows, with its address, and the keys work at once" {
   tab = open_tab("/")
-  drill_own(tab, "λy. x y")
+  drill_own(tab, "λy. x y", "y")
   (address, first_screen) = (tab.address(), tab.screen())
   expect address.contains("term=")
   always(
@@ -56,7 +42,7 @@ test "her own term comes back at the arrows, with its address, and the keys work
 }
 
 test "a term that the page set comes back letter for letter, as often as she likes" {
-  tab = open_without_arrows()
+  tab = open_without_arrows("/")
   (question, first_screen) = (tab.texts(css(".question")), tab.screen())
   for _ in 0..3 {
     tab.click("Show me")
@@ -71,8 +57,8 @@ test "a term that the page set comes back letter for letter, as often as she lik
 }
 
 test "a slip that she makes again is recorded again, and steers the next term" {
-  tab = open_without_arrows()
-  drill_own(tab, "λy. x y")
+  tab = open_without_arrows("/")
+  drill_own(tab, "λy. x y", "y")
   answer(tab, "λy. y y")
   (note, record) = (tab.texts(css(".note")), tab.stored(:local, "progress"))
   show_and_repeat(tab)
@@ -102,8 +88,8 @@ test "a wrong arrow gets its note and its mark on each go" {
 }
 
 test "a slip in a renaming on a second go brings terms that need one" {
-  tab = open_without_arrows()
-  drill_own(tab, "let y = y in x y")
+  tab = open_without_arrows("/")
+  drill_own(tab, "let y = y in x y", "y")
   show_and_repeat(tab)
   answer(tab, "let z = z in y z")
   expect note_titles(tab) == ["Let taken as recursive"]
@@ -135,7 +121,7 @@ test "it's offered only at the end of a term, where Enter still moves on" {
 }
 
 test "it can be pressed from the keyboard, and clears a typing mistake too" {
-  tab = open_without_arrows()
+  tab = open_without_arrows("/")
   answer(tab, "(")
   expect tab.count(css(".fault")) == 1
   tab.click("Show me")
@@ -148,8 +134,8 @@ test "it can be pressed from the keyboard, and clears a typing mistake too" {
 test "doing a term again never puts a slip right, but the next new term counts" {
   (slip, trap): (Str, Trap) = each(("λy. y y y", :capture), ("λz. y z y", :scope))
   was_solved = each(false, true)
-  tab = open_without_arrows()
-  drill_own(tab, "λy. x y y")
+  tab = open_without_arrows("/")
+  drill_own(tab, "λy. x y y", "y")
   answer(tab, slip)
   tab.click("Skip")
   right_answer = text_of(problem_shown(tab).answer)

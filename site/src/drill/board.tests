@@ -1,21 +1,15 @@
 // A term that's too wide for the screen scrolls, and has to follow the selection.
 import random
-import test_tabs { BrowserTab, css, open_blank_tab }
-import ./helpers { heading, link_by_keys }
+import test_tabs { BrowserTab, css }
+import ./helpers { drill_own, heading, link_by_keys, open_sized }
 
 with test_tabs
 
 const long_term = "λf. λg. λx. f (g x) (λx. g (f x) y) (λy. f y x) (g y x) y"
 
-fn drill_on_a_phone(term: Str) -> BrowserTab {
-  tab = open_blank_tab()
-  tab.resize(390, 800)
-  tab.visit("/")
-  tab.click("Your own term")
-  tab.type("In the term", term)
-  tab.type("replace", "y")
-  tab.type("with", "x")
-  tab.click("Drill this term")
+fn drill_too_wide(term: Str) -> BrowserTab {
+  tab = open_sized("/", 390, 800)
+  drill_own(tab, term, "x", name: "y")
   expect tab.overflows_horizontally(css("#round .frame"))
   tab
 }
@@ -26,7 +20,7 @@ fn is_in_view(tab: BrowserTab, use: Str) -> Bool {
 }
 
 test "the uses past the edge of a phone come into view in turn" {
-  tab = drill_on_a_phone(long_term)
+  tab = drill_too_wide(long_term)
   last_four = ["the third g", "the third y", "the fourth x", "the fourth y"]
   expect not last_four.any(use => is_in_view(tab, use))
   link_by_keys(tab, "f".repeat(9))
@@ -48,7 +42,7 @@ fn position(tab: BrowserTab) -> F64 { tab.bounding_box(css("#round .sheet")).x }
 
 test "whichever key moves the selection, the term moves just if the use was out of view" {
   set_time_limit(120s)
-  tab = drill_on_a_phone(long_term)
+  tab = drill_too_wide(long_term)
   var rng = random.new(each(0..2))
   keys = ["left", "left", "left", "right", "f", "1"]
   for _ in 0..25 {
@@ -69,7 +63,7 @@ test "whichever key moves the selection, the term moves just if the use was out 
 }
 
 test "the selected use is in view whenever the term is drawn afresh or cleared" {
-  tab = drill_on_a_phone("λa1234.".repeat(9) + "b" + "y".repeat(25) + "c")
+  tab = drill_too_wide("λa1234.".repeat(9) + "b" + "y".repeat(25) + "c")
   expect is_in_view(tab, "the b")
   tab.press("left")
   for (away, back) in [("Your own term", "Drill"), ("Arrows first", "Arrows first")] {
@@ -93,7 +87,7 @@ fn point_at_start_of(tab: BrowserTab, target: Str) {
 }
 
 test "the term holds still during a drag, and follows the selection once that's over" {
-  tab = drill_on_a_phone(long_term)
+  tab = drill_too_wide(long_term)
   (frame, box) = (tab.bounding_box(css("#round .frame")), tab.bounding_box("the third g"))
   tab.scroll_by(css("#round .frame"), box.x + box.width / 2.0 - frame.x - frame.width, 0.0)
   was_at = position(tab)

@@ -1,10 +1,12 @@
 // Changing the name everywhere, binders too, must not pass for a substitution.
-import test_tabs { BrowserTab, open_tab }
+import test_tabs { BrowserTab }
 import ../rules/parse { parse }
 import ../rules/shape { are_equivalent }
 import ../rules/students { by_find_and_replace }
 import ../rules/trap { Trap }
-import ./helpers { address_of, answer, answered, heading, note_titles, problem_shown }
+import ./helpers {
+  address_of, answer, answered, heading, note_titles, open_without_arrows, problem_shown,
+}
 
 with test_tabs
 
@@ -27,8 +29,7 @@ test "find-and-replace is wrong on the terms that follow a slip" {
 test "find-and-replace is wrong on the terms from each card" {
   set_time_limit(120s)
   trap = each(Trap.all)
-  tab = open_tab("/")
-  tab.click("Arrows first")
+  tab = open_without_arrows("/")
   for _ in 0..50 {
     tab.click("Try one: {trap.title}")
     expect not falls_to_find_and_replace(tab)
@@ -36,8 +37,7 @@ test "find-and-replace is wrong on the terms from each card" {
 }
 
 test "on a term of her own, find-and-replace is right if it's a consistent renaming" {
-  tab = open_tab(address_of("(λa. (λa. a) a) (c a)", "b", name: "a"))
-  tab.click("Arrows first")
+  tab = open_without_arrows(address_of("(λa. (λa. a) a) (c a)", "b", name: "a"))
   answer(tab, "(λb. (λb. b) b) (c b)")
   expect heading(tab) == "Right, with no slips"
 }

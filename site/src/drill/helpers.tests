@@ -1,4 +1,4 @@
-import test_tabs { BrowserTab, css, open_tab }
+import test_tabs { BrowserTab, css, open_blank_tab, open_tab }
 import ../rules/line { text_of }
 import ../rules/problem { Problem }
 import ../rules/trap { Trap }
@@ -12,14 +12,46 @@ pub fn open_on(term: Str, replacement: Str) -> BrowserTab {
   open_tab(address_of(term, replacement))
 }
 
+// Opens the address, and turns "Arrows first" off.
+pub fn open_without_arrows(address: Str) -> BrowserTab {
+  tab = open_tab(address)
+  tab.click("Arrows first")
+  tab
+}
+
+// The window has this size, in pixels, before the page loads.
+pub fn open_sized(address: Str, width: Int, height: Int, has_touch: Bool = false) -> BrowserTab {
+  tab = open_blank_tab()
+  if has_touch { tab.add_touch_screen() }
+  tab.resize(width, height)
+  tab.visit(address)
+  tab
+}
+
+// Drills term[name := replacement] from "Your own term".
+pub fn drill_own(tab: BrowserTab, term: Str, replacement: Str, name: Str = "x") {
+  tab.click("Your own term")
+  tab.type("In the term", term)
+  tab.type("replace", name)
+  tab.type("with", replacement)
+  tab.click("Drill this term")
+}
+
 // Each character is a key: a binder's digit, or f for free.
 pub fn link_by_keys(tab: BrowserTab, keys: Str) {
   for key in keys.chars { tab.press("{key}") }
 }
 
+// Where a use's arrow goes, as a screen reader is told.
+pub fn link_of(tab: BrowserTab, use: Str) -> Text {
+  tab.attribute(use, "aria-description") else panic("every use on the board has a description")
+}
+
 pub fn heading(tab: BrowserTab) -> Text { tab.texts(css(".prompt h2")).join("") }
 
 pub fn note_titles(tab: BrowserTab) -> List<Text> { tab.texts(css(".note h3")) }
+
+pub fn notes(tab: BrowserTab) -> List<Text> { tab.texts(css(".note p")) }
 
 // Draws the arrows, has them checked and goes on to the substitution.
 pub fn pass_links(tab: BrowserTab, keys: Str) {
@@ -35,8 +67,7 @@ pub fn answer(tab: BrowserTab, text: Str) {
 
 // Opens term[x := replacement] with an empty record, and answers it.
 pub fn answered(term: Str, replacement: Str, text: Str) -> BrowserTab {
-  tab = open_on(term, replacement)
-  tab.click("Arrows first")
+  tab = open_without_arrows(address_of(term, replacement))
   answer(tab, text)
   tab
 }
@@ -65,4 +96,12 @@ pub fn solve(tab: BrowserTab) {
   expect heading(tab) == "Right, with no slips"
   expect not tab.is_visible("Only the terms that the page sets count as clean in your record.")
   tab.click("Next term")
+}
+
+// Solves terms with just these traps, one after another.
+pub fn solve_all(tab: BrowserTab, terms: List<List<Trap>>) {
+  for traps in terms {
+    expect problem_shown(tab).traps == traps
+    solve(tab)
+  }
 }

@@ -1,18 +1,15 @@
 // On a short screen, the page's reply to each press has to be in sight.
 import random
-import test_tabs { BrowserTab, css, open_blank_tab }
-import ./helpers { address_of, answer, heading, link_by_keys, note_titles, pass_links }
+import test_tabs { BrowserTab, css }
+import ./helpers { address_of, answer, heading, link_by_keys, note_titles, open_sized, pass_links }
 
 with test_tabs
 
 data Screen { tab: BrowserTab, height: F64 }
 
 // Opens term[x := y] in a window of this width and height. A narrow one is a phone's.
-fn open_at(size: (Int, Int), term: Str) -> Screen {
-  tab = open_blank_tab()
-  if size.0 < 500 { tab.add_touch_screen() }
-  tab.resize(size.0, size.1)
-  tab.visit(address_of(term, "y"))
+fn Screen.new(size: (Int, Int), term: Str) -> Screen {
+  tab = open_sized(address_of(term, "y"), size.0, size.1, has_touch: size.0 < 500)
   Screen { tab, height: F64(size.1) }
 }
 
@@ -29,7 +26,7 @@ const title = css(".note h3")
 const picture = css("#round .stage")
 
 test "after a wrong answer, its note's title and the field are on the screen" {
-  screen = open_at(each((360, 640), (375, 553)), "λy. x y")
+  screen = Screen(each((360, 640), (375, 553)), "λy. x y")
   tab = screen.tab
   pass_links(tab, "f1")
   tab.type(field, "λy. y y")
@@ -41,7 +38,7 @@ test "after a wrong answer, its note's title and the field are on the screen" {
 }
 
 test "a wrong answer doesn't move a page that has room for its note" {
-  screen = open_at((1200, 900), "λy. x y")
+  screen = Screen((1200, 900), "λy. x y")
   pass_links(screen.tab, "f1")
   was_at = screen.position()
   answer(screen.tab, "λy. y y")
@@ -49,7 +46,7 @@ test "a wrong answer doesn't move a page that has room for its note" {
 }
 
 test "checked arrows stay on the screen with their first note, and Enter goes on" {
-  screen = open_at(each((390, 664), (1366, 650)), "x (λx. x x)")
+  screen = Screen(each((390, 664), (1366, 650)), "x (λx. x x)")
   tab = screen.tab
   link_by_keys(tab, "11f")
   tab.click("Check arrows")
@@ -79,7 +76,7 @@ test "every reply in a round is on the screen, whatever its size and wherever it
   set_time_limit(120s)
   var rng = random.new(each(0..10))
   size = (if rng.chance(0.7) { rng.between(320, 430) } else { 1000 }, rng.between(240, 700))
-  (screen, prompt) = (open_at(size, "x (λx. x x) (λy. x y)"), css(".prompt"))
+  (screen, prompt) = (Screen(size, "x (λx. x x) (λy. x y)"), css(".prompt"))
   tab = screen.tab
 
   arrows = ["f11f2", "f11ff", "1ff11"][rng.below(3)]

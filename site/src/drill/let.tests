@@ -1,19 +1,17 @@
 // Terms with a let, as the page draws and marks them.
-import test_tabs { BrowserTab, css, open_blank_tab, open_tab }
+import test_tabs { css, open_tab }
 import ../rules/line { Line }
 import ../rules/problem { Problem }
 import ../rules/trap { Trap }
 import ../rules/working
 import ./helpers {
-  address_of, answer, answered, heading, link_by_keys, marks, note_titles, open_on, problem_shown,
-  solve, standings,
+  address_of, answer, answered, drill_own, heading, link_by_keys, marks, note_titles, notes,
+  open_on, open_sized, open_without_arrows, problem_shown, solve, solve_all, standings,
 }
 
 with test_tabs
 
 const first_address = address_of("λx. let x = x y in x", "x", name: "y")
-
-fn notes(tab: BrowserTab) -> List<Text> { tab.texts(css(".note p")) }
 
 test "a let is numbered with the λs, and its scope is shaded without its definition" {
   tab = open_tab(first_address)
@@ -35,10 +33,7 @@ test "a let is numbered with the λs, and its scope is shaded without its defini
 }
 
 test "a let can be linked to by touch on a phone" {
-  tab = open_blank_tab()
-  tab.add_touch_screen()
-  tab.resize(390, 800)
-  tab.visit(first_address)
+  tab = open_sized(first_address, 390, 800, has_touch: true)
   expect not tab.overflows_horizontally(css("html"))
   expect not tab.overflows_horizontally(css("#round .frame"))
   for target in ["the λx", "Free"] { tab.tap(target) }
@@ -81,8 +76,7 @@ test "the worked steps rename a let only if its body would capture" {
       ],
     ),
   )
-  tab = open_on(term, "y")
-  tab.click("Arrows first")
+  tab = open_without_arrows(address_of(term, "y"))
   tab.click("Show me")
   expect tab.texts(css(".question")) == ["({term})[x := y] = {result}"]
   expect tab.texts(css("figcaption p"))[1..] == captions
@@ -91,10 +85,7 @@ test "the worked steps rename a let only if its body would capture" {
 
 test "the address of her own term opens the same lets" {
   tab = open_tab("/")
-  tab.click("Your own term")
-  tab.type("In the term", "let x = let y = λz. z in y in f x let z = x in z")
-  tab.type("with", "let i = n in i")
-  tab.click("Drill this term")
+  drill_own(tab, "let x = let y = λz. z in y in f x let z = x in z", "let i = n in i")
   tab.click("Arrows first")
   tab.reload()
   expect tab.texts(css(".question"))
@@ -102,8 +93,7 @@ test "the address of her own term opens the same lets" {
 }
 
 test "a let with a part missing is a typing mistake, and isn't held against her" {
-  tab = open_on("let x = x in x z", "y")
-  tab.click("Arrows first")
+  tab = open_without_arrows(address_of("let x = x in x z", "y"))
   for (text, fault) in [
     ("let x = y", "let x needs “in” after its definition."),
     ("let x in y", "A let needs “=” after its one name, as in let x = y in x"),
@@ -178,16 +168,14 @@ test "a free x that's left in a definition brings two terms that need no renamin
   tab.click("Skip")
   for _ in 0..2 {
     expect tab.texts(css(".badge")) == ["Set for your slip: Let taken as recursive"]
-    expect problem_shown(tab).traps == [Trap.recursion]
-    solve(tab)
+    solve_all(tab, [[:recursion]])
   }
 
   expect standings(tab)[3] == "Solid" and tab.count(css(".badge")) == 0
 }
 
 test "a record from before lets keeps its debts in order, behind a slip at the new trap" {
-  tab = open_on("let x = x in x z", "y")
-  tab.click("Arrows first")
+  tab = open_without_arrows(address_of("let x = x in x z", "y"))
   tab.store(
     :local,
     "progress",
@@ -200,15 +188,13 @@ test "a record from before lets keeps its debts in order, behind a slip at the n
   tab.click("Skip")
   for trap in [Trap.recursion, :shadowing, :capture, :scope].flat_map(trap => [trap, trap]) {
     tab.reload()
-    expect problem_shown(tab).traps == [trap]
-    solve(tab)
+    solve_all(tab, [[trap]])
   }
 }
 
 test "lets come after the first six terms, and then turn up among the others" {
   set_time_limit(120s)
-  tab = open_tab("/")
-  tab.click("Arrows first")
+  tab = open_without_arrows("/")
   var solved = List<Problem>()
   for _ in 0..48 {
     solved.push(problem_shown(tab))
@@ -233,8 +219,7 @@ test "lets come after the first six terms, and then turn up among the others" {
 
 test "the other traps get lets just once the let's own has had two clean terms" {
   set_time_limit(120s)
-  tab = open_tab("/")
-  tab.click("Arrows first")
+  tab = open_without_arrows("/")
   for clean_terms in 1..=2 {
     tab.click("Try one: Let taken as recursive")
     solve(tab)

@@ -1,11 +1,11 @@
-import test_tabs { BrowserTab, css, open_blank_tab }
-import ./helpers { address_of, heading, link_by_keys, note_titles, open_on }
+import test_tabs { css }
+import ./helpers {
+  address_of, heading, link_by_keys, link_of, note_titles, notes, open_on, open_sized,
+}
 
 with test_tabs
 
 const term = "x (λx. x (λx. x) x)"
-
-fn link_of(tab: BrowserTab, use: Str) -> Text { tab.attribute(use, "aria-description") else "" }
 
 test "pressing binders links each use in turn" {
   tab = open_on(term, "y")
@@ -26,7 +26,7 @@ test "each wrong arrow is drawn and explained" {
   tab.press("enter")
   expect heading(tab) == "1 of 4 right"
   expect note_titles(tab) == ["Free name captured", "Shadowing overlooked", "Scope ended too soon"]
-  expect tab.texts(css(".note p")) == [
+  expect notes(tab) == [
     "You linked the first x to the first λx, but it’s outside that binder’s scope. No λx encloses it, so it’s free.",
     "You linked the third x to the first λx, but the second λx is nearer and hides it. The innermost binder of a name wins.",
     "You marked the fourth x free, but the first λx still owns it. That binder’s scope runs on until the parentheses around it close.",
@@ -78,9 +78,7 @@ test "a use that's dropped on a binder's digit is linked to that binder" {
 }
 
 test "a drag that's interrupted draws nothing" {
-  tab = open_blank_tab()
-  tab.add_touch_screen()
-  tab.visit(address_of(term, "y"))
+  tab = open_sized(address_of(term, "y"), 1280, 800, has_touch: true)
   tab.finger_down("the second x", 10.0, 10.0)
   tab.finger_move("the first λx", 20.0, 20.0)
   expect tab.count(css(".loose")) == 1 and tab.count(css(".aimed-at")) == 1
@@ -103,7 +101,7 @@ test "an arrow that's wrong in some other way is explained, and is blamed on no 
   link_by_keys(tab, "133")
   tab.click("Check arrows")
   expect note_titles(tab) == ["A different name", "Out of scope", "A different name"]
-  expect tab.texts(css(".note p"))[..2] == [
+  expect notes(tab)[..2] == [
     "You linked the first x to the λy, but only a λx can own it.",
     "You linked the second x to the second λx, but it’s outside that binder’s scope. It belongs to the first λx.",
   ]
@@ -126,7 +124,7 @@ test "a wrong arrow is drawn where she put it" {
   tab.click("Check arrows")
   expect tab.count(css(".wire.wrong[data-hue='0'] polygon")) == 1
   expect tab.count(css(".wire.wrong circle")) == 1
-  expect tab.texts(css(".note p"))[1].ends_with("scope runs on to the end of the term.")
+  expect notes(tab)[1].ends_with("scope runs on to the end of the term.")
 }
 
 test "Enter on a use selects it" {

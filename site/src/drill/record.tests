@@ -5,8 +5,8 @@ import ../rules/problem { Problem }
 import ../rules/students { Habit }
 import ../rules/trap { Trap }
 import ./helpers {
-  answer, heading, link_by_keys, marks, note_titles, open_on, pass_links, problem_shown, solve,
-  standings,
+  address_of, answer, answered, heading, link_by_keys, marks, note_titles, open_on,
+  open_without_arrows, pass_links, problem_shown, solve, solve_all, standings,
 }
 
 with test_tabs
@@ -35,14 +35,6 @@ fn keys_with_a_misfit(problem: Problem) -> Text {
   keys_for(arrows)
 }
 
-// Opens a term that risks capture, and falls for it.
-fn slip_on_capture() -> BrowserTab {
-  tab = open_on("λy. x y", "y")
-  tab.click("Arrows first")
-  answer(tab, "λy. y y")
-  tab
-}
-
 test "a new student meets each trap twice, and then they're mixed" {
   tab = open_tab("/")
   expect standings(tab) == List.filled(4, "Not tried yet")
@@ -58,8 +50,7 @@ test "a new student meets each trap twice, and then they're mixed" {
   }
 
   for pass in ["Going well", "Solid"] {
-    expect problem_shown(tab).traps == [Trap.recursion]
-    solve(tab)
+    solve_all(tab, [[:recursion]])
     expect standings(tab) == ["Solid", "Solid", "Solid", pass]
   }
 
@@ -67,7 +58,7 @@ test "a new student meets each trap twice, and then they're mixed" {
 }
 
 test "a capture brings terms that tempt capture, until two are clean" {
-  tab = slip_on_capture()
+  tab = answered("λy. x y", "y", "λy. y y")
   expect standings(tab)
     == ["Not tried yet", "Not tried yet", "2 clean terms to put it right", "Not tried yet"]
   answer(tab, "λz. y z")
@@ -79,8 +70,7 @@ test "a capture brings terms that tempt capture, until two are clean" {
   tab.click("Skip")
   for left in ["1 clean term to put it right", "Solid"] {
     expect tab.texts(css(".badge")) == ["Set for your slip: Free name captured"]
-    expect problem_shown(tab).traps == [Trap.capture]
-    solve(tab)
+    solve_all(tab, [[:capture]])
     expect standings(tab)[2] == left
   }
 
@@ -89,7 +79,7 @@ test "a capture brings terms that tempt capture, until two are clean" {
 }
 
 test "copying out an answer that she's been shown doesn't put a slip right" {
-  tab = slip_on_capture()
+  tab = answered("λy. x y", "y", "λy. y y")
   tab.click("Show me")
   tab.reload()
   answer(tab, "λy′. y y′")
@@ -117,16 +107,14 @@ test "a slip in the arrows steers the next term too, and outlasts a reload" {
 }
 
 test "skipping and being shown the answer leave the record alone" {
-  tab = open_tab("/")
-  tab.click("Arrows first")
+  tab = open_without_arrows("/")
   tab.click("Skip")
   tab.click("Show me")
   expect standings(tab) == List.filled(4, "Not tried yet")
 }
 
 test "she can ask for a trap" {
-  tab = open_tab("/")
-  tab.click("Arrows first")
+  tab = open_without_arrows("/")
   for trap in reverse Trap.all {
     tab.click("Try one: {trap.title}")
     expect problem_shown(tab).traps == [trap] and tab.is_focused("Your answer")
@@ -146,7 +134,7 @@ test "turning the arrows off and on again keeps those she drew, and the choice i
 }
 
 test "turning the arrows on or off leaves the record alone" {
-  tab = slip_on_capture()
+  tab = answered("λy. x y", "y", "λy. y y")
   record = tab.stored(:local, "progress")
   for _ in 0..2 {
     tab.click("Arrows first")
@@ -155,7 +143,7 @@ test "turning the arrows on or off leaves the record alone" {
 }
 
 test "the record is forgotten only if she confirms it" {
-  tab = slip_on_capture()
+  tab = answered("λy. x y", "y", "λy. y y")
   tab.click("Forget my record")
   tab.press("escape")
   expect marks(tab, :capture) == ["slip"]
@@ -177,19 +165,14 @@ test "two tabs add to one record" {
 }
 
 test "the order of three slips outlasts a reload" {
-  tab = open_on("λy. x (λx. x x)", "y")
-  tab.click("Arrows first")
+  tab = open_without_arrows(address_of("λy. x (λx. x x)", "y"))
   for text in ["λz. y (λx. y y)", "λz. y (λx. x y)", "λy. y (λx. x x)"] { answer(tab, text) }
   tab.visit("/")
-  for trap in [Trap.capture, :capture, :scope, :scope, :shadowing, :shadowing] {
-    expect problem_shown(tab).traps == [trap]
-    solve(tab)
-  }
+  solve_all(tab, [[:capture], [:capture], [:scope], [:scope], [:shadowing], [:shadowing]])
 }
 
 test "a record from before the previous slip was kept is still drilled to the end" {
-  tab = open_tab("/")
-  tab.click("Arrows first")
+  tab = open_without_arrows("/")
   tab.store(:local, "progress", `{"scope":{"owed":1},"capture":{"owed":1},"latest_slip":"capture"}`)
   tab.reload()
   for trap in [Trap.capture, Trap.scope] {
@@ -219,8 +202,7 @@ test "arrows that were never checked aren't held against her" {
 test "a student with one habit ends up drilled on it, and is marked down for no other" {
   set_time_limit(120s)
   habit = each(Habit.all)
-  tab = open_tab("/")
-  tab.click("Arrows first")
+  tab = open_without_arrows("/")
   for _ in 0..7 {
     answer(tab, text_of(habit.answer(problem_shown(tab).task)))
     tab.click(if tab.is_visible("Next term") { "Next term" } else { "Skip" })
@@ -236,8 +218,5 @@ test "slips that one check finds are drilled capture first, then scope, shadowin
   pass_links(tab, "111f33")
   tab.click("Arrows first")
   tab.click("Skip")
-  for trap in [Trap.capture, :scope, :shadowing, :recursion].flat_map(trap => [trap, trap]) {
-    expect problem_shown(tab).traps == [trap]
-    solve(tab)
-  }
+  for trap in [Trap.capture, :scope, :shadowing, :recursion] { solve_all(tab, [[trap], [trap]]) }
 }

@@ -1,24 +1,14 @@
 // What follows a slip in a renaming.
-import test_tabs { BrowserTab, css, open_tab }
+import test_tabs { BrowserTab, css }
 import ../rules/line { text_of }
 import ../rules/students { Habit, RenamingHabit }
 import ../rules/trap { Trap }
 import ./helpers {
-  address_of, answer, answered, marks, note_titles, open_on, pass_links, problem_shown, solve,
-  standings,
+  address_of, answer, answered, marks, note_titles, notes, open_on, open_without_arrows, pass_links,
+  problem_shown, solve, solve_all, standings,
 }
 
 with test_tabs
-
-fn slip_on_scope_in_renaming() -> BrowserTab { answered("λy. x y y", "y", "λz. y z y") }
-
-// Solves terms with just these traps, one after another.
-fn solve_all(tab: BrowserTab, terms: List<List<Trap>>) {
-  for traps in terms {
-    expect problem_shown(tab).traps == traps
-    solve(tab)
-  }
-}
 
 // Has each student who renames badly at this trap answer the term that's shown.
 fn expect_a_renaming_for(tab: BrowserTab, trap: Trap) {
@@ -32,7 +22,7 @@ fn expect_a_renaming_for(tab: BrowserTab, trap: Trap) {
 
 test "a use that's left behind brings terms that need a renaming" {
   set_time_limit(120s)
-  tab = slip_on_scope_in_renaming()
+  tab = answered("λy. x y y", "y", "λz. y z y")
   expect note_titles(tab) == ["Scope ended too soon"]
   for _ in 0..10 {
     tab.click("Skip")
@@ -55,7 +45,7 @@ test "a renaming that passes an inner λ brings terms that need a renaming" {
     expect tab.texts(css(".badge")) == ["Set for your slip: Shadowing overlooked"]
     expect_a_renaming_for(tab, :shadowing)
     answer(tab, text_of(Habit.ignores_shadows.answer(problem_shown(tab).task)))
-    expect tab.texts(css(".note p")).join("").starts_with("You replaced a use of")
+    expect notes(tab).join("").starts_with("You replaced a use of")
   }
 }
 
@@ -63,7 +53,7 @@ test "a let's new name in its definition brings lets that need a renaming, until
   set_time_limit(120s)
   tab = answered("let y = y in x y", "y", "let z = z in y z")
   expect note_titles(tab) == ["Let taken as recursive"]
-  expect tab.texts(css(".note p")) == [
+  expect notes(tab) == [
     "You renamed let y to let z, and with it a use of y in its own definition. A let owns only what follows its in, so its renaming starts there.",
   ]
   for _ in 0..10 {
@@ -71,7 +61,7 @@ test "a let's new name in its definition brings lets that need a renaming, until
     expect tab.texts(css(".badge")) == ["Set for your slip: Let taken as recursive"]
     expect_a_renaming_for(tab, :recursion)
     answer(tab, text_of(Habit.takes_let_as_recursive.answer(problem_shown(tab).task)))
-    expect tab.texts(css(".note p")).join("").starts_with("You left a free")
+    expect notes(tab).join("").starts_with("You left a free")
   }
 
   tab.reload()
@@ -99,7 +89,7 @@ test "the terms that follow go by the kind of slip" {
 }
 
 test "a further slip of the ordinary kind starts the two renamings over" {
-  tab = slip_on_scope_in_renaming()
+  tab = answered("λy. x y y", "y", "λz. y z y")
   tab.click("Skip")
   solve(tab)
   expect standings(tab)
@@ -127,8 +117,7 @@ test "a bad renaming after another slip at that trap adds no mark, and keeps the
 }
 
 test "an ordinary term that was open in another tab doesn't put a bad renaming right" {
-  first = open_tab("/")
-  first.click("Arrows first")
+  first = open_without_arrows("/")
   first.click("Try one: Scope ended too soon")
   answer(open_on("λy. x y y", "y"), "λz. y z y")
   solve_all(first, [[:scope]])
@@ -138,8 +127,7 @@ test "an ordinary term that was open in another tab doesn't put a bad renaming r
 }
 
 test "a record from before renamings were drilled owes ordinary terms" {
-  tab = open_tab("/")
-  tab.click("Arrows first")
+  tab = open_without_arrows("/")
   tab.store(
     :local,
     "progress",
@@ -170,11 +158,8 @@ fn go_on(tab: BrowserTab, route: Route, trap: Trap) {
 test "however she renames badly and however she goes on, the next term catches her again" {
   set_time_limit(120s)
   habit = each(RenamingHabit.all)
-  tab = open_on(
-    if habit.trap is :recursion { "let y = y in x y" } else { "λy. x y y (λy. y)" },
-    "y",
-  )
-  tab.click("Arrows first")
+  term = if habit.trap is :recursion { "let y = y in x y" } else { "λy. x y y (λy. y)" }
+  tab = open_without_arrows(address_of(term, "y"))
   for route in Route.all[..] + Route.all {
     answer(tab, text_of(habit.answer(problem_shown(tab).task)))
     expect note_titles(tab) == [habit.trap.title]

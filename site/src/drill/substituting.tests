@@ -1,18 +1,19 @@
 import test_tabs { BrowserTab, css, role }
 import ./helpers {
-  answer, answered, heading, marks, note_titles, open_on, pass_links, term_pictured,
+  address_of, answer, answered, heading, marks, note_titles, open_on, open_without_arrows,
+  pass_links, term_pictured,
 }
 
 with test_tabs
 
-fn open_question() -> BrowserTab {
+fn open_past_the_arrows() -> BrowserTab {
   tab = open_on("λy. x y (λx. x x)", "f y")
   pass_links(tab, "f122")
   tab
 }
 
 test "an answer with bound names of her own is right" {
-  tab = open_question()
+  tab = open_past_the_arrows()
   expect tab.texts(css(".question")) == ["(λy. x y (λx. x x))[x := f y]"]
   expect tab.is_focused("Your answer")
   answer(tab, `\a. f y a (\b. b b)`)
@@ -22,7 +23,7 @@ test "an answer with bound names of her own is right" {
 }
 
 test "each slip is named and pointed at, and she can try again" {
-  tab = open_question()
+  tab = open_past_the_arrows()
   answer(tab, "λy. f y y (λx. x x)")
   expect note_titles(tab) == ["Free name captured"]
   expect tab.texts(css("#round [data-mark=wrong]")) == ["y"]
@@ -66,7 +67,7 @@ test "dropping a use or a pair of parentheses is no slip" {
 }
 
 test "a typing mistake is pointed out, and isn't held against her" {
-  tab = open_question()
+  tab = open_past_the_arrows()
   tab.click("Check answer")
   expect tab.texts(role(:alert)) == ["Type a term first."]
   answer(tab, "λz. f y z (λx. x x")
@@ -87,7 +88,7 @@ test "a character that can't be read is named, along with what a name may be" {
 }
 
 test "a half-typed answer outlasts a look at the other screen, but not the round" {
-  tab = open_question()
+  tab = open_past_the_arrows()
   tab.click("Start from the term")
   tab.click("Your own term")
   tab.click("Drill")
@@ -99,7 +100,7 @@ test "a half-typed answer outlasts a look at the other screen, but not the round
 }
 
 test "Show me gives the right answer, and not her last wrong one" {
-  tab = open_question()
+  tab = open_past_the_arrows()
   answer(tab, "λy. f y y (λx. x x)")
   tab.click("Show me")
   expect heading(tab) == "Here’s how it goes"
@@ -115,8 +116,7 @@ test "the worked step says which λ is renamed, if there are several of its name
         + "The second λy would capture the incoming y, so it becomes λy′.",
     ),
   )
-  tab = open_on(term, "y")
-  tab.click("Arrows first")
+  tab = open_without_arrows(address_of(term, "y"))
   tab.click("Show me")
   expect tab.texts(css("figcaption p"))[1] == caption
 }
