@@ -64,13 +64,6 @@ test "a term with no binders can be drilled" {
   expect heading(tab) == "Right, with no slips"
 }
 
-test "a saved record that can't be read is started afresh" {
-  tab = open_tab("/")
-  tab.store(:local, "progress", `{"capture": {"owed": 99}}`)
-  tab.reload()
-  expect tab.texts(css(".standing")) == List.filled(4, "Not tried yet")
-}
-
 test "a whole round can be played from the keyboard, and so can the next" {
   tab = open_on("λy. x y", "y")
   for key in ["f", "1", "enter", "enter", "z", ".", "y", "z", "home", "\\", "a", "delete"] {

@@ -1,5 +1,5 @@
 import test_tabs { BrowserTab, css, open_tab }
-import ./drill/helpers { term_pictured }
+import ./drill/helpers { drill_own, term_pictured }
 
 with test_tabs
 
@@ -127,4 +127,13 @@ test "her own term can be drilled, and its address brings it back" {
   tab.click("Show me")
   tab.click("Next term")
   expect not tab.address().contains("term")
+}
+
+test "the address of her own term opens the same lets" {
+  tab = open_tab("/")
+  drill_own(tab, "let x = let y = λz. z in y in f x let z = x in z", "let i = n in i")
+  tab.click("Arrows first")
+  tab.reload()
+  expect tab.texts(css(".question"))
+    == ["(let x = let y = λz. z in y in f x (let z = x in z))[x := let i = n in i]"]
 }

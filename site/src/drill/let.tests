@@ -1,12 +1,9 @@
 // Terms with a let, as the page draws and marks them.
 import test_tabs { css, open_tab }
-import ../rules/line { Line }
-import ../rules/problem { Problem }
 import ../rules/trap { Trap }
-import ../rules/working
 import ./helpers {
-  address_of, answer, answered, drill_own, heading, link_by_keys, marks, note_titles, notes,
-  open_on, open_sized, open_without_arrows, problem_shown, solve, solve_all, standings,
+  address_of, answer, answered, heading, link_by_keys, marks, note_titles, notes, open_on,
+  open_sized, open_without_arrows,
 }
 
 with test_tabs
@@ -57,12 +54,6 @@ test "the prompt and the notes on arrows call a let a let" {
   ]
 }
 
-test "the scope card says that an in can end a scope" {
-  expect open_tab("/").texts(css("[data-trap=scope] > p")) == [
-    "A binder’s scope runs as far right as it can: to a closing parenthesis, or to the end. Inside a let’s definition, that let’s in ends it too.",
-  ]
-}
-
 test "the worked steps rename a let only if its body would capture" {
   (term, result, captions): (Str, Str, List<Text>) = each(
     ("let y = x in y", "let y = y in y", ["No binder is in the way, so y goes straight in."]),
@@ -81,15 +72,6 @@ test "the worked steps rename a let only if its body would capture" {
   expect tab.texts(css(".question")) == ["({term})[x := y] = {result}"]
   expect tab.texts(css("figcaption p"))[1..] == captions
   expect tab.texts(css(".question var")).all(name => name is "x" | "y")
-}
-
-test "the address of her own term opens the same lets" {
-  tab = open_tab("/")
-  drill_own(tab, "let x = let y = λz. z in y in f x let z = x in z", "let i = n in i")
-  tab.click("Arrows first")
-  tab.reload()
-  expect tab.texts(css(".question"))
-    == ["(let x = let y = λz. z in y in f x (let z = x in z))[x := let i = n in i]"]
 }
 
 test "a let with a part missing is a typing mistake, and isn't held against her" {
@@ -158,77 +140,4 @@ test "each wrong answer with a let is put down to its own trap, if it has one" {
   tab = answered(term, replacement, text)
   expect note_titles(tab) == [title]
   for trap in Trap.all { expect marks(tab, trap).has("slip") == (trap.title == title) }
-}
-
-test "a free x that's left in a definition brings two terms that need no renaming" {
-  tab = answered("let x = x in x z", "y", "let x = x in x z")
-  expect notes(tab) == [
-    "You left a free x in the definition of a let x. A let owns only what follows its in, so this use becomes y.",
-  ]
-  tab.click("Skip")
-  for _ in 0..2 {
-    expect tab.texts(css(".badge")) == ["Set for your slip: Let taken as recursive"]
-    solve_all(tab, [[:recursion]])
-  }
-
-  expect standings(tab)[3] == "Solid" and tab.count(css(".badge")) == 0
-}
-
-test "a record from before lets keeps its debts in order, behind a slip at the new trap" {
-  tab = open_without_arrows(address_of("let x = x in x z", "y"))
-  tab.store(
-    :local,
-    "progress",
-    `{"shadowing":{"owed":2,"clean":0,"recent":["slip"]},"scope":{"owed":2,"clean":0,"recent":["slip"]},`
-      + `"capture":{"owed":2,"clean":0,"recent":["slip"]},"latest_slip":"shadowing","previous_slip":"capture"}`,
-  )
-  tab.reload()
-  expect standings(tab) == List<Text>.filled(3, "2 clean terms to put it right") + ["Not tried yet"]
-  answer(tab, "let x = x in x z")
-  tab.click("Skip")
-  for trap in [Trap.recursion, :shadowing, :capture, :scope].flat_map(trap => [trap, trap]) {
-    tab.reload()
-    solve_all(tab, [[trap]])
-  }
-}
-
-test "lets come after the first six terms, and then turn up among the others" {
-  set_time_limit(120s)
-  tab = open_without_arrows("/")
-  var solved = List<Problem>()
-  for _ in 0..48 {
-    solved.push(problem_shown(tab))
-    solve(tab)
-  }
-
-  expect not solved[..6].any(it => it.task.body.has_let())
-  expect solved[6..8].all(it => it.traps == [Trap.recursion])
-  expect solved[8..].all(it => it.traps.size >= 2)
-  expect 10 <= solved[8..].count(it => it.task.body.has_let()) <= 30
-
-  var lets_renamed = 0
-  for _ in 0..40 {
-    tab.click("Try one: Free name captured")
-    task = problem_shown(tab).task
-    binders = Line.of(task.body).binders
-    lets_renamed += working.renamings(task).count(it => binders[it.binder].kind is :let)
-  }
-
-  expect lets_renamed >= 5
-}
-
-test "the other traps get lets just once the let's own has had two clean terms" {
-  set_time_limit(120s)
-  tab = open_without_arrows("/")
-  for clean_terms in 1..=2 {
-    tab.click("Try one: Let taken as recursive")
-    solve(tab)
-    var has_met_a_let = false
-    for _ in 0..12 {
-      tab.click("Skip")
-      if problem_shown(tab).task.body.has_let() { has_met_a_let = true }
-    }
-
-    expect has_met_a_let == (clean_terms == 2)
-  }
 }

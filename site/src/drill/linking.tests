@@ -1,3 +1,4 @@
+// Drawing arrows, and having them checked.
 import test_tabs { css }
 import ./helpers {
   address_of, heading, link_by_keys, link_of, note_titles, notes, open_on, open_sized,

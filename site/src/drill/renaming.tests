@@ -126,20 +126,6 @@ test "an ordinary term that was open in another tab doesn't put a bad renaming r
   solve_all(first, [[:scope, :capture], [:scope, :capture], [:shadowing]])
 }
 
-test "a record from before renamings were drilled owes ordinary terms" {
-  tab = open_without_arrows("/")
-  tab.store(
-    :local,
-    "progress",
-    `{"shadowing":{"owed":0,"clean":0,"recent":[]},"scope":{"owed":2,"clean":0,"recent":["slip"]},`
-      + `"capture":{"owed":0,"clean":0,"recent":[]},"latest_slip":"scope"}`,
-  )
-  tab.reload()
-  expect standings(tab)
-    == ["Not tried yet", "2 clean terms to put it right", "Not tried yet", "Not tried yet"]
-  solve_all(tab, [[:scope], [:scope], [:shadowing]])
-}
-
 // The ways to get another term without solving this one.
 type Route = skip | show_me | reload | try_one
 

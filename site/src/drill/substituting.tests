@@ -1,3 +1,4 @@
+// Typing an answer, and having it checked.
 import test_tabs { BrowserTab, css, role }
 import ./helpers {
   address_of, answer, answered, heading, marks, note_titles, open_on, open_without_arrows,
