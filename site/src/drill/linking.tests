@@ -78,6 +78,41 @@ test "a use that's dropped on a binder's digit is linked to that binder" {
   expect link_of(tab, "the y") == "linked to the λy"
 }
 
+// A test can't hold the right button down, so this shows that its press starts no drag.
+test "the right mouse button doesn't pick a use up" {
+  tab = open_on("λy. x y", "y")
+  tab.right_click("the y")
+  tab.hover("the λy")
+  expect tab.count(css(".loose")) == 0 and tab.is_visible("0 of 2 linked")
+  expect heading(tab) == "Which binder owns the x?"
+}
+
+test "a press becomes a drag once it has moved over ten pixels, and then stays one" {
+  tab = open_sized(address_of("λy. x y", "y"), 1200, 900)
+  box = tab.bounding_box("the y")
+  (x, y) = (box.width / 2.0, box.height / 2.0)
+  tab.point_at("the y", x, y)
+  tab.pointer_down()
+  for (leftward, loose_arrows) in [(9.0, 0), (12.0, 1), (0.0, 1)] {
+    tab.point_at("the y", x - leftward, y)
+    expect tab.count(css(".loose")) == loose_arrows
+  }
+
+  tab.pointer_up()
+  expect tab.count(css(".loose")) == 0 and tab.is_visible("0 of 2 linked")
+  expect heading(tab) == "Which binder owns the y?"
+}
+
+test "a drag can leave the term, and ends wherever it's let go" {
+  tab = open_on("λy. x y", "y")
+  tab.hover("the y")
+  tab.pointer_down()
+  tab.point_at(css("h1"), 5.0, 5.0)
+  expect tab.count(css(".loose")) == 1
+  tab.pointer_up()
+  expect tab.count(css(".loose")) == 0 and tab.is_visible("0 of 2 linked")
+}
+
 test "a drag that's interrupted draws nothing" {
   tab = open_sized(address_of(term, "y"), 1280, 800, has_touch: true)
   tab.finger_down("the second x", 10.0, 10.0)

@@ -83,6 +83,16 @@ test "she can ask for a trap" {
   }
 }
 
+test "a term that she asks for has no badge, but counts toward putting a slip right" {
+  tab = answered("λy. x y", "y", "λy. y y")
+  tab.click("Try one: Free name captured")
+  expect tab.count(css(".badge")) == 0
+  answer(tab, text_of(problem_shown(tab).answer))
+  expect standings(tab)[2] == "1 clean term to put it right"
+  tab.click("Next term")
+  expect tab.texts(css(".badge")) == ["Set for your slip: Free name captured"]
+}
+
 test "a capture brings terms that tempt capture, until two are clean" {
   tab = answered("λy. x y", "y", "λy. y y")
   expect standings(tab)

@@ -95,6 +95,18 @@ test "the record is forgotten only if she confirms it" {
   expect marks(tab, :capture) == [] and standings(tab)[2] == "Not tried yet"
 }
 
+test "forgetting the record takes the badge, and leaves the term and a half-typed answer" {
+  tab = answered("λy. x y", "y", "λy. y y")
+  tab.click("Skip")
+  expect tab.texts(css(".badge")) == ["Set for your slip: Free name captured"]
+  question = tab.texts(css(".question"))
+  tab.type("Your answer", "λz.")
+  tab.click("Forget my record")
+  tab.click("Forget it")
+  expect tab.count(css(".badge")) == 0 and standings(tab) == List.filled(4, "Not tried yet")
+  expect tab.texts(css(".question")) == question and tab.value("Your answer") == "λz."
+}
+
 test "two tabs add to one record" {
   (second, problem) = open_set_term()
   first = open_on("x (λx. x y x)", "y")

@@ -1,7 +1,7 @@
 // Typing an answer, and having it checked.
 import test_tabs { BrowserTab, css, role }
 import ./helpers {
-  address_of, answer, answered, heading, marks, note_titles, open_on, open_without_arrows,
+  address_of, answer, answered, heading, marks, note_titles, notes, open_on, open_without_arrows,
   pass_links, term_pictured,
 }
 
@@ -58,6 +58,21 @@ test "closing a binder early is a slip at scope, though the replacement is more 
   expect note_titles(tab) == ["Scope ended too soon"] and marks(tab, :scope) == ["slip"]
 }
 
+test "closing a binder after its first item is a slip at scope, even with a second mistake" {
+  (term, text, binder) = each(
+    ("λx. x x", "(λx. x) (y w)", "λx"),
+    ("let x = z in x x", "(let x = z in x) (y w)", "let x"),
+  )
+  tab = answered(term, "y z", text)
+  expect note_titles(tab) == ["Scope ended too soon"] and marks(tab, :scope) == ["slip"]
+  expect notes(tab)[0].contains(binder)
+}
+
+test "closing it further on, with a second mistake, is just a different term" {
+  tab = answered("λx. x x x", "y z", "(λx. x x) (y w)")
+  expect note_titles(tab) == ["A different term"] and tab.stored(:local, "progress") is none
+}
+
 test "dropping a use or a pair of parentheses is no slip" {
   (term, text, title) = each(
     ("λx. x x x", "λx. x x", "A different term"),
@@ -86,6 +101,30 @@ test "a character that can't be read is named, along with what a name may be" {
     "“{character}” can’t be read. A name is one letter from a to z, and then any digits or primes, as in x, y1 or z′.",
   ]
   expect note_titles(tab) == [] and tab.stored(:local, "progress") is none
+}
+
+test "what's in the way of a dot or an = is named, and one that's missing is asked for" {
+  tab = open_without_arrows(address_of("λy. x y", "y"))
+  for (text, start) in [
+    ("λy,z. y", "“,” can’t be read."),
+    ("let y := z in y", "“:” can’t be read."),
+    ("λy, y", "A λ needs a dot"),
+    ("let y <- z in y", "A let needs “=”"),
+  ] {
+    answer(tab, text)
+    expect tab.texts(role(:alert)) is [fault] and fault.starts_with(start)
+  }
+
+  expect tab.stored(:local, "progress") is none
+}
+
+test "an on-screen key replaces what's selected, and leaves the focus in the field" {
+  tab = open_without_arrows(address_of("λy. x y", "y"))
+  tab.type("Your answer", "f xy z")
+  for key in ["left", "left", "shift+left", "shift+left"] { tab.press(key) }
+  tab.click("Type λ")
+  tab.press("w")
+  expect tab.value("Your answer") == "f λw z" and tab.is_focused("Your answer")
 }
 
 test "a half-typed answer outlasts a look at the other screen, but not the round" {
