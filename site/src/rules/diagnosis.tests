@@ -1,9 +1,9 @@
-import ./line { Token }
+import ./line { Line, Token }
 import ./links
 import ./owner { Owner, owners_in }
 import ./parse { parse }
 import ./samples { Sample, terms_of_size }
-import ./slip { trap_behind }
+import ./slip { Slip, trap_behind }
 import ./students { Habit, early_closings }
 
 // The name that's substituted for is always x.
