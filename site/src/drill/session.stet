@@ -1,7 +1,8 @@
 // The drill's state: the round that's being played, and the student's saved record.
 import router
 import storage
-import ../rules/generator { Aim, generate }
+import ../rules/aim { Aim }
+import ../rules/generator { generate }
 import ../rules/line { text_of }
 import ../rules/owner { Owner }
 import ../rules/parse { Unreadable, parse }

@@ -1,39 +1,17 @@
 // Makes up problems. It grows terms at random until one has just the collision that's wanted.
 import random { Rng }
+import ./aim { Aim, Level }
 import ./binding_laws
+import ./growing { Lets, random_names, random_task }
 import ./habit_laws { binds, result_ignoring_binders, result_with_short_scopes }
 import ./line { Line }
 import ./owner { owner_of, owners_in }
 import ./problem { Problem, Source, invites_bad_renaming }
 import ./shape { are_equivalent }
 import ./substitution { Substitution }
-import ./term { Name, Term }
 import ./trap { Trap }
 import ./trap_laws { has_recursion, has_renaming_for }
 import ./working
-
-// A term for a slip in a renaming has that slip's trap, and a capture to make her rename.
-pub type Aim = only(Trap) | renaming(Trap) | mixed
-
-pub fn Aim.trap(self) -> Trap? {
-  if self is :only(trap) | :renaming(trap) { trap } else { none }
-}
-
-pub table Level | fewest_binders: Int | fewest_uses: Int {
-  small         | 1                   | 3
-  medium        | 2                   | 4
-  large         | 3                   | 5
-}
-
-// With only three names to a term, they're bound to collide. The first is the one that's replaced.
-const alphabets: List<List<Name>> = [
-  ["x", "y", "z"],
-  ["x", "y", "f"],
-  ["y", "x", "z"],
-  ["a", "b", "c"],
-  ["f", "g", "x"],
-  ["n", "s", "z"],
-]
 
 // A term for the let's trap always has a let. With `knows_lets`, so do half of the others.
 pub fn generate(aim: Aim, level: Level, seed: Int, knows_lets: Bool = false) -> Problem {
@@ -73,7 +51,7 @@ pub fn generate(aim: Aim, level: Level, seed: Int, knows_lets: Bool = false) -> 
     == if aim is :renaming(trap) { Source.for_renaming(trap) } else { Source.generated }
 
   var rng = random.new(seed)
-  names = alphabets[rng.below(alphabets.size)]
+  names = random_names(edit rng)
   source: Source = if aim is :renaming(trap) { :for_renaming(trap) } else { :generated }
   lets = choose_lets(edit rng, aim, knows_lets)
   loop {
@@ -188,111 +166,7 @@ fn has_let_at_fault(problem: Problem) -> Bool {
   working.renamings(task).any(it => line.binders[it.binder].kind is :let)
 }
 
-// A tempting let is likely to have its own name in its definition, which is what makes its trap.
-type Lets = absent | plain | tempting
-
 fn choose_lets(edit rng: Rng, aim: Aim, knows_lets: Bool) -> Lets {
   if aim.trap() == some(Trap.recursion) { return :tempting }
   if knows_lets and rng.chance(0.5) { :plain } else { :absent }
 }
-
-fn random_task(edit rng: Rng, names: [Name], aim: Aim, level: Level, lets: Lets) -> Substitution {
-  // The binder that's to be renamed needs room beside the trap's ordinary form. So does a plain
-  // let's definition, and without it the search would be slow.
-  extra = if aim is :renaming(_) { 1 } else { 0 }
-  binders = level.fewest_binders + extra + rng.below(2)
-  uses = level.fewest_uses + extra + if lets is :plain { 1 } else { rng.below(2) }
-  (name, replacement) = (names[0], random_replacement(edit rng, names, level))
-
-  // A capture defeats find-and-replace, and so does a longer replacement. Other terms seldom do by
-  // chance, so they get the replacement as a decoy. To keep small terms varied, it's an extra use.
-  needs_decoy = aim is :only(:shadowing | :scope | :recursion) and replacement is :use(_)
-  others = if needs_decoy and level is not :small { uses - 1 } else { uses }
-  term = random_term(edit rng, names, [], binders, others, lets)
-  body = if needs_decoy { with_decoy(edit rng, term, name, replacement) else term } else { term }
-  Substitution { body, name, replacement }
-}
-
-// Adds the decoy to the body of the first binder of this name, if there is one. Changing that
-// binder to the decoy's name then captures the decoy.
-fn with_decoy(edit rng: Rng, term: Term, name: Name, decoy: Term) -> Term? {
-  match term {
-    :use(_) => none
-    :lambda(binder, body) if binder == name => Term.lambda(binder, mix_in(edit rng, body, decoy))
-    :let(binder, definition, body) if binder == name =>
-      Term.let(binder, copy definition, mix_in(edit rng, body, decoy))
-    :lambda(binder, body) => Term.lambda(binder, try with_decoy(edit rng, body, name, decoy))
-    :apply(function, argument) => match with_decoy(edit rng, function, name, decoy) {
-      some(changed) => Term.apply(changed, copy argument)
-      none => Term.apply(copy function, try with_decoy(edit rng, argument, name, decoy))
-    }
-    :let(binder, definition, body) => match with_decoy(edit rng, definition, name, decoy) {
-      some(changed) => Term.let(binder, changed, copy body)
-      none => Term.let(binder, copy definition, try with_decoy(edit rng, body, name, decoy))
-    }
-  }
-}
-
-// Applies some part of the term to the item, or the item to it.
-fn mix_in(edit rng: Rng, term: Term, item: Term) -> Term {
-  match term {
-    :lambda(binder, body) if rng.chance(0.5) => :lambda(binder, mix_in(edit rng, body, item))
-    :apply(function, argument) if rng.chance(0.3) =>
-      :apply(mix_in(edit rng, function, item), copy argument)
-    :apply(function, argument) if rng.chance(0.3) =>
-      :apply(copy function, mix_in(edit rng, argument, item))
-    else => if rng.chance(0.6) {
-      :apply(copy term, copy item)
-    } else {
-      :apply(copy item, copy term)
-    }
-  }
-}
-
-fn random_term(
-  edit rng: Rng,
-  names: [Name],
-  scope: [Name],
-  binders: Int,
-  uses: Int,
-  lets: Lets,
-) -> Term {
-  if binders > 0 and (uses == 1 or rng.chance(0.5)) {
-    name = pick(edit rng, names)
-    inside = scope + [name]
-
-    // A binder that shadows seldom has a use to spare for a definition, so it gets better odds.
-    odds = if lets is :tempting or scope.has(name) { 0.95 } else { 0.5 }
-    if lets is :absent or uses == 1 or not rng.chance(odds) {
-      return :lambda(name, random_term(edit rng, names, inside, binders - 1, uses, lets))
-    }
-
-    (left_binders, left_uses) = (rng.between(0, binders - 1), rng.between(1, uses - 1))
-    (right_binders, right_uses) = (binders - 1 - left_binders, uses - left_uses)
-    likely = if lets is :tempting { inside[..] } else { scope }
-    definition = random_term(edit rng, names, likely, left_binders, left_uses, lets)
-    body = random_term(edit rng, names, inside, right_binders, right_uses, lets)
-    return :let(name, definition, body)
-  }
-
-  if uses == 1 {
-    is_bound = not scope.is_empty() and rng.chance(0.5)
-    return :use(if is_bound { pick(edit rng, scope) } else { pick(edit rng, names) })
-  }
-
-  (left_binders, left_uses) = (rng.between(0, binders), rng.between(1, uses - 1))
-  function = random_term(edit rng, names, scope, left_binders, left_uses, lets)
-  (right_binders, right_uses) = (binders - left_binders, uses - left_uses)
-  :apply(function, random_term(edit rng, names, scope, right_binders, right_uses, lets))
-}
-
-fn random_replacement(edit rng: Rng, names: [Name], level: Level) -> Term {
-  (first, second) = if rng.chance(0.5) { (names[1], names[2]) } else { (names[2], names[1]) }
-  match rng.below(Int(level) + 2) {
-    0 | 1 => :use(first)
-    2 => :apply(:use(first), :use(second))
-    else => :lambda(second, :apply(:use(second), :use(first)))
-  }
-}
-
-fn pick(edit rng: Rng, names: [Name]) -> Name { names[rng.below(names.size)] }

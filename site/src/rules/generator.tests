@@ -4,6 +4,7 @@ import ./links { wrong_links }
 import ./parse { max_length, try_parse }
 import ./slip
 import ./students { Habit, RenamingHabit, by_find_and_replace, closing_early, early_closings }
+import ./term { Name }
 
 const aims: List<Aim> = [:only(:shadowing), :only(:scope), :only(:capture), :mixed]
 

@@ -1,5 +1,6 @@
+import ./aim { Level }
 import ./binding
-import ./generator { Level, generate }
+import ./generator { generate }
 import ./students { RenamingHabit }
 
 spec fn misrenames(term: Term, answer: Term, is_scope: Bool) -> Bool {

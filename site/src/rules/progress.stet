@@ -1,6 +1,6 @@
 // A student's record, and what it says her next term should aim at.
 import json { Json }
-import ./generator { Aim, Level }
+import ./aim { Aim, Level }
 import ./trap { Trap }
 
 // After a slip, it takes this many flawless terms with that trap in them to put it right. It takes

@@ -1,5 +1,6 @@
+import ./aim { Aim }
 import ./binding { binder_count }
-import ./generator { Aim, generate }
+import ./generator { generate }
 import ./students { Habit, RenamingHabit }
 
 spec fn makes_the_mistake(task: Substitution, answer: Term, is_in_renaming: Bool) -> Bool {
