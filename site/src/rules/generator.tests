@@ -1,10 +1,13 @@
 import ./diagnosis { diagnose }
-import ./line { Binder, text_of }
+import ./line { Binder, Line, text_of }
 import ./links { wrong_links }
+import ./owner { owner_of, owners_in }
 import ./parse { max_length, try_parse }
 import ./slip
 import ./students { Habit, RenamingHabit, by_find_and_replace, closing_early, early_closings }
+import ./substitution { Substitution }
 import ./term { Name }
+import ./working
 
 const aims: List<Aim> = [:only(:shadowing), :only(:scope), :only(:capture), :mixed]
 

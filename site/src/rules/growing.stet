@@ -1,4 +1,4 @@
-// Grows substitutions at random. Most are no good for a drill, and the generator throws those away.
+// Grows substitutions at random. Most are no good for a drill, and judging.stet weeds those out.
 import random { Rng }
 import ./aim { Aim, Level }
 import ./substitution { Substitution }

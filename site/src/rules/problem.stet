@@ -41,15 +41,18 @@ pub fn Problem.new(task: Substitution, source: Source) -> Problem {
   proved require source is :own or not are_equivalent(task.find_and_replace_result(), task.result())
   claim result.task == task and result.source == source
 
+  proof substitution_laws.carelessness_shows(task)
+  Problem { task, source, answer: task.result(), traps: traps_in(task) }
+}
+
+pub fn traps_in(task: Substitution) -> List<Trap> {
   line = Line.of(task.body)
   var traps = List<Trap>()
   if has_hidden_binder(line, task.body) { traps.push(:shadowing) }
   if has_long_scope(line, task.body, task.name) { traps.push(:scope) }
   if task.risks_capture() { traps.push(:capture) }
   if has_target_in_its_let(line, task.body, task.name) { traps.push(:recursion) }
-
-  proof substitution_laws.carelessness_shows(task)
-  Problem { task, source, answer: task.result(), traps }
+  traps
 }
 
 // Whether some use is in the scope of two binders of its name.
