@@ -140,6 +140,9 @@ fn outline(line: Line) -> (List<(Kind, Int, Int)>, Int) {
   (binders, line.uses.size)
 }
 
-fn uses_before(line: Line, at: Int) -> Int { line.uses.count(use => use.at < at) }
+fn uses_before(line: Line, at: Int) -> Int { line.uses.partition_point(use => use.at < at) }
 
-fn reach(line: Line, binder: Binder) -> Int { line.uses.count(use => binder.covers(use)) }
+// The number of uses in the binder's scope.
+fn reach(line: Line, binder: Binder) -> Int {
+  uses_before(line, binder.end) - uses_before(line, binder.dot)
+}
