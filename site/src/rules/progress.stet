@@ -34,9 +34,8 @@ pub data Progress {
   scope: Tally = Tally {},
   capture: Tally = Tally {},
   recursion: Tally = Tally {},
+  // These three are how `slip_order` is saved. With four traps, they settle the whole order.
   latest_slip: Trap? = none,
-  // The last slip that was at some other trap, and the last that was at neither of those. With four
-  // traps, that settles their whole order.
   previous_slip: Trap? = none,
   third_slip: Trap? = none,
 }
@@ -52,6 +51,22 @@ pub fn Progress.tally(self, trap: Trap) -> edit Tally {
     :capture => @capture
     :recursion => @recursion
   }
+}
+
+// The traps that she has slipped at, from the latest back. An older record may not list them all.
+fn Progress.slip_order(self) -> List<Trap> {
+  var order = List<Trap>()
+  for saved in [@latest_slip, @previous_slip, @third_slip] {
+    if saved is some(trap) and not order.has(trap) { order.push(trap) }
+  }
+
+  order
+}
+
+fn Progress.set_slip_order(edit self, order: [Trap]) {
+  @latest_slip = order.get(0)
+  @previous_slip = order.get(1)
+  @third_slip = order.get(2)
 }
 
 pub fn Progress.note(edit self, entries: [Entry]) {
@@ -101,10 +116,11 @@ spec fn is_fresher(progress: Progress, first: Trap, second: Trap) -> Bool {
   place_of(progress, first) < place_of(progress, second)
 }
 
-spec fn place_of(progress: Progress, trap: Trap) -> Int {
-  if progress.latest_slip == some(trap) { return 1 }
-  if progress.previous_slip == some(trap) { return 2 }
-  if progress.third_slip == some(trap) { 3 } else { 4 }
+spec fn place_of(progress: Progress, trap: Trap) -> Int { places(progress).find(some(trap)) else 3 }
+
+// The claims read the saved fields for themselves, so that they check `slip_order` too.
+spec fn places(progress: Progress) -> [Trap?] {
+  [progress.latest_slip, progress.previous_slip, progress.third_slip]
 }
 
 fn Progress.note_slip(edit self, trap: Trap) {
@@ -121,15 +137,7 @@ fn Progress.note_slip(edit self, trap: Trap) {
     }
   }
 
-  if @latest_slip is some(latest) and latest != trap {
-    if @previous_slip is some(previous) and previous != trap and previous != latest {
-      @third_slip = previous
-    }
-
-    @previous_slip = latest
-  }
-
-  @latest_slip = trap
+  @set_slip_order([trap] + @slip_order().filter(other => other != trap))
   @tally(trap).owed = terms_to_clear
   @tally(trap).add_mark(:slip)
 }
@@ -148,8 +156,7 @@ fn Progress.note_clean(edit self, trap: Trap, was_renaming: Bool = false) {
   claim @tally(trap).in_renaming == (was.in_renaming and @tally(trap).owed > 0)
   claim @tally(trap).clean == was.clean + 1
   claim every other: Trap { other == trap or @tally(other) == (old self).tally(other) }
-  claim @latest_slip == old @latest_slip and @previous_slip == old @previous_slip
-  claim @third_slip == old @third_slip
+  claim places(self) == places(old self)
 
   edit tally = @tally(trap)
   if was_renaming or not tally.in_renaming { tally.owed = max(0, tally.owed - 1) }
@@ -200,10 +207,8 @@ pub fn Progress.next_aim(self) -> Aim {
     @tally(trap).owed == 0 and @tally(trap).clean >= terms_to_clear
   }
 
-  if @latest_slip is some(trap) and @tally(trap).owed > 0 { return @aim_at(trap) }
-  if @previous_slip is some(trap) and @tally(trap).owed > 0 { return @aim_at(trap) }
-  if @third_slip is some(trap) and @tally(trap).owed > 0 { return @aim_at(trap) }
-  if Trap.all.first_where(trap => @tally(trap).owed > 0) is some(trap) { return @aim_at(trap) }
+  by_urgency = @slip_order() + Trap.all
+  if by_urgency.first_where(trap => @tally(trap).owed > 0) is some(trap) { return @aim_at(trap) }
 
   others = [Trap.shadowing, :scope, :capture]
   weakest = others.min_by(trap => @tally(trap).clean) else panic("there are three")
