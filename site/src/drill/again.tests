@@ -1,7 +1,7 @@
 // Doing a term again once it's finished.
 import test_tabs { BrowserTab, css, open_tab }
 import ../rules/line { text_of }
-import ../rules/problem { invites_bad_renaming }
+import ../rules/problem { invites_slip_in_renaming }
 import ../rules/trap { Trap }
 import ./helpers {
   answer, drill_own, heading, link_by_keys, marks, note_titles, open_on, open_without_arrows,
@@ -94,7 +94,7 @@ test "a slip in a renaming on a second go brings terms that need one" {
   answer(tab, "let z = z in y z")
   expect note_titles(tab) == ["Let taken as recursive"]
   tab.click("Skip")
-  expect invites_bad_renaming(problem_shown(tab).task, :recursion)
+  expect invites_slip_in_renaming(problem_shown(tab).task, :recursion)
 }
 
 test "it's offered only at the end of a term, where Enter still moves on" {

@@ -105,7 +105,7 @@ test "a further slip of the ordinary kind starts the two renamings over" {
   expect problem_shown(tab).traps == [Trap.scope]
 }
 
-test "a bad renaming after another slip at that trap adds no mark, and keeps the trap's place" {
+test "a slip in a renaming after another slip at that trap adds no mark, and keeps the trap's place" {
   tab = open_on("λy. x y y (λx. x)", "y")
   pass_links(tab, "f1f2")
   answer(tab, "λz. y z z (λx. y)")
@@ -116,7 +116,7 @@ test "a bad renaming after another slip at that trap adds no mark, and keeps the
   solve_all(tab, [[:shadowing], [:shadowing], [:scope, :capture], [:scope, :capture]])
 }
 
-test "an ordinary term that was open in another tab doesn't put a bad renaming right" {
+test "an ordinary term that was open in another tab doesn't put a slip in a renaming right" {
   first = open_without_arrows("/")
   first.click("Try one: Scope ended too soon")
   answer(open_on("λy. x y y", "y"), "λz. y z y")

@@ -35,7 +35,7 @@ pub fn generate(aim: Aim, level: Level, seed: Int, knows_lets: Bool = false) -> 
   claim if aim.trap() == some(Trap.recursion) { has_recursion(result.task.body, result.task.name) }
   claim result.task.replacement != :use(result.task.name)
 
-  // That file and misrenaming_laws.stet prove the same of falling into each trap while renaming.
+  // That file and slip_in_renaming_laws.stet prove the same of each slip in a renaming.
   claim if aim is :renaming(trap) { has_renaming_for(result.task, trap) }
   claim if result.traps.has(:shadowing) { binds(result.task.body, result.task.name) }
   claim result.task.body.has_free(result.task.name)

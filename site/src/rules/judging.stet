@@ -4,7 +4,7 @@ import ./binding_laws
 import ./habit_laws { binds }
 import ./line { Line }
 import ./owner { owner_of, owners_in }
-import ./problem { invites_bad_renaming, traps_in }
+import ./problem { invites_slip_in_renaming, traps_in }
 import ./shape { are_equivalent }
 import ./substitution { Substitution }
 import ./trap { Trap }
@@ -26,7 +26,9 @@ pub fn is_good_term(task: Substitution, aim: Aim, wants_a_let: Bool) -> Bool {
 // With only one binder to rename, a mistake in renaming it can't be mixed up with a capture by
 // another.
 fn has_just_this_renaming(task: Substitution, trap: Trap) -> Bool {
-  task.risks_capture() and invites_bad_renaming(task, trap) and working.renamings(task).size == 1
+  task.risks_capture()
+    and invites_slip_in_renaming(task, trap)
+    and working.renamings(task).size == 1
 }
 
 fn are_on_target(traps: [Trap], aim: Aim) -> Bool {

@@ -112,8 +112,8 @@ fn has_free_namesake(line: Line, term: Term, binder: Int) -> Bool {
   false
 }
 
-// Whether some binder has to be renamed, and could be renamed badly in this trap's way.
-pub fn invites_bad_renaming(task: Substitution, trap: Trap) -> Bool {
+// Whether some binder has to be renamed, and leaves room for a slip at this trap in doing so.
+pub fn invites_slip_in_renaming(task: Substitution, trap: Trap) -> Bool {
   claim result == has_renaming_for(task, trap)
 
   line = Line.of(task.body)

@@ -26,7 +26,7 @@ expect traps("λy. x (λx. x (λy. y x))", "y") == [:shadowing, :scope, :capture
 // The traps that can be fallen into while renaming a binder of body[x := y].
 fn in_renaming(body: Str) -> List<Trap> {
   task = Substitution { body: parse(body), name: "x", replacement: :use("y") }
-  [Trap.shadowing, :scope, :recursion].filter(trap => invites_bad_renaming(task, trap))
+  [Trap.shadowing, :scope, :recursion].filter(trap => invites_slip_in_renaming(task, trap))
 }
 
 expect in_renaming("λy. x y") == []

@@ -11,12 +11,14 @@ const marks_kept = 10
 pub type Owed = Int where 0 <= it <= terms_to_clear
 pub type Mark = clean | slip
 
+// A "slip in a renaming" is a mistake that she made, and a "renaming term" is one that was set to
+// put it right.
 pub type Outcome =
   | clean
-  | clean_renaming  // The term was set for a slip in a renaming at this trap.
+  | clean_on_renaming_term
   | slip
-  // She slipped while renaming. The round's one mark for that comes with its `slip`.
-  | bad_renaming
+  // This adds no mark, since the round's one mark for the trap comes with its `slip`.
+  | slip_in_renaming
 
 // Something to add to the student's record.
 pub data Entry { trap: Trap, outcome: Outcome }
@@ -25,8 +27,8 @@ pub data Tally {
   owed: Owed = 0,
   clean: Size = 0,
   recent: List<Mark> = [],
-  // Whether what's owed is for a slip in a renaming, which only terms that need one can put right.
-  in_renaming: Bool = false,
+  // Whether what's owed is for a slip in a renaming, which only renaming terms can put right.
+  has_slip_in_renaming: Bool = false,
 }
 
 pub data Progress {
@@ -41,7 +43,7 @@ pub data Progress {
 }
 
 pub Mark is Json
-pub Tally is Json
+pub Tally is Json { has_slip_in_renaming as "in_renaming" }
 pub Progress is Json
 
 pub fn Progress.tally(self, trap: Trap) -> edit Tally {
@@ -74,16 +76,19 @@ pub fn Progress.note(edit self, entries: [Entry]) {
   // a slip in a renaming, only a term that was set for that counts, until nothing is owed.
   claim every trap: Trap {
     (was, now) = ((old self).tally(trap), @tally(trap))
-    renamings = entries.count(entry => entry == Entry { trap, outcome: :clean_renaming })
+    renamings = entries.count(entry => entry == Entry { trap, outcome: :clean_on_renaming_term })
     earned = renamings + entries.count(entry => entry == Entry { trap, outcome: :clean })
-    counted = if was.in_renaming { renamings } else { earned }
-    has_misrenamed = entries.has(Entry { trap, outcome: :bad_renaming })
-    has_slipped = has_misrenamed or entries.has(Entry { trap, outcome: :slip })
+    counted = if was.has_slip_in_renaming { renamings } else { earned }
+    has_slipped_in_renaming = entries.has(Entry { trap, outcome: :slip_in_renaming })
+    has_slipped = has_slipped_in_renaming or entries.has(Entry { trap, outcome: :slip })
     now.clean == was.clean + earned
       and (earned > 0 or now.owed == if has_slipped { terms_to_clear } else { was.owed })
-      and (earned > 0 or now.in_renaming == (was.in_renaming or has_misrenamed))
+      and (earned > 0
+        or now.has_slip_in_renaming == (was.has_slip_in_renaming or has_slipped_in_renaming))
       and (has_slipped or now.owed == max(0, was.owed - counted))
-      and (has_slipped or earned == 0 or now.in_renaming == (was.in_renaming and now.owed > 0))
+      and (has_slipped
+        or earned == 0
+        or now.has_slip_in_renaming == (was.has_slip_in_renaming and now.owed > 0))
   }
 
   // Her new slips go ahead of the others, which stay in their order.
@@ -104,9 +109,9 @@ pub fn Progress.note(edit self, entries: [Entry]) {
   for entry in entries {
     match entry.outcome {
       :slip => @note_slip(entry.trap)
-      :bad_renaming => @note_bad_renaming(entry.trap)
+      :slip_in_renaming => @note_slip_in_renaming(entry.trap)
       :clean => @note_clean(entry.trap)
-      :clean_renaming => @note_clean(entry.trap, was_renaming: true)
+      :clean_on_renaming_term => @note_clean(entry.trap, on_renaming_term: true)
     }
   }
 }
@@ -126,7 +131,7 @@ spec fn places(progress: Progress) -> [Trap?] {
 fn Progress.note_slip(edit self, trap: Trap) {
   claim @next_aim() == @aim_at(trap) and @tally(trap).owed == terms_to_clear
   claim @tally(trap).clean == (old self).tally(trap).clean
-  claim @tally(trap).in_renaming == (old self).tally(trap).in_renaming
+  claim @tally(trap).has_slip_in_renaming == (old self).tally(trap).has_slip_in_renaming
   claim every other: Trap { other == trap or @tally(other) == (old self).tally(other) }
 
   // This slip goes to the front, and the others stay in their order behind it.
@@ -142,25 +147,25 @@ fn Progress.note_slip(edit self, trap: Trap) {
   @tally(trap).add_mark(:slip)
 }
 
-fn Progress.note_bad_renaming(edit self, trap: Trap) {
+fn Progress.note_slip_in_renaming(edit self, trap: Trap) {
   edit tally = @tally(trap)
   tally.owed = terms_to_clear
-  tally.in_renaming = true
+  tally.has_slip_in_renaming = true
 }
 
 // Notes that a term with this trap in it was finished without any mistake.
-fn Progress.note_clean(edit self, trap: Trap, was_renaming: Bool = false) {
+fn Progress.note_clean(edit self, trap: Trap, on_renaming_term: Bool = false) {
   spec was = (old self).tally(trap)
-  spec counts = was_renaming or not was.in_renaming
+  spec counts = on_renaming_term or not was.has_slip_in_renaming
   claim @tally(trap).owed == if counts { max(0, was.owed - 1) } else { was.owed }
-  claim @tally(trap).in_renaming == (was.in_renaming and @tally(trap).owed > 0)
+  claim @tally(trap).has_slip_in_renaming == (was.has_slip_in_renaming and @tally(trap).owed > 0)
   claim @tally(trap).clean == was.clean + 1
   claim every other: Trap { other == trap or @tally(other) == (old self).tally(other) }
   claim places(self) == places(old self)
 
   edit tally = @tally(trap)
-  if was_renaming or not tally.in_renaming { tally.owed = max(0, tally.owed - 1) }
-  if tally.owed == 0 { tally.in_renaming = false }
+  if on_renaming_term or not tally.has_slip_in_renaming { tally.owed = max(0, tally.owed - 1) }
+  if tally.owed == 0 { tally.has_slip_in_renaming = false }
   tally.clean += 1
   tally.add_mark(:clean)
 }
@@ -174,7 +179,7 @@ fn Tally.add_mark(edit self, mark: Mark) {
 pub fn Progress.aim_at(self, trap: Trap) -> Aim {
   claim result == :only(trap) or result == :renaming(trap)
 
-  if @tally(trap).in_renaming { :renaming(trap) } else { :only(trap) }
+  if @tally(trap).has_slip_in_renaming { :renaming(trap) } else { :only(trap) }
 }
 
 // Slips come first, from the latest back. Then comes the trap that she's had least practice at,
@@ -193,7 +198,9 @@ pub fn Progress.next_aim(self) -> Aim {
   }
 
   // A trap's terms are for a renaming just while a slip in one is still to be put right there.
-  claim if result.trap() is some(aim) { (result is :renaming(_)) == @tally(aim).in_renaming }
+  claim if result.trap() is some(aim) {
+    (result is :renaming(_)) == @tally(aim).has_slip_in_renaming
+  }
 
   // With nothing owed, she meets lets just when theirs is the only trap that's left to clear.
   claim if every trap: Trap { @tally(trap).owed == 0 } {

@@ -6,7 +6,7 @@ fn flawless_run(take progress: Progress, count: Int) -> List<(Aim, Level)> {
     run.push((aim, progress.level_for(aim)))
     match aim {
       :only(trap) => progress.note_clean(trap)
-      :renaming(trap) => progress.note_clean(trap, was_renaming: true)
+      :renaming(trap) => progress.note_clean(trap, on_renaming_term: true)
       :mixed => {}
     }
   }
@@ -48,18 +48,20 @@ test "the drill agrees with a plain stack of the terms that she owes" (
   rounds: List<(Trap, Mark, Bool)>,
 ) {
   var progress = Progress {}, owed = List<Aim>()
-  for (trap, mark, in_renaming) in rounds {
+  for (trap, mark, needed_renaming) in rounds {
     (ordinary, renaming) = (Aim.only(trap), Aim.renaming(trap))
     match mark {
       :slip => {
-        if in_renaming { progress.note([Entry { trap, outcome: :bad_renaming }]) }
+        if needed_renaming { progress.note([Entry { trap, outcome: :slip_in_renaming }]) }
         progress.note([Entry { trap, outcome: :slip }])
-        aim = if in_renaming or owed.has(renaming) { renaming } else { ordinary }
+        aim = if needed_renaming or owed.has(renaming) { renaming } else { ordinary }
         owed = owed.filter(other => other != ordinary and other != renaming) + [aim, aim]
       }
       :clean => {
-        progress.note([Entry { trap, outcome: if in_renaming { :clean_renaming } else { :clean } }])
-        paid = owed.find_where(aim => aim == ordinary or (in_renaming and aim == renaming))
+        progress.note([
+          Entry { trap, outcome: if needed_renaming { :clean_on_renaming_term } else { :clean } },
+        ])
+        paid = owed.find_where(aim => aim == ordinary or (needed_renaming and aim == renaming))
         if paid is some(at) { owed.remove(at) }
       }
     }
@@ -73,7 +75,7 @@ test "the drill agrees with a plain stack of the terms that she owes" (
 test "a slip in a renaming is drilled twice on terms that need one, and no other term counts" {
   var progress = Progress {}
   progress.note([
-    Entry { trap: :scope, outcome: :bad_renaming },
+    Entry { trap: :scope, outcome: :slip_in_renaming },
     Entry { trap: :scope, outcome: :slip },
   ])
   for _ in 0..3 { progress.note_clean(:scope) }

@@ -1,7 +1,7 @@
 // What's proved about taking a let as recursive: it makes an answer wrong, whatever else is in it.
 import ./binding { binder_name, binder_of, use_count, use_name }
 import ./binding_laws
-import ./misrenaming_laws { names_alike, written_use }
+import ./slip_in_renaming_laws { names_alike, written_use }
 import ./renaming_laws { Pairs, is_renaming, uses_match }
 import ./shape { are_equivalent }
 import ./substitution { Substitution, captured_name, replace_free }
@@ -67,11 +67,11 @@ proof fn free_uses_allow_no_choice(task: Substitution, answer: Term, use: Int) {
   renaming_laws.equivalence_is_renaming(apart, task.body)
   binding_laws.shapes_follow_the_tree(apart, use)
   binding_laws.shapes_follow_the_tree(task.body, use)
-  misrenaming_laws.renaming_moves_nothing(apart, task.body, :outside, answer, 0, use)
+  slip_in_renaming_laws.renaming_moves_nothing(apart, task.body, :outside, answer, 0, use)
 
   // And a right answer is a renaming of that term, with its targets replaced and nothing captured.
   renaming_laws.equivalence_is_renaming(answer, task.result())
-  misrenaming_laws.free_use_matches(apart, task.name, task.replacement, answer, :outside, use)
+  slip_in_renaming_laws.free_use_matches(apart, task.name, task.replacement, answer, :outside, use)
   target_matches(apart, task.name, task.replacement, answer, :outside, use)
 }
 

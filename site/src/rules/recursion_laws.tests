@@ -20,8 +20,8 @@ test "the mistakes that the claims name are those of the students in the tests" 
   aim = each(Aim.only(:recursion), Aim.renaming(:recursion))
   task = generate(aim, :small, each(0..10)).task
   unreplaced = Habit.takes_let_as_recursive.answer(task)
-  misrenamed = RenamingHabit.renames_definition.answer(task)
+  renamed = RenamingHabit.renames_definition.answer(task)
   claim makes_the_mistake(task, unreplaced, false) and not makes_the_mistake(task, unreplaced, true)
-  claim makes_the_mistake(task, misrenamed, true) == (aim is :renaming(_))
-  claim not makes_the_mistake(task, misrenamed, false)
+  claim makes_the_mistake(task, renamed, true) == (aim is :renaming(_))
+  claim not makes_the_mistake(task, renamed, false)
 }

@@ -63,7 +63,7 @@ spec fn springs_just(sprung: [Trap], before: [Trap], entries: [Entry], outcome: 
   }
 }
 
-spec fn is_clean(entry: Entry) -> Bool { entry.outcome is :clean | :clean_renaming }
+spec fn is_clean(entry: Entry) -> Bool { entry.outcome is :clean | :clean_on_renaming_term }
 
 pub fn Round.new(problem: Problem) -> Round {
   claim result.problem == problem and result.stage is :linking and result.is_flawless
@@ -180,7 +180,7 @@ pub fn Round.check_answer(edit self, answer: Term) -> List<Entry> {
   // It counts toward a slip in a renaming just if the term was set for that.
   claim every entry in result {
     if is_clean(entry) {
-      (entry.outcome is :clean_renaming) == (@problem.source == :for_renaming(entry.trap))
+      (entry.outcome is :clean_on_renaming_term) == (@problem.source == :for_renaming(entry.trap))
     }
   }
 
@@ -196,10 +196,10 @@ pub fn Round.check_answer(edit self, answer: Term) -> List<Entry> {
   }
 
   // A trap's first slip in a renaming is entered as such, even if the trap was already sprung.
-  claim springs_just(@sprung_in_renaming, old @sprung_in_renaming, result, :bad_renaming)
+  claim springs_just(@sprung_in_renaming, old @sprung_in_renaming, result, :slip_in_renaming)
   claim if not old @is_over() {
     every trap: Trap {
-      result.has(Entry { trap, outcome: :bad_renaming })
+      result.has(Entry { trap, outcome: :slip_in_renaming })
         == (not (old @sprung_in_renaming).has(trap)
           and any found in diagnose(@problem.task, answer) {
             slip.is_in_renaming(found.slip) and slip.trap_behind(found.slip) == some(trap)
@@ -215,7 +215,7 @@ pub fn Round.check_answer(edit self, answer: Term) -> List<Entry> {
     @stage = :substituting
     @is_flawless = false
     in_renaming = findings.filter(finding => slip.is_in_renaming(finding.slip))
-    return new_slips(edit @sprung_in_renaming, traps_behind(in_renaming), :bad_renaming)
+    return new_slips(edit @sprung_in_renaming, traps_behind(in_renaming), :slip_in_renaming)
       + new_slips(edit @traps_sprung, traps_behind(findings), :slip)
   }
 
@@ -223,7 +223,7 @@ pub fn Round.check_answer(edit self, answer: Term) -> List<Entry> {
   if not @is_flawless or @problem.source is :own or @is_repeat { return [] }
   @problem.traps.map(trap => Entry {
     trap,
-    outcome: if @problem.source == :for_renaming(trap) { :clean_renaming } else { :clean },
+    outcome: if @problem.source == :for_renaming(trap) { :clean_on_renaming_term } else { :clean },
   })
 }
 

@@ -67,7 +67,7 @@ test "a slip is entered once in each go at a term" {
     (careless_answer, [Entry { trap: :capture, outcome: :slip }]),
     (
       "(λz. y y) y",
-      [Entry { trap: :scope, outcome: :bad_renaming }, Entry { trap: :scope, outcome: :slip }],
+      [Entry { trap: :scope, outcome: :slip_in_renaming }, Entry { trap: :scope, outcome: :slip }],
     ),
   )
   var round = capture_round()

@@ -3,7 +3,7 @@ import ./binding
 import ./generator { generate }
 import ./students { RenamingHabit }
 
-spec fn misrenames(term: Term, answer: Term, is_scope: Bool) -> Bool {
+spec fn slips_in_renaming(term: Term, answer: Term, is_scope: Bool) -> Bool {
   any binder in 0..binder_count(term) {
     any use in 0..use_count(term) {
       if is_scope {
@@ -22,6 +22,6 @@ test "the slips that the claim names are those of the students in the tests" {
   level = each(Level.small, Level.medium)
   task = generate(:renaming(habit.trap), level, each(0..10), knows_lets: each(false, true)).task
   answer = habit.answer(task)
-  claim misrenames(task.body, answer, habit.trap is :scope)
-  claim not misrenames(task.body, answer, habit.trap is not :scope)
+  claim slips_in_renaming(task.body, answer, habit.trap is :scope)
+  claim not slips_in_renaming(task.body, answer, habit.trap is not :scope)
 }

@@ -1,4 +1,4 @@
-// What's proved about a bad renaming: it makes an answer wrong, whatever else is in the answer.
+// What's proved about a slip in a renaming: it makes an answer wrong, whatever else is in it.
 import ./binding { binder_count, binder_of, use_count, use_name }
 import ./renaming_laws { Pairs, is_renaming, uses_match }
 import ./shape { are_equivalent }
@@ -64,7 +64,7 @@ pub spec fn renames_past(term: Term, answer: Term, binder: Int, use: Int) -> Boo
     and written_binder(term, answer, inner) != written_binder(term, answer, binder)
 }
 
-pub proof fn bad_renamings_show(task: Substitution, answer: Term, binder: Int, use: Int) {
+pub proof fn slips_in_renaming_show(task: Substitution, answer: Term, binder: Int, use: Int) {
   claim if leaves_behind(task.body, answer, binder, use)
       or renames_past(task.body, answer, binder, use) {
     not are_equivalent(answer, task.result())
