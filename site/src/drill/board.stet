@@ -1,10 +1,10 @@
 // The term that arrows are drawn on, by dragging or by pressing a use and then its owner.
 import ../diagram/diagram { BinderText, Canvas, Cell, Punctuation, Sheet, Wire, hue_of }
 import ../diagram/layout { Layout, Point, arc }
-import ../rules/line { Binder }
 import ../rules/owner { Owner }
 import ../wording/names { binder_phrase, link_phrase, plain, use_phrase }
 import ./session
+import ./touch { TouchCell }
 
 // A finger can slide this many pixels in a tap.
 const tap_slide = 10.0
@@ -14,7 +14,6 @@ data Drag { pointer: Int, use: Int, start: Point, tip: Point? = none }
 
 pub view Board(layout: Layout, links: [Owner?]) {
   var drag: Drag? = none
-  var is_misaimed = false
   live target = target_of(layout, @drag)
 
   // A long term scrolls sideways. It mustn't move under a drag, so it catches up afterward.
@@ -29,13 +28,6 @@ pub view Board(layout: Layout, links: [Owner?]) {
     if event.button != 0 { return }
     session.select(use)
     @drag = Drag { pointer: event.id, use, start: Point { x: event.client_x, y: event.client_y } }
-  }
-
-  // A browser can aim a touch at a binder when it's really just inside the use that comes next.
-  fn press_binder(binder: Binder, event: PointerEvent) {
-    next = layout.line.uses.find_where(use => use.at == binder.at + 1)
-    @is_misaimed = next is not none and event.x >= event.width
-    if @is_misaimed and next is some(use) { pick_up(use, event) }
   }
 
   fn follow(event: PointerEvent) {
@@ -79,11 +71,11 @@ pub view Board(layout: Layout, links: [Owner?]) {
     </Cell>
     <Punctuation layout={layout}/>
     for index, binder in layout.line.binders key index {
-      <Cell
-        box={layout.binder_box(index)}
+      <TouchCell
+        layout={layout}
+        at={binder.at}
         data-hue={hue_of(some(:binder(index)))}
-        on.pointerdown={press_binder(binder, event)}
-        on.touchend={if @is_misaimed { event.prevent_default() }}
+        on.press_use={pick_up(value.use, value.event)}
       >
         <button
           class="plain binder"
@@ -94,26 +86,31 @@ pub view Board(layout: Layout, links: [Owner?]) {
           <BinderText binder={binder}/>
           <span class="key">{index + 1}</span>
         </button>
-      </Cell>
+      </TouchCell>
     }
     for index, use in layout.line.uses key index {
-      // A pointer selects a use on the way down, so only a key's click is wanted here. A finger's
-      // is prevented, since the browser may send it to the binder next door.
-      <Cell box={layout.use_box(index)} data-hue={hue_of(links[index])}>
+      <TouchCell
+        layout={layout}
+        at={use.at}
+        data-hue={hue_of(links[index])}
+        on.press_use={pick_up(value.use, value.event)}
+      >
+        // An element that has both of the empty handlers keeps hold of the pointer, so the Sheet
+        // still hears a drag that leaves it. A pointer selects a use on the way down, so only a
+        // key's click is wanted here.
         <button
           id="use-{index}"
           class="plain use"
           aria-label={plain(use_phrase(layout.line, index))}
           aria-description={plain(link_phrase(layout.line, links[index]))}
           aria-pressed={session.selected == some(index)}
-          on.pointerdown={pick_up(index, event)}
+          on.pointerdown={}
           on.pointermove={}
-          on.touchend.prevent={}
           on.click={if event.click_count == 0 { session.select(index) }}
         >
           <var>{use.name}</var>
         </button>
-      </Cell>
+      </TouchCell>
     }
     <Canvas layout={layout}>
       for use, link in links key use {
