@@ -1,5 +1,6 @@
 // The drill's screen.
 import ../rules/round { Round }
+import ./landmark { Landmark }
 import ./linking { CheckedLinks, Linking }
 import ./record { Record }
 import ./session
@@ -9,7 +10,7 @@ pub view Drill() {
   if session.is_address_unreadable {
     <p class="alert warning">"The term in this link can’t be drilled, so here’s another."</p>
   }
-  <section id="round" class="panel" aria-label="This term" tabindex="-1">
+  <section id={Landmark.round.id} class="panel" aria-label="This term" tabindex="-1">
     <RoundHeader/>
     <Step round={session.round} key={session.round_number}/>
   </section>

@@ -9,6 +9,7 @@ import ../wording/links as wording
 import ../wording/names { binder_noun, use_phrase }
 import ./board { Board }
 import ./keys { digit_for }
+import ./landmark { Landmark }
 import ./notes { Note }
 import ./session
 
@@ -71,7 +72,7 @@ pub view CheckedLinks(round: Round) {
   live right = round.links.size - round.wrong_links.size
   live mistakes = round.wrong_links.map(wrong => (wrong.use, round.links[wrong.use] else :free))
 
-  <hgroup id="prompt" class="prompt" role="status">
+  <hgroup id={Landmark.prompt.id} class="prompt" role="status">
     if round.wrong_links.is_empty() {
       <h2 class="all-right">"Every arrow is right"</h2>
       <p>"Each shaded box is one binder’s scope."</p>
@@ -80,7 +81,7 @@ pub view CheckedLinks(round: Round) {
       <p>"Your wrong arrows are dashed in red. Each shaded box is one binder’s scope."</p>
     }
   </hgroup>
-  <div id="picture" class="stage">
+  <div id={Landmark.picture.id} class="stage">
     <Picture
       layout={Layout.for_drawing(round.line)}
       wrong={round.wrong_links.map(wrong => wrong.use)}

@@ -10,6 +10,7 @@ import ../rules/problem { Problem }
 import ../rules/progress { Entry, Progress }
 import ../rules/round { Round, Stage }
 import ../rules/trap { Trap }
+import ./landmark { Landmark }
 
 live saved_progress = storage.slot("progress", Progress {})
 live saved_draws_arrows = storage.slot("draws_arrows", true)
@@ -84,8 +85,8 @@ fn play(take fresh: Round) {
   @round_number += 1
   @selected = 0
   set_draft("")
-  Window.scroll_into_view("round")
-  Window.focus(if @draws_arrows { "round" } else { "answer" })
+  bring_into_view([:round])
+  Window.focus(if @draws_arrows { Landmark.round.id } else { Landmark.answer.id })
 }
 
 pub fn set_draws_arrows(is_on: Bool) { @saved_draws_arrows.set(is_on) }
@@ -117,14 +118,12 @@ pub fn clear_links() {
 pub fn check_links() {
   record(@round.check_links())
   is_right = @round.wrong_links.is_empty()
-  bring_into_view(
-    if is_right { ["picture", "prompt"] } else { ["prompt", "picture", "first-note"] }
-  )
+  bring_into_view(if is_right { [:picture, :prompt] } else { [:prompt, :picture, :first_note] })
 }
 
 pub fn start_substituting() {
   @round.start_substituting()
-  bring_into_view(["prompt", "question", "answer"])
+  bring_into_view([:prompt, :question, :answer])
 }
 
 pub fn set_draft(text: Str) {
@@ -136,22 +135,22 @@ pub fn set_draft(text: Str) {
 pub fn check_draft() {
   answer = parse(@draft) catch fault {
     @draft_fault = fault
-    return bring_into_view(["answer", "fault"])
+    return bring_into_view([:answer, :fault])
   }
 
   record(@round.check_answer(answer))
-  bring_into_view(if @round.is_over() { ["question", "prompt"] } else { ["answer", "first-note"] })
+  bring_into_view(if @round.is_over() { [:question, :prompt] } else { [:answer, :first_note] })
 }
 
 pub fn give_up() {
   @round.give_up()
-  bring_into_view(["question", "prompt"])
+  bring_into_view([:question, :prompt])
 }
 
-// Scrolls no further than it takes to show these elements, and leaves the focus where it is. If
-// they don't all fit, the later ones win.
-fn bring_into_view(ids: [Str]) {
-  for id in ids { Window.scroll_into_view(id) }
+// Scrolls no further than it takes to show these, and leaves the focus where it is. If they don't
+// all fit, the later ones win.
+fn bring_into_view(landmarks: [Landmark]) {
+  for landmark in landmarks { Window.scroll_into_view(landmark.id) }
 }
 
 fn record(entries: [Entry]) {

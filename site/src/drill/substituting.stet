@@ -7,6 +7,7 @@ import ../rules/substitution { Substitution }
 import ../term_field { Keypad, TermField }
 import ../wording/slips as wording
 import ../worked { Worked }
+import ./landmark { Landmark }
 import ./notes { Note }
 import ./session
 
@@ -15,19 +16,19 @@ pub view Substituting(round: Round) {
 
   fn copy_term() {
     session.set_draft(text_of(@task.body))
-    Window.focus("answer")
+    Window.focus(Landmark.answer.id)
   }
 
-  <hgroup id="prompt" class="prompt">
+  <hgroup id={Landmark.prompt.id} class="prompt">
     <h2><Prose text="Put ${text_of(@task.replacement)}$ in place of each free ${@task.name}$"/></h2>
     <p>"Bound names are yours to choose. Any consistent renaming is equally right."</p>
   </hgroup>
-  <p id="question" class="question"><Math text={wording.question(@task)}/></p>
+  <p id={Landmark.question.id} class="question"><Math text={wording.question(@task)}/></p>
   <form on.submit={session.check_draft()}>
     <div class="answer">
       <Math text="="/>
       <TermField
-        id="answer"
+        id={Landmark.answer.id}
         text={session.draft}
         on.edit={session.set_draft(value)}
         aria-label="Your answer"
@@ -37,10 +38,10 @@ pub view Substituting(round: Round) {
       />
     </div>
     if session.draft_fault is some(fault) {
-      <p id="fault" class="fault" role="alert">{fault.message()}</p>
+      <p id={Landmark.fault.id} class="fault" role="alert">{fault.message()}</p>
     }
     <div class="actions">
-      <Keypad field="answer" text={session.draft} on.edit={session.set_draft(value)}/>
+      <Keypad field={Landmark.answer.id} text={session.draft} on.edit={session.set_draft(value)}/>
       <button type="button" class="ghost copy" on.click={copy_term()}>"Start from the term"</button>
       <button type="button" class="ghost" on.click={session.give_up()}>"Show me"</button>
       <button class="primary">"Check answer"</button>
@@ -81,7 +82,7 @@ pub view Finished(round: Round) {
     @problem.answer
   }
 
-  <hgroup id="prompt" class="prompt" role="status">
+  <hgroup id={Landmark.prompt.id} class="prompt" role="status">
     if round.stage is :solved {
       <h2 class="all-right">
         if round.is_flawless { "Right, with no slips" } else { "That’s right" }
@@ -100,7 +101,7 @@ pub view Finished(round: Round) {
       </p>
     }
   </hgroup>
-  <p id="question" class="question">
+  <p id={Landmark.question.id} class="question">
     <Math text={wording.question(@problem.task)}/>
     " "
     <Math text="= {text_of(@shown)}"/>
