@@ -4,7 +4,7 @@ import ./owner { Owner, owners_in }
 import ./parse { parse }
 import ./samples { Sample, terms_of_size }
 import ./slip { Slip, trap_behind }
-import ./students { Habit, early_closings }
+import ./students { Habit, ways_to_close_one_binder }
 
 // The name that's substituted for is always x.
 fn found(body: Str, replacement: Str, answer: Str) -> List<(Slip, List<Int>)> {
@@ -68,8 +68,8 @@ test "a right answer to a term with binders closed early is put down to scope, a
   replacement = parse(each("y", "y z", "x x", "λy. y z", "let x = y in x x"))
   for body in terms_of_size(each(4..=7)) {
     task = Substitution { body, name: "x", replacement }
-    once = early_closings(body)
-    for misread in once + once.flat_map(term => early_closings(term)) {
+    once = ways_to_close_one_binder(body)
+    for misread in once + once.flat_map(term => ways_to_close_one_binder(term)) {
       findings = diagnose(task, Substitution { ..task, body: misread }.result())
       expect findings is [Finding { slip: :closed_early(_, _), .. }]
     }
@@ -115,7 +115,7 @@ test "on any small term, a habit is only taken for another that gives the same a
   }
 }
 
-// The term with a new name for each λ, and each use named for the λ that its arrow goes to.
+// The term with a new name for each binder, and each use named for the one that its arrow goes to.
 fn renamed_by(line: Line, arrows: [Owner]) -> Term {
   var words = line.tokens.map(token => token.text())
   for index, binder in line.binders {

@@ -4,7 +4,9 @@ import ./links { wrong_links }
 import ./owner { owner_of, owners_in }
 import ./parse { max_length, try_parse }
 import ./slip
-import ./students { Habit, RenamingHabit, by_find_and_replace, closing_early, early_closings }
+import ./students {
+  Habit, RenamingHabit, by_find_and_replace, with_one_item_bodies, ways_to_close_one_binder,
+}
 import ./substitution { Substitution }
 import ./term { Name }
 import ./working
@@ -74,7 +76,7 @@ test "closing λs early is put down to scope, whichever names she does it to" {
     }
 
     for names in choices {
-      body = closing_early(task.body, names)
+      body = with_one_item_bodies(task.body, names)
       if body == task.body { continue }
       findings = diagnose(task, Substitution { ..task, body }.result())
       expect findings.map(finding => slip.trap_behind(finding.slip)) == [some(Trap.scope)]
@@ -87,7 +89,7 @@ test "closing any one binder early, at any point, is put down to scope" {
   (aim, level) = each((Aim.only(:scope), Level.medium), (Aim.mixed, Level.large))
   for seed in 0..100 {
     task = generate(aim, level, seed, knows_lets: true).task
-    for body in early_closings(task.body) {
+    for body in ways_to_close_one_binder(task.body) {
       findings = diagnose(task, Substitution { ..task, body }.result())
       expect findings.map(finding => slip.trap_behind(finding.slip)) == [some(Trap.scope)]
     }

@@ -91,8 +91,8 @@ spec fn renames_nothing(pairs: Pairs) -> Bool {
   }
 }
 
-// If she heeds binders at all, it takes an earlier use of the same λ to be sure that this one isn't
-// spared. The term itself is what's right inside a λ of the name.
+// If she heeds binders at all, it takes an earlier use of the same binder to be sure that this one
+// isn't spared. The term itself is what's right in the body of a binder of the name.
 proof fn bound_use_shows(
   term: Term,
   name: Name,

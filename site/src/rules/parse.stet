@@ -27,7 +27,7 @@ pub fn Unreadable.message(self) -> Text {
   match self {
     :blank => "Type a term first."
     :too_long => "That’s more than {max_length} characters."
-    :stray(character) if is_unreadable(character) =>
+    :stray(character) if not starts_a_token(character) =>
       "“{character}” can’t be read. A name is one letter from a to z, and then any digits or "
         + "primes, as in x, y1 or z′."
     :stray(character) => "“{character}” doesn’t belong there."
@@ -46,8 +46,6 @@ pub fn Unreadable.message(self) -> Text {
     :not_a_name => "That has to be one name, such as x, y1 or z′."
   }
 }
-
-const letters = ascii_set_where(c => c is 'a'..='z' | 'A'..='Z')
 
 // Names are single letters, so "xy" is x applied to y, and "λxy. x" has two binders.
 pub fn parse(text: Str) -> Term fails Unreadable {
@@ -77,7 +75,11 @@ pub fn try_parse(text: Str) -> Term? {
 
 pub fn parse_name(text: Str) -> Name fails Unreadable {
   term = parse(text) catch fault {
-    fail if fault is :stray(next) and is_unreadable(next) { fault } else { Unreadable.not_a_name }
+    fail if fault is :stray(next) and not starts_a_token(next) {
+      fault
+    } else {
+      Unreadable.not_a_name
+    }
   }
 
   :use(name) = term else fail Unreadable.not_a_name
@@ -136,11 +138,12 @@ fn read_let(edit input: scan.Scanner) -> Term fails Unreadable {
 
 // Blames the next character if it can't be read, since she may have meant it as part of a name.
 fn stray_or(input: scan.Scanner, otherwise: Unreadable) -> Unreadable {
-  if input.peek() is some(next) and is_unreadable(next) { :stray(next) } else { otherwise }
+  if input.peek() is some(next) and not starts_a_token(next) { :stray(next) } else { otherwise }
 }
 
 // A binder's dot or = isn't next. If it's there further on, something may be in its way.
 fn fault_before(input: scan.Scanner, mark: Char, missing: Unreadable) -> Unreadable {
+  // A later let has an = of its own, which mustn't be taken for this one's.
   (before_next_let, _) = input.rest.cut_text("let")
   is_there = before_next_let.chars.list().first_where(is_symbol) == some(mark)
   if is_there { stray_or(input, missing) } else { missing }
@@ -149,7 +152,7 @@ fn fault_before(input: scan.Scanner, mark: Char, missing: Unreadable) -> Unreada
 // Skips any spaces, whether or not a name follows them.
 fn read_name(edit input: scan.Scanner) -> Name? {
   skip_spaces(edit input)
-  if not letters.has(try input.peek_byte()) { return none }
+  if not is_letter(try input.peek()) { return none }
   if is_at_keyword(input, "let") or is_at_keyword(input, "in") { return none }
 
   start = input.offset()
@@ -172,13 +175,15 @@ fn is_at_keyword(input: scan.Scanner, keyword: Str) -> Bool {
   if not ahead.eat(keyword) { return false }
 
   neighbors = [input.text_since(0).chars.list().last(), ahead.peek()]
-  not neighbors.any(it => it is some(c) and (c is 'a'..='z' | 'A'..='Z' or is_digit_or_prime(c)))
+  not neighbors.any(it => it is some(c) and (is_letter(c) or is_digit_or_prime(c)))
 }
 
 fn is_symbol(c: Char) -> Bool { c is 'λ' | '\\' | '.' | '=' | '(' | ')' }
 
-// Whether no part of a term can start with it.
-fn is_unreadable(c: Char) -> Bool { not is_symbol(c) and c is not 'a'..='z' | 'A'..='Z' }
+fn is_letter(c: Char) -> Bool { c is 'a'..='z' | 'A'..='Z' }
+
+// Whether a name, a keyword or a symbol can start with it. A digit or a prime can only follow.
+fn starts_a_token(c: Char) -> Bool { is_letter(c) or is_symbol(c) }
 
 // A phone's keyboard turns ' into a curly quote, so that's a prime too.
 fn is_digit_or_prime(c: Char) -> Bool { c.is_digit() or c is '\'' | '’' | '‘' | '′' }

@@ -34,7 +34,7 @@ pub proof fn equivalence_is_renaming(first: Term, second: Term) {
 
 type Side = first | second
 
-// Hands a shape's free uses to the λs around it. The innermost of those is `depth` away.
+// Hands a shape's free uses to the binders around it. The innermost of those is `depth` away.
 spec fn enclosed(shape: Shape, pairs: Pairs, side: Side, depth: Depth) -> Shape {
   match pairs {
     :outside => shape
@@ -85,7 +85,7 @@ spec fn distance(depth: Depth) -> Int {
   if depth is :beyond(nearer) { distance(nearer) + 1 } else { 0 }
 }
 
-// Enclosing a shape changes only its free uses, and gives none of them to a λ nearer than `depth`.
+// Enclosing a shape changes only its free uses, and gives none to a binder nearer than `depth`.
 proof fn enclosing_goes_inside(shape: Shape, pairs: Pairs, side: Side, depth: Depth) {
   spec whole = enclosed(shape, pairs, side, depth)
   claim match shape {

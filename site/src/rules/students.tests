@@ -101,7 +101,7 @@ fn replacing(term: Term, task: Substitution, edit verdicts: List<Bool>) -> Term 
 }
 
 // The term as she brackets it if she takes λa. b c to mean (λa. b) c, for binders of these names.
-pub fn closing_early(term: Term, names: [Name]) -> Term {
+pub fn with_one_item_bodies(term: Term, names: [Name]) -> Term {
   match term {
     :use(_) => term
     :lambda(binder, body) | :let(binder, _, body) => {
@@ -110,24 +110,24 @@ pub fn closing_early(term: Term, names: [Name]) -> Term {
         items = [function, argument] + items[1..]
       }
 
-      first = closing_early(items[0], names)
+      first = with_one_item_bodies(items[0], names)
       var closed: Term = if term is :let(_, definition, _) {
-        :let(binder, closing_early(definition, names), first)
+        :let(binder, with_one_item_bodies(definition, names), first)
       } else {
         :lambda(binder, first)
       }
 
-      for item in items[1..] { closed = :apply(closed, closing_early(item, names)) }
+      for item in items[1..] { closed = :apply(closed, with_one_item_bodies(item, names)) }
       closed
     }
     :apply(function, argument) =>
-      :apply(closing_early(function, names), closing_early(argument, names))
+      :apply(with_one_item_bodies(function, names), with_one_item_bodies(argument, names))
   }
 }
 
 // Each way to misread the term by closing one binder early. She puts new parentheses round the
 // start of its scope, or moves up the one that ends it.
-pub fn early_closings(term: Term) -> List<Term> {
+pub fn ways_to_close_one_binder(term: Term) -> List<Term> {
   line = Line.of(term)
   var misread = List<Term>()
   for binder in line.binders {

@@ -1,4 +1,5 @@
-// What the shadowing, scope and recursion traps mean.
+// What the shadowing, scope and recursion traps mean, and what it means for a binder to need a
+// renaming that leaves room for a slip at each trap.
 import ./binding {
   binder_count, binder_name, binder_of, defines, encloses, follows_dot, reaches, use_count,
   use_name,
