@@ -1,9 +1,31 @@
 import test_tabs { BrowserTab, css, open_tab }
-import ./drill/helpers { answer, heading, link_by_keys, open_on, pass_links }
+import ./drill/helpers { answer, heading, link_by_keys, note_titles, notes, open_on, pass_links }
 
 with test_tabs
 
 fn fits(tab: BrowserTab) -> Bool { not tab.overflows_horizontally(css("html")) }
+
+test "the example in README.md runs as shown" {
+  tab = open_tab("/?term=%CE%BBy.xy&name=x&with=y")
+  for (use, owner) in [("the x", "Free"), ("the y", "the λy")] {
+    expect heading(tab) == "Which binder owns {use}?"
+    tab.click(owner)
+  }
+
+  tab.click("Check arrows")
+  expect heading(tab) == "Every arrow is right"
+  tab.click("Now substitute")
+  expect tab.texts(css(".question")) == ["(λy. x y)[x := y]"]
+  answer(tab, `\y. y y`)
+  expect note_titles(tab) == ["Free name captured"]
+  expect notes(tab) == [
+    "What you put in for x has landed under λy, which now owns a name that was free. Rename that binder and its own uses first, and then substitute.",
+  ]
+  answer(tab, `\z. y z`)
+  expect heading(tab) == "That’s right" and tab.count(css(".worked")) == 1
+  tab.click("Next term")
+  expect tab.texts(css(".badge")) == ["Set for your slip: Free name captured"]
+}
 
 test "every step of a large term fits a small phone" {
   tab = open_on("(λy. x (λz. z y)) (λx. x (λx. x) z)", "λf. f y")
